@@ -1,0 +1,64 @@
+// What the ground station knows about its camera, and the check that it makes sense.
+
+// One detector's calibration. Its pixel is (sample - dark) * gain.
+pub data Detector {
+  gain: F32 = 1.0,
+  dark: F32 = 0.0,
+  // A dead detector's samples, gain and dark level are all ignored.
+  is_dead: Bool = false,
+}
+
+// One color of one sensor, which is a line of detectors across the track.
+pub data Band {
+  // How many rows later this line sees a spot than a line with no delay would.
+  delay: u32,
+  // From left to right, one for each ground column.
+  detectors: List<Detector>,
+}
+
+// Every sensor has the same colors, in the same order, and its lines are all equally wide.
+pub data Sensor {
+  // The ground column that the sensor's first detector sees.
+  first_column: u32,
+  bands: List<Band>,
+}
+
+pub data Camera { sensors: List<Sensor> }
+
+// A position in the camera. Each index counts from 0.
+pub data LineId { sensor: Int, band: Int }
+pub data DetectorId { sensor: Int, band: Int, detector: Int }
+
+// Why a tiler can't be made.
+pub type BadSetup =
+  | no_sensors
+  | no_bands
+  // This sensor has more or fewer bands than the first.
+  | wrong_band_count(Int)
+  // This line has no detectors, or not as many as its sensor's first.
+  | wrong_detector_count(LineId)
+  // This live detector's gain isn't finite and positive, or its dark level isn't finite.
+  | bad_calibration(DetectorId)
+
+pub fn Camera.check(self) fails BadSetup {
+  first = @sensors.first() else fail :no_sensors
+  if first.bands.is_empty() { fail :no_bands }
+
+  for index, sensor in @sensors {
+    if sensor.bands.size != first.bands.size { fail :wrong_band_count(index) }
+
+    for band, line in sensor.bands {
+      if line.detectors.is_empty() or line.detectors.size != sensor.bands[0].detectors.size {
+        fail :wrong_detector_count(LineId { sensor: index, band })
+      }
+
+      if line.detectors.find_where(each => not each.is_usable()) is some(detector) {
+        fail :bad_calibration(DetectorId { sensor: index, band, detector })
+      }
+    }
+  }
+}
+
+fn Detector.is_usable(self) -> Bool {
+  @is_dead or (@gain.is_finite() and @gain > 0.0 and @dark.is_finite())
+}
