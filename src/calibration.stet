@@ -44,7 +44,10 @@ pub fn Calibration.new(detectors: [Detector], max_gap: u32) -> Calibration {
   var last_live: u32? = none
   for at, detector in detectors {
     invariant if last_live is some(live) { live < at and not detectors[live].is_dead }
-    invariant every i in 0..at { detectors[i].is_dead or (last_live is some(live) and i <= live) }
+    invariant every i in 0..at {
+      detectors[i].is_dead or (last_live is some(live) and i <= live)
+    }
+
     invariant every i in 0..mask.size {
       if mask[i] == :estimated { is_bridged(detectors, i, max_gap) }
     }

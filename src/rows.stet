@@ -1,0 +1,142 @@
+// Holds one line's corrected rows until the tiles have used them, and decides which lost rows can
+// be estimated. A row is only ever found by its ground row, `y`, so a lost one can't shift another.
+
+import ./pixels { Gap }
+
+pub data Row { y: u32, pixels: List<u16> }
+
+// What a ground row's pixels are made from.
+pub type Source = received([u16]) | between(Gap, [u16], [u16]) | lost
+
+pub type Rows {
+  pub readonly width: Size,
+  // The longest run of lost rows that's filled in.
+  pub readonly max_gap: u32,
+  // A lost row has no entry, so a long outage takes no memory.
+  pub readonly held: List<Row> = [],
+  // Each row before this one has either arrived or been given up on.
+  pub readonly awaited: Size = 0,
+}
+  claim every j in 0..@held.size {
+    every i in 0..j { @held[i].y < @held[j].y }
+  }
+  claim every row in @held { row.pixels.size == @width and row.y != @awaited }
+
+pub fn Rows.new(width: Size, max_gap: u32) -> Rows { Rows { width, max_gap } }
+
+// Returns how many of the rows come before ground row `y`.
+fn count_before(held: [Row], y: Int) -> Size {
+  proved require every j in 0..held.size {
+    every i in 0..j { held[i].y < held[j].y }
+  }
+
+  claim result <= held.size
+  claim every at, row in held { (at < result) == (row.y < y) }
+
+  held.partition_point(row => row.y < y)
+}
+
+// Returns the first ground row from `start` on that isn't held.
+fn first_absent(held: [Row], start: Size) -> Size {
+  proved require every j in 0..held.size {
+    every i in 0..j { held[i].y < held[j].y }
+  }
+
+  claim result >= start and every row in held { row.y != result }
+  claim every y in start..result {
+    any row in held { row.y == y }
+  }
+
+  var y: Size = start, at = count_before(held, start)
+  while at < held.size and held[at].y == y {
+    y += 1
+    at += 1
+  }
+
+  y
+}
+
+pub fn Rows.is_awaiting(self, y: u32) -> Bool {
+  claim result == (y >= @awaited and every row in @held { row.y != y })
+
+  y >= @awaited and @source(y) is not :received(_)
+}
+
+pub fn Rows.add(edit self, take row: Row) {
+  proved require row.pixels.size == @width and @is_awaiting(row.y)
+
+  // The row goes in its own place, and every other row stays in its.
+  claim @held.size == old @held.size + 1 and @held.has(old row)
+  claim every other in old @held { @held.has(other) }
+  claim @awaited >= old @awaited
+
+  @held.insert(count_before(@held, row.y), row)
+  @awaited = first_absent(@held, @awaited)
+}
+
+// Counts each row before `y` that hasn't arrived as lost.
+pub fn Rows.give_up_before(edit self, y: Size) {
+  claim @awaited >= max(y, old @awaited)
+
+  // It goes on waiting for every later row.
+  claim every passed in max(y, old @awaited)..@awaited {
+    any row in @held { row.y == passed }
+  }
+
+  if y > @awaited { @awaited = first_absent(@held, y) }
+}
+
+pub fn Rows.source(self, y: Int) -> Source {
+  // A row that arrived is read from its own number, and from no other.
+  claim (result is :received(_)) == any row in @held { row.y == y }
+  claim if result is :received(pixels) {
+    any row in @held { row.y == y and row.pixels == pixels }
+  }
+
+  // A row is only estimated from the nearest two that arrived, across a gap within the limit.
+  claim if result is :between(gap, first, last) {
+    gap.before < y < gap.after
+      and gap.after - gap.before - 1 <= @max_gap
+      and (any row in @held { row.y == gap.before and row.pixels == first })
+      and (any row in @held { row.y == gap.after and row.pixels == last })
+      and (every row in @held { not gap.before < row.y < gap.after })
+  }
+
+  // And it's only lost if there's no such gap.
+  claim if result is :lost {
+    every above in @held {
+      every below in @held {
+        if above.y < y < below.y { below.y - above.y - 1 > @max_gap }
+      }
+    }
+  }
+
+  at = count_before(@held, y)
+  below = @held.get(at) else return :lost
+  if below.y == y { return :received(below.pixels) }
+
+  above = @held.get(at - 1) else return :lost
+  gap = Gap { before: above.y, after: below.y }
+  if gap.size() <= @max_gap { :between(gap, above.pixels, below.pixels) } else { :lost }
+}
+
+// Returns how many ground rows, from the top, are past being changed by a row that's still to come.
+pub fn Rows.settled(self) -> Size {
+  claim result <= @awaited
+
+  // It only holds back lost rows that the awaited one would let it fill.
+  claim if result < @awaited {
+    @awaited - result <= @max_gap
+      and (any row in @held { row.y == result - 1 })
+      and (every row in @held { not result <= row.y < @awaited })
+  }
+
+  latest = @held.get(count_before(@held, @awaited) - 1) else return @awaited
+  if @awaited - latest.y - 1 <= @max_gap { Int(latest.y) + 1 } else { @awaited }
+}
+
+// Frees the rows that only ground rows before `y` need.
+pub fn Rows.forget_before(edit self, y: Int) {
+  // The last one before y stays, since it may be the top of a gap.
+  @held.remove_range(0, max(count_before(@held, y) - 1, 0))
+}
