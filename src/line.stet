@@ -1,0 +1,70 @@
+// One color of one sensor: its calibration and its rows, read together as pixels and a mask.
+
+import ./calibration { Calibration }
+import ./camera { Band }
+import ./pixels { Quality }
+import ./rows { Row, Rows }
+
+// The largest gaps that are filled in. A larger one is left missing, all of it.
+pub data GapLimits {
+  // Dead detectors side by side.
+  columns: u32,
+  // Lost rows one after another.
+  rows: u32,
+}
+
+pub type Line { pub readonly delay: u32, calibration: Calibration, pub readonly rows: Rows }
+  claim @calibration.mask.size == @rows.width
+
+pub fn Line.new(band: Band, max_gap: GapLimits) -> Line {
+  require band.detectors.size <= u32.max_value()
+
+  Line {
+    delay: band.delay,
+    calibration: Calibration(band.detectors, max_gap.columns),
+    rows: Rows(band.detectors.size, max_gap.rows),
+  }
+}
+
+// Corrects the samples, and keeps them as ground row `y`.
+pub fn Line.add(edit self, y: u32, samples: [u16]) {
+  proved require samples.size == @rows.width and @rows.is_awaiting(y)
+
+  @rows.add(Row { y, pixels: @calibration.correct(samples) })
+}
+
+pub fn Line.give_up_before(edit self, y: Size) { @rows.give_up_before(y) }
+
+pub fn Line.forget_before(edit self, y: Int) { @rows.forget_before(y) }
+
+// A pixel is only measured if its row arrived and its detector is alive.
+pub spec fn Line.quality(self, y: Int, detector: Int) -> Quality {
+  column = @calibration.mask.get(detector) else return :missing
+  match @rows.source(y) {
+    :received(_) => column
+    :between(_, _, _) => if column == :missing { :missing } else { :estimated }
+    :lost => :missing
+  }
+}
+
+// Reads a part of ground row `y`, starting at detector `from`.
+pub fn Line.read(self, y: Int, from: Size, edit pixels: [u16], edit mask: [Quality]) {
+  require mask.size == pixels.size, from + pixels.size <= @rows.width
+  claim every at, quality in mask { quality == @quality(y, from + at) }
+
+  to = from + pixels.size
+  match @rows.source(y) {
+    :received(row) => {
+      pixels.copy_from(row[from..to])
+      mask.copy_from(@calibration.mask[from..to])
+    }
+    :between(gap, first, last) => for at in from..to {
+      pixels[at - from] = gap.interpolate(y, first[at], last[at])
+      mask[at - from] = if @calibration.mask[at] == :missing { :missing } else { :estimated }
+    }
+    :lost => {
+      pixels.fill(0)
+      mask.fill(:missing)
+    }
+  }
+}
