@@ -13,18 +13,30 @@ pub data GapLimits {
   rows: u32,
 }
 
-pub type Line { pub readonly delay: u32, calibration: Calibration, pub readonly rows: Rows }
+pub type Line {
+  // The ground column of the first detector.
+  pub readonly left: u32,
+  pub readonly delay: u32,
+  calibration: Calibration,
+  pub readonly rows: Rows,
+}
   claim @calibration.mask.size == @rows.width
 
-pub fn Line.new(band: Band, max_gap: GapLimits) -> Line {
+pub fn Line.new(left: u32, band: Band, max_gap: GapLimits) -> Line {
   require band.detectors.size <= u32.max_value()
 
   Line {
+    left,
     delay: band.delay,
     calibration: Calibration(band.detectors, max_gap.columns),
     rows: Rows(band.detectors.size, max_gap.rows),
   }
 }
+
+// Returns the first ground column past the last detector.
+pub fn Line.right(self) -> Int { @left + @rows.width }
+
+pub fn Line.overlaps(self, left: Int, right: Int) -> Bool { @left < right and left < @right() }
 
 // Corrects the samples, and keeps them as ground row `y`.
 pub fn Line.add(edit self, y: u32, samples: [u16]) {
@@ -38,8 +50,8 @@ pub fn Line.give_up_before(edit self, y: Size) { @rows.give_up_before(y) }
 pub fn Line.forget_before(edit self, y: Int) { @rows.forget_before(y) }
 
 // A pixel is only measured if its row arrived and its detector is alive.
-pub spec fn Line.quality(self, y: Int, detector: Int) -> Quality {
-  column = @calibration.mask.get(detector) else return :missing
+pub spec fn Line.quality(self, x: Int, y: Int) -> Quality {
+  column = @calibration.mask.get(x - @left) else return :missing
   match @rows.source(y) {
     :received(_) => column
     :between(_, _, _) => if column == :missing { :missing } else { :estimated }
@@ -47,11 +59,12 @@ pub spec fn Line.quality(self, y: Int, detector: Int) -> Quality {
   }
 }
 
-// Reads a part of ground row `y`, starting at detector `from`.
-pub fn Line.read(self, y: Int, from: Size, edit pixels: [u16], edit mask: [Quality]) {
-  require mask.size == pixels.size, from + pixels.size <= @rows.width
-  claim every at, quality in mask { quality == @quality(y, from + at) }
+// Reads a part of ground row `y`, starting at ground column `x`.
+pub fn Line.read(self, x: Size, y: Int, edit pixels: [u16], edit mask: [Quality]) {
+  require mask.size == pixels.size, @left <= x, x + pixels.size <= @right()
+  claim every at, quality in mask { quality == @quality(x + at, y) }
 
+  from = x - @left
   to = from + pixels.size
   match @rows.source(y) {
     :received(row) => {

@@ -1,6 +1,6 @@
 // What a pixel's mask can say, and how a pixel is estimated from its neighbors.
 
-// Where a pixel's value came from.
+// Where a pixel's value came from. The cases go from worst to best, and blending relies on that.
 pub type Quality =
   // Nothing is known, and the value is 0.
   | missing
