@@ -1,1 +1,154 @@
 // Lines up the staggered color rows from a scanning satellite camera, and releases square tiles.
+// Push each row as it comes off the radio, and then take tiles until there are none.
+
+import ./src/camera { BadSetup, Camera }
+import ./src/grid { Corner, Grid, TileSize, is_in_square }
+import ./src/line { GapLimits, Line }
+import ./src/mosaic { Plane, is_best, paint }
+
+pub data Settings {
+  // The side of a tile, in pixels.
+  tile_size: u16,
+  // The number of the row in which a line with no delay sees the strip's first ground row.
+  first_row: u32,
+  max_gap: GapLimits,
+}
+
+// A square of ground. Whatever part of it hangs over the strip's edge or end is marked as missing.
+pub data Tile {
+  // The ground column and row of its top left pixel.
+  left: Int,
+  top: Int,
+  size: Int,
+  // One for each band, in the camera's order.
+  planes: List<Plane>,
+}
+
+// What became of a row that was accepted.
+pub type Placement =
+  | stored
+  // A delayed line's first rows show ground from before the strip began, which no tile has.
+  | before_strip
+
+// Why a row was refused. A refused row changes nothing.
+pub type Refusal =
+  | unknown_sensor
+  | unknown_band
+  // There isn't exactly one sample for each of the line's detectors.
+  | wrong_width
+  // The line already had a row of this number, and keeps that one.
+  | duplicate
+  // The strip has been finished.
+  | too_late
+
+// This is so far past the last row that a line can have that no gap reaches it.
+const end_of_time = 1 << 40
+
+// Tiles one strip. Only one thread may use it at a time.
+pub type Tiler {
+  // For each band, each sensor's line.
+  bands: List<List<Line>>,
+  grid: Grid,
+  first_row: u32,
+  width: Size,
+  height: Size = 0,
+  is_finished: Bool = false,
+  // The column of tiles in which the search for a ready one begins.
+  next_column: Size = 0,
+}
+
+export fn Tiler.new(camera: Camera, settings: Settings) -> Tiler fails BadSetup {
+  tile_size = TileSize.of(settings.tile_size) else fail :zero_tile_size
+  camera.check()
+
+  bands = List.filled_by(camera.sensors[0].bands.size, band => {
+    camera.sensors.map(sensor => Line(sensor.first_column, sensor.bands[band], settings.max_gap))
+  })
+
+  width = bands[0].map(line => line.right()).max() else never
+  Tiler { bands, grid: Grid(tile_size, width), first_row: settings.first_row, width }
+}
+
+// Returns how many ground columns there are, up to the end of the rightmost sensor.
+export fn Tiler.width(self) -> Int { @width }
+
+// Returns how many ground rows there are so far, up to the last that any line has seen.
+export fn Tiler.height(self) -> Int { @height }
+
+// Takes one row of raw samples from one band of one sensor. `number` is the camera's row counter,
+// which all the lines share.
+export fn Tiler.push_row(
+  edit self,
+  sensor: Int,
+  band: Int,
+  number: u32,
+  samples: [u16],
+) -> Placement fails Refusal {
+  claim if fails { identical(self, old self) }
+
+  lines = @bands.get(band) else fail :unknown_band
+  line = lines.get(sensor) else fail :unknown_sensor
+  if samples.size != line.rows.width { fail :wrong_width }
+  if @is_finished { fail :too_late }
+
+  y = u32.of(Int(number) - @first_row - line.delay) else return :before_strip
+  if not line.rows.is_awaiting(y) { fail :duplicate }
+
+  @bands[band][sensor].add(y, samples)
+  @height = max(@height, Int(y) + 1)
+  :stored
+}
+
+// Ends the strip. Each row that hasn't come is lost, and all the remaining tiles become ready.
+export fn Tiler.finish(edit self) {
+  @is_finished = true
+  for edit lines in @bands {
+    for edit line in lines { line.give_up_before(end_of_time) }
+  }
+}
+
+// Returns a tile that's ready, if there is one. Each column of tiles comes from top to bottom, but
+// one column may be well ahead of another.
+export fn Tiler.next_tile(edit self) -> Tile? {
+  column = try @find_ready_column()
+  Corner { left, top } = @grid.next_in(column)
+  planes = @bands.map(lines => paint(lines, left, top, @grid.size))
+
+  @grid.release(column)
+  @next_column = column + 1
+  @forget_used_rows(left, left + @grid.size)
+  Tile { left, top, size: @grid.size, planes }
+}
+
+fn Tiler.find_ready_column(self) -> Size? {
+  for column in @next_column..@grid.tops.size {
+    if @is_ready(column) { return column }
+  }
+
+  for column in 0..@next_column {
+    if @is_ready(column) { return column }
+  }
+
+  none
+}
+
+// A tile only waits for the lines that see it.
+fn Tiler.is_ready(self, column: Size) -> Bool {
+  Corner { left, top } = @grid.next_in(column)
+  (right, bottom) = (left + @grid.size, top + @grid.size)
+
+  top < @height and @bands.all(lines => {
+    lines.all(line => not line.overlaps(left, right) or line.rows.settled() >= bottom)
+  })
+}
+
+// Frees the rows that no tile still needs, in the lines that see these ground columns.
+fn Tiler.forget_used_rows(edit self, left: Int, right: Int) {
+  for edit lines in @bands {
+    for edit line in lines {
+      if line.overlaps(left, right) {
+        line.forget_before(@grid.first_needed_row(line.left, line.right()))
+      }
+    }
+  }
+}

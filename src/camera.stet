@@ -31,6 +31,7 @@ pub data DetectorId { sensor: Int, band: Int, detector: Int }
 
 // Why a tiler can't be made.
 pub type BadSetup =
+  | zero_tile_size
   | no_sensors
   | no_bands
   // This sensor has more or fewer bands than the first.

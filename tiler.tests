@@ -1,0 +1,110 @@
+import ./src/camera { Band, Detector, Sensor }
+
+const settings = Settings { tile_size: 2, first_row: 0, max_gap: GapLimits { columns: 1, rows: 1 } }
+
+fn sensor_of(first_column: u32, width: Size, delays: [u32]) -> Sensor {
+  Sensor {
+    first_column,
+    bands: delays.map(delay => Band { delay, detectors: List.filled(width, Detector {}) }),
+  }
+}
+
+// Returns a tiler for one sensor that's as wide as a tile.
+fn narrow_tiler(delays: [u32], take chosen: Settings = settings) -> Tiler {
+  Tiler(Camera { sensors: [sensor_of(0, 2, delays)] }, chosen)
+}
+
+// Pushes these rows of the first sensor, with each sample equal to ten times its row's number.
+fn Tiler.push_rows(edit self, band: Int, numbers: [u32]) {
+  for number in numbers { _ = @push_row(0, band, number, [u16(10 * number); 2]) }
+}
+
+fn Tiler.ready_tiles(edit self) -> List<Tile> {
+  var tiles = List<Tile>()
+  while @next_tile() is some(tile) { tiles.push(tile) }
+  tiles
+}
+
+fn Tiler.ready_corners(edit self) -> List<(Int, Int)> {
+  @ready_tiles().map(tile => (tile.left, tile.top))
+}
+
+test "a tile has no size of 0, and needs a sound camera" {
+  expect narrow_tiler([0], Settings { ..settings, tile_size: 0 }) fails :zero_tile_size
+  expect narrow_tiler([]) fails :no_bands
+}
+
+test "a tile comes with the last band's last row, and its colors line up" {
+  var tiler = narrow_tiler([0, 3], Settings { ..settings, first_row: 10 })
+  tiler.push_rows(0, [10, 11, 12, 13, 14])
+  expect tiler.push_row(0, 1, 12, [0, 0]) == :before_strip
+  expect tiler.push_row(0, 1, 13, [130, 130]) == :stored
+  expect tiler.next_tile() is none
+
+  tiler.push_rows(1, [14])
+  expect tiler.ready_tiles().map(tile => tile.planes.map(plane => plane.pixels))
+    == [[[100, 100, 110, 110], [130, 130, 140, 140]]]
+}
+
+test "a tile doesn't wait for a sensor that can't see it" {
+  var tiler = Tiler(Camera { sensors: [sensor_of(0, 4, [0]), sensor_of(3, 3, [5])] }, settings)
+  for number in [u32(0), 1] { _ = tiler.push_row(0, 0, number, [0; 4]) }
+  expect tiler.ready_corners() == [(0, 0)]
+
+  for number in [u32(5), 6] { _ = tiler.push_row(1, 0, number, [0; 3]) }
+  expect tiler.ready_corners() == [(2, 0), (4, 0)]
+}
+
+test "finishing releases the rest, with what hangs over the edges marked as missing" {
+  var tiler = Tiler(Camera { sensors: [sensor_of(0, 3, [0])] }, settings)
+  _ = tiler.push_row(0, 0, 0, [1, 2, 3])
+  tiler.finish()
+
+  expect (tiler.width(), tiler.height()) == (3, 1)
+  expect tiler.ready_tiles().map(tile => tile.planes[0]) == [
+    Plane { pixels: [1, 2, 0, 0], mask: [:measured, :measured, :missing, :missing] },
+    Plane { pixels: [3, 0, 0, 0], mask: [:measured, :missing, :missing, :missing] },
+  ]
+
+  expect tiler.push_row(0, 0, 1, [1, 2, 3]) fails :too_late
+}
+
+test "a strip with no rows has no tiles" {
+  var tiler = narrow_tiler([0])
+  tiler.finish()
+  expect tiler.next_tile() is none
+}
+
+test "a lost row shifts nothing, and only a short gap is filled" {
+  var tiler = narrow_tiler([0])
+  tiler.push_rows(0, [0, 1, 3, 6, 7])
+  tiler.finish()
+
+  planes = tiler.ready_tiles().map(tile => tile.planes[0])
+  expect planes.flat_map(plane => [plane.pixels[0], plane.pixels[2]])
+    == [0, 10, 20, 30, 0, 0, 60, 70]
+  expect planes.flat_map(plane => [plane.mask[0], plane.mask[2]])
+    == [:measured, :measured, :estimated, :measured, :missing, :missing, :measured, :measured]
+}
+
+test "a bad row is refused" {
+  var tiler = narrow_tiler([0])
+  tiler.push_rows(0, [0, 1])
+  expect tiler.push_row(each(-1, 1), 0, 2, [0, 0]) fails :unknown_sensor
+  expect tiler.push_row(0, each(-1, 1), 2, [0, 0]) fails :unknown_band
+  expect tiler.push_row(0, 0, 2, [0]) fails :wrong_width
+  expect tiler.push_row(0, 0, 1, [5, 5]) fails :duplicate
+  expect tiler.ready_tiles().map(tile => tile.planes[0].pixels) == [[0, 0, 10, 10]]
+
+  // It's still a duplicate once its tile has gone.
+  expect tiler.push_row(0, 0, 0, [5, 5]) fails :duplicate
+}
+
+test "rows are freed once their tiles have been taken" {
+  var tiler = narrow_tiler([0])
+  for number in 0..100 {
+    tiler.push_rows(0, [u32(number)])
+    _ = tiler.ready_tiles()
+    expect tiler.bands[0][0].rows.held.size <= 2
+  }
+}
