@@ -5,6 +5,7 @@ import ./src/camera { BadSetup, Camera }
 import ./src/grid { Corner, Grid, TileSize, is_in_square }
 import ./src/line { GapLimits, Line }
 import ./src/mosaic { Plane, is_best, paint }
+import ./src/window { Window }
 
 pub data Settings {
   // The side of a tile, in pixels.
@@ -12,6 +13,11 @@ pub data Settings {
   // The number of the row in which a line with no delay sees the strip's first ground row.
   first_row: u32,
   max_gap: GapLimits,
+  // How far a row's number may be behind the highest that any line has had. Any further, and the
+  // row is lost. 0 suits a link that keeps its rows in order.
+  max_lateness: u32,
+  // How many row numbers may be skipped at once, by all the lines together.
+  max_skip: u32,
 }
 
 // A square of ground. Whatever part of it hangs over the strip's edge or end is marked as missing.
@@ -38,8 +44,11 @@ pub type Refusal =
   | wrong_width
   // The line already had a row of this number, and keeps that one.
   | duplicate
-  // The strip has been finished.
+  // It's more than `max_lateness` behind, it was given up on, or the strip has been finished.
   | too_late
+  // It skips more than `max_skip` numbers. If that outage was real, call `give_up_before` with this
+  // row's number, and push it again.
+  | too_far_ahead
 
 // This is so far past the last row that a line can have that no gap reaches it.
 const end_of_time = 1 << 40
@@ -49,10 +58,10 @@ pub type Tiler {
   // For each band, each sensor's line.
   bands: List<List<Line>>,
   grid: Grid,
+  window: Window,
   first_row: u32,
   width: Size,
   height: Size = 0,
-  is_finished: Bool = false,
   // The column of tiles in which the search for a ready one begins.
   next_column: Size = 0,
 }
@@ -66,7 +75,8 @@ export fn Tiler.new(camera: Camera, settings: Settings) -> Tiler fails BadSetup 
   })
 
   width = bands[0].map(line => line.right()).max() else never
-  Tiler { bands, grid: Grid(tile_size, width), first_row: settings.first_row, width }
+  window = Window(settings.first_row, settings.max_lateness, settings.max_skip)
+  Tiler { bands, grid: Grid(tile_size, width), window, first_row: settings.first_row, width }
 }
 
 // Returns how many ground columns there are, up to the end of the rightmost sensor.
@@ -89,21 +99,39 @@ export fn Tiler.push_row(
   lines = @bands.get(band) else fail :unknown_band
   line = lines.get(sensor) else fail :unknown_sensor
   if samples.size != line.rows.width { fail :wrong_width }
-  if @is_finished { fail :too_late }
+  if @window.is_too_late(number) { fail :too_late }
+  if @window.is_too_far_ahead(number) { fail :too_far_ahead }
 
-  y = u32.of(Int(number) - @first_row - line.delay) else return :before_strip
-  if not line.rows.is_awaiting(y) { fail :duplicate }
+  ground_row = u32.of(Int(number) - @first_row - line.delay)
+  if ground_row is some(y) {
+    if not line.rows.is_awaiting(y) { fail :duplicate }
+    @bands[band][sensor].add(y, samples)
+    @height = max(@height, Int(y) + 1)
+  }
 
-  @bands[band][sensor].add(y, samples)
-  @height = max(@height, Int(y) + 1)
-  :stored
+  @window.accept(number)
+  @give_up_late_rows()
+  if ground_row is none { :before_strip } else { :stored }
+}
+
+// Counts each row before this number that hasn't come as lost, and expects the rows to go on from
+// there. Call it when the radio has gone quiet, or has come back after a long outage.
+export fn Tiler.give_up_before(edit self, number: u32) {
+  @window.close_before(number)
+  @give_up_late_rows()
 }
 
 // Ends the strip. Each row that hasn't come is lost, and all the remaining tiles become ready.
 export fn Tiler.finish(edit self) {
-  @is_finished = true
+  @window.close_before(end_of_time)
+  @give_up_late_rows()
+}
+
+fn Tiler.give_up_late_rows(edit self) {
   for edit lines in @bands {
-    for edit line in lines { line.give_up_before(end_of_time) }
+    for edit line in lines {
+      line.give_up_before(max(@window.cutoff - @first_row - line.delay, 0))
+    }
   }
 }
 

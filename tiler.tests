@@ -1,6 +1,12 @@
 import ./src/camera { Band, Detector, Sensor }
 
-const settings = Settings { tile_size: 2, first_row: 0, max_gap: GapLimits { columns: 1, rows: 1 } }
+const settings = Settings {
+  tile_size: 2,
+  first_row: 0,
+  max_gap: GapLimits { columns: 1, rows: 1 },
+  max_lateness: 100,
+  max_skip: 100,
+}
 
 fn sensor_of(first_column: u32, width: Size, delays: [u32]) -> Sensor {
   Sensor {
@@ -107,4 +113,79 @@ test "rows are freed once their tiles have been taken" {
     _ = tiler.ready_tiles()
     expect tiler.bands[0][0].rows.held.size <= 2
   }
+}
+
+test "a row may come late, up to the limit" {
+  var tiler = narrow_tiler([0], Settings { ..settings, max_lateness: 2 })
+  tiler.push_rows(0, [0, 2, 3])
+  expect tiler.next_tile() is none
+
+  tiler.push_rows(0, [1])
+  expect tiler.ready_tiles().map(tile => tile.planes[0].mask) == [[:measured; 4], [:measured; 4]]
+
+  tiler.push_rows(0, [5, 7])
+  expect tiler.push_row(0, 0, 4, [0, 0]) fails :too_late
+  expect tiler.ready_tiles().map(tile => tile.planes[0].pixels) == [[40, 40, 50, 50]]
+}
+
+test "a tile that ends in a lost row waits until the gap is closed, or too long" {
+  var tiler = narrow_tiler([0, 0], Settings { ..settings, max_lateness: 0 })
+  tiler.push_rows(1, [0])
+  tiler.push_rows(0, [0, 1, 2])
+  expect tiler.next_tile() is none
+
+  band = each(0, 1)
+  tiler.push_rows(band, [if band == 1 { 2 } else { 3 }])
+  expect tiler.next_tile()?.planes[1].mask[2] == if band == 1 { :estimated } else { :missing }
+}
+
+test "a silent band neither holds up the tiles nor fills the memory" {
+  var tiler = narrow_tiler([0, 3], Settings { ..settings, max_lateness: 4 }), tiles = List<Tile>()
+  for number in 0..100 {
+    tiler.push_rows(0, [u32(number)])
+    tiles.append(tiler.ready_tiles())
+    expect tiler.bands[0][0].rows.held.size <= 10
+  }
+
+  expect tiles.size == 46
+  expect tiles.all(tile => tile.planes.map(plane => plane.mask) == [[:measured; 4], [:missing; 4]])
+}
+
+test "a corrupt row number from the far future costs no real row" {
+  var tiler = narrow_tiler([0])
+  tiler.push_rows(0, [0])
+  expect tiler.push_row(0, 0, each(102, u32.max_value()), [0, 0]) fails :too_far_ahead
+
+  tiler.push_rows(0, [1])
+  expect tiler.ready_corners() == [(0, 0)]
+}
+
+test "the strip goes on after a long outage, whose tiles are all missing" {
+  var tiler = narrow_tiler([0])
+  tiler.push_rows(0, [0])
+  tiler.give_up_before(500)
+  expect tiler.ready_corners() == [(0, 0)]
+
+  tiler.push_rows(0, [500, 501])
+  tiles = tiler.ready_tiles()
+  expect tiles.map(tile => tile.top) == List.filled_by(250, i => 2 + 2 * i)
+  expect tiles[..249].all(tile => tile.planes[0].mask == [:missing; 4])
+  expect tiles[249].planes[0].pixels == [5000, 5000, 5010, 5010]
+}
+
+test "the largest numbers and limits don't overflow" {
+  most = u32.max_value()
+  var tiler = narrow_tiler([0, most], Settings {
+    tile_size: 2,
+    first_row: most - 2,
+    max_gap: GapLimits { columns: most, rows: most },
+    max_lateness: most,
+    max_skip: most,
+  })
+
+  expect tiler.push_row(0, 0, most, [9, 9]) == :stored
+  expect tiler.push_row(0, 1, most, [9, 9]) == :before_strip
+  expect tiler.push_row(0, 0, 0, [9, 9]) == :before_strip
+  tiler.finish()
+  expect tiler.ready_tiles().map(tile => tile.planes[0].pixels) == [[0, 0, 0, 0], [9, 9, 0, 0]]
 }

@@ -1,0 +1,35 @@
+// The row numbers that are acceptable now. All the lines share one window, so a sensor that has
+// gone silent can't hold up the tiles, or fill the memory with the other sensors' rows.
+
+pub type Window {
+  max_lateness: u32,
+  max_skip: u32,
+  // The number that would come next if none were skipped.
+  pub readonly expected: Size,
+  // A row before this number is lost, if it hasn't come.
+  pub readonly cutoff: Size = 0,
+}
+
+pub fn Window.new(first_row: u32, max_lateness: u32, max_skip: u32) -> Window {
+  Window { max_lateness, max_skip, expected: first_row }
+}
+
+pub fn Window.is_too_late(self, number: u32) -> Bool { number < @cutoff }
+
+// Accepting a corrupt number from the far future would make every real row late.
+pub fn Window.is_too_far_ahead(self, number: u32) -> Bool { number - @expected > @max_skip }
+
+// Moves the window on for a row that has been accepted.
+pub fn Window.accept(edit self, number: u32) {
+  claim @cutoff == max(old @cutoff, number - @max_lateness)
+
+  @expected = max(@expected, Int(number) + 1)
+  @cutoff = max(@cutoff, Int(number) - @max_lateness)
+}
+
+pub fn Window.close_before(edit self, number: Size) {
+  claim @cutoff == max(old @cutoff, number)
+
+  @expected = max(@expected, number)
+  @cutoff = max(@cutoff, number)
+}
