@@ -2,9 +2,16 @@
 
 import ./src/rows { Row, Rows }
 
-// Nothing that arrives later changes a settled row, so no tile is released too early.
-pub fn settled_rows_are_final(take rows: Rows, take row: Row, y: Int) -> ProofOnly<Bool> {
-  require row.pixels.size == rows.width and rows.is_awaiting(row.y) and y < rows.settled()
+// Nothing that arrives later changes a row that's covered, so no tile is released too early.
+pub fn covered_rows_are_final(
+  take rows: Rows,
+  take row: Row,
+  top: Int,
+  bottom: Int,
+  y: Int,
+) -> ProofOnly<Bool> {
+  require row.pixels.size == rows.width and rows.is_awaiting(row.y)
+  require top <= y < bottom and rows.covers(top, bottom)
   claim result
 
   before = copy rows

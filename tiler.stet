@@ -2,9 +2,10 @@
 // Push each row as it comes off the radio, and then take tiles until there are none.
 
 import ./src/camera { BadSetup, Camera }
-import ./src/grid { Corner, Grid, TileSize, is_in_square }
+import ./src/grid { Cell, Grid, TileSize }
 import ./src/line { GapLimits, Line }
 import ./src/mosaic { Plane, is_best, paint }
+import ./src/search { Search }
 import ./src/window { Window }
 
 pub data Settings {
@@ -62,8 +63,8 @@ pub type Tiler {
   first_row: u32,
   width: Size,
   height: Size = 0,
-  // The column of tiles in which the search for a ready one begins.
-  next_column: Size = 0,
+  // Whatever makes a tile ready has to add its cell to this.
+  search: Search = Search(),
 }
 
 export fn Tiler.new(camera: Camera, settings: Settings) -> Tiler fails BadSetup {
@@ -105,13 +106,30 @@ export fn Tiler.push_row(
   ground_row = u32.of(Int(number) - @first_row - line.delay)
   if ground_row is some(y) {
     if not line.rows.is_awaiting(y) { fail :duplicate }
-    @bands[band][sensor].add(y, samples)
-    @height = max(@height, Int(y) + 1)
+    @store(sensor, band, y, samples)
   }
 
   @window.accept(number)
   @give_up_late_rows()
   if ground_row is none { :before_strip } else { :stored }
+}
+
+fn Tiler.store(edit self, sensor: Size, band: Size, y: u32, samples: [u16]) {
+  proved require band < @bands.size and sensor < @bands[band].size
+  proved require samples.size == @bands[band][sensor].rows.width
+  proved require @bands[band][sensor].rows.is_awaiting(y)
+
+  size = @grid.size
+  edit line = @bands[band][sensor]
+  settled = line.rows.settled()
+  line.add(y, samples)
+
+  // A row can settle the rows around it, complete its own cells, or show that the strip goes on.
+  @search.add_rows(settled / size, line.rows.settled() / size)
+  row = Int(y) / size
+  if line.rows.covers(row * size, (row + 1) * size) { @search.add_rows(row, row + 1) }
+  @search.add_rows(@height.ceil_div(size), row + 1)
+  @height = max(@height, Int(y) + 1)
 }
 
 // Counts each row before this number that hasn't come as lost, and expects the rows to go on from
@@ -130,43 +148,42 @@ export fn Tiler.finish(edit self) {
 fn Tiler.give_up_late_rows(edit self) {
   for edit lines in @bands {
     for edit line in lines {
-      line.give_up_before(max(@window.cutoff - @first_row - line.delay, 0))
+      y = @window.cutoff - @first_row - line.delay
+      if y <= line.rows.awaited { continue }
+
+      settled = line.rows.settled()
+      line.give_up_before(y)
+      @search.add_rows(settled / @grid.size, line.rows.settled() / @grid.size)
     }
   }
 }
 
-// Returns a tile that's ready, if there is one. Each column of tiles comes from top to bottom, but
-// one column may be well ahead of another.
+// Returns a tile that's ready, if there is one. A tile doesn't wait for the ones before it, so they
+// may come in any order.
 export fn Tiler.next_tile(edit self) -> Tile? {
-  column = try @find_ready_column()
-  Corner { left, top } = @grid.next_in(column)
-  planes = @bands.map(lines => paint(lines, left, top, @grid.size))
+  cell = try @find_ready_cell()
+  size = @grid.size
+  (left, top) = (cell.column * size, cell.row * size)
+  planes = @bands.map(lines => paint(lines, left, top, size))
 
-  @grid.release(column)
-  @next_column = column + 1
-  @forget_used_rows(left, left + @grid.size)
-  Tile { left, top, size: @grid.size, planes }
+  @grid.release(cell)
+  @forget_used_rows(left, left + size)
+  Tile { left, top, size, planes }
 }
 
-fn Tiler.find_ready_column(self) -> Size? {
-  for column in @next_column..@grid.tops.size {
-    if @is_ready(column) { return column }
+fn Tiler.find_ready_cell(edit self) -> Cell? {
+  loop {
+    cell = try @search.pop(@grid.columns(), @height.ceil_div(@grid.size))
+    if not @grid.is_released(cell) and @is_covered(cell) { return cell }
   }
-
-  for column in 0..@next_column {
-    if @is_ready(column) { return column }
-  }
-
-  none
 }
 
 // A tile only waits for the lines that see it.
-fn Tiler.is_ready(self, column: Size) -> Bool {
-  Corner { left, top } = @grid.next_in(column)
-  (right, bottom) = (left + @grid.size, top + @grid.size)
-
-  top < @height and @bands.all(lines => {
-    lines.all(line => not line.overlaps(left, right) or line.rows.settled() >= bottom)
+fn Tiler.is_covered(self, cell: Cell) -> Bool {
+  size = @grid.size
+  (left, top) = (cell.column * size, cell.row * size)
+  @bands.all(lines => {
+    lines.all(line => not line.overlaps(left, left + size) or line.rows.covers(top, top + size))
   })
 }
 

@@ -117,15 +117,24 @@ test "rows are freed once their tiles have been taken" {
 
 test "a row may come late, up to the limit" {
   var tiler = narrow_tiler([0], Settings { ..settings, max_lateness: 2 })
-  tiler.push_rows(0, [0, 2, 3])
+  tiler.push_rows(0, [0, 2])
   expect tiler.next_tile() is none
 
-  tiler.push_rows(0, [1])
+  tiler.push_rows(0, [3, 1])
   expect tiler.ready_tiles().map(tile => tile.planes[0].mask) == [[:measured; 4], [:measured; 4]]
 
   tiler.push_rows(0, [5, 7])
   expect tiler.push_row(0, 0, 4, [0, 0]) fails :too_late
   expect tiler.ready_tiles().map(tile => tile.planes[0].pixels) == [[40, 40, 50, 50]]
+}
+
+test "a tile that's covered doesn't wait for a late row above it" {
+  var tiler = narrow_tiler([0])
+  tiler.push_rows(0, [0, 2, 3])
+  expect tiler.ready_corners() == [(0, 2)]
+
+  tiler.push_rows(0, [1])
+  expect tiler.ready_corners() == [(0, 0)]
 }
 
 test "a tile that ends in a lost row waits until the gap is closed, or too long" {

@@ -1,64 +1,58 @@
-// Cuts the strip into squares, and remembers which have been released. Staggered sensors finish
-// their parts of a row at different times, so each column of squares goes at its own pace.
+// Cuts the strip into square cells, one for each tile, and remembers which have been released. They
+// don't go in order, since the sensors are staggered and a row may be late.
 
 pub type TileSize = u16 where it >= 1
 
-// A square's place, as the ground column and row of its top left pixel.
-pub data Corner { left: Size, top: Size }
+// A tile's place, counted in tiles from the strip's top left.
+pub data Cell { column: Size, row: Size }
 
 pub type Grid {
   pub readonly size: TileSize,
-  // For each column of squares, the top of the next one to release.
-  pub readonly tops: List<Size>,
+  // For each column of cells, how many have been released from the top with none left out.
+  done: List<Size>,
+  // The cells that were released while one above them was still waiting.
+  early: Set<Cell> = Set(),
 }
 
 pub fn Grid.new(size: TileSize, width: Size) -> Grid {
-  claim result.size == size and result.tops.size * size >= width
-  claim every x: Int {
-    every y: Int { not result.is_released(x, y) }
+  claim result.size == size and result.columns() * size >= width
+  claim every cell: Cell { not result.is_released(cell) }
+
+  Grid { size, done: List.filled(width.ceil_div(size), 0) }
+}
+
+pub fn Grid.columns(self) -> Size { @done.size }
+
+pub fn Grid.is_released(self, cell: Cell) -> Bool {
+  (cell.column < @done.size and cell.row < @done[cell.column]) or @early.has(cell)
+}
+
+pub fn Grid.release(edit self, cell: Cell) {
+  require cell.column < @columns()
+  claim @size == old @size and @columns() == old @columns()
+  claim every other: Cell {
+    @is_released(other) == (other == cell or (old self).is_released(other))
   }
 
-  Grid { size, tops: List.filled(width.ceil_div(size), 0) }
+  @early.add(cell)
+  while @early.has(Cell { ..cell, row: @done[cell.column] }) {
+    invariant every other: Cell {
+      @is_released(other) == (other == cell or (old self).is_released(other))
+    }
+
+    _ = @early.swap_remove(Cell { ..cell, row: @done[cell.column] })
+    @done[cell.column] += 1
+  }
 }
 
-pub spec fn Grid.is_released(self, x: Int, y: Int) -> Bool {
-  x >= 0 and x / @size < @tops.size and 0 <= y < @tops[x / @size]
-}
-
-pub spec fn is_in_square(x: Int, y: Int, left: Int, top: Int, size: Int) -> Bool {
-  left <= x < left + size and top <= y < top + size
-}
-
-pub fn Grid.next_in(self, column: Size) -> Corner {
-  require column < @tops.size
-
-  Corner { left: column * @size, top: @tops[column] }
-}
-
-// Marks the column's next square as released.
-pub fn Grid.release(edit self, column: Size) {
-  require column < @tops.size
-
-  // None of its pixels was in an earlier square, and no other pixel is passed over.
-  claim every x: Int {
-    every y: Int {
-      if is_in_square(x, y, column * @size, (old @tops)[column], @size) {
-        @is_released(x, y) and not (old self).is_released(x, y)
-      } else {
-        @is_released(x, y) == (old self).is_released(x, y)
-      }
+// Returns a ground row above which every pixel from ground column `left` to `right` is released.
+pub fn Grid.first_needed_row(self, left: Size, right: Size) -> Int {
+  require left < right <= @columns() * @size
+  claim every cell: Cell {
+    if left / @size <= cell.column <= (right - 1) / @size and cell.row * @size < result {
+      @is_released(cell)
     }
   }
 
-  @tops[column] += @size
-}
-
-// Returns the first ground row that has a pixel still to release, from column `left` to `right`.
-pub fn Grid.first_needed_row(self, left: Size, right: Size) -> Size {
-  require left < right <= @tops.size * @size
-  claim every x in left..right {
-    every y in 0..result { @is_released(x, y) }
-  }
-
-  @tops[left / @size..=(right - 1) / @size].min() else never
+  (@done[left / @size..=(right - 1) / @size].min() else never) * @size
 }

@@ -1,12 +1,21 @@
-test "the last column of squares may hang over the swath's edge" {
-  expect [8, 9, 12].map(width => Grid(4, width).tops.size) == [2, 3, 3]
+test "the last column of cells may hang over the swath's edge" {
+  expect [8, 9, 12].map(width => Grid(4, width).columns()) == [2, 3, 3]
 }
 
 test "each column goes at its own pace" {
   var grid = Grid(4, 10)
-  for column in [2, 1, 2] { grid.release(column) }
+  for (column, row) in [(2, 0), (1, 0), (2, 1)] { grid.release(Cell { column, row }) }
 
-  expect grid.next_in(0) == Corner { left: 0, top: 0 }
-  expect grid.next_in(2) == Corner { left: 8, top: 8 }
   expect [3, 4, 8].map(left => grid.first_needed_row(left, 10)) == [0, 4, 8]
+}
+
+test "a cell that goes early is only remembered until the ones above it have gone" {
+  var grid = Grid(4, 4)
+  for row in [2, 1] { grid.release(Cell { column: 0, row }) }
+  expect [0, 1, 2, 3].map(row => grid.is_released(Cell { column: 0, row }))
+    == [false, true, true, false]
+  expect grid.first_needed_row(0, 4) == 0
+
+  grid.release(Cell { column: 0, row: 0 })
+  expect grid.first_needed_row(0, 4) == 12 and grid.early.is_empty()
 }

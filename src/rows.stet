@@ -17,18 +17,20 @@ pub type Rows {
   // Each row before this one has either arrived or been given up on.
   pub readonly awaited: Size = 0,
 }
-  claim every j in 0..@held.size {
-    every i in 0..j { @held[i].y < @held[j].y }
-  }
+  claim is_in_order(@held)
   claim every row in @held { row.pixels.size == @width and row.y != @awaited }
+
+spec fn is_in_order(held: [Row]) -> Bool {
+  every j in 0..held.size {
+    every i in 0..j { held[i].y < held[j].y }
+  }
+}
 
 pub fn Rows.new(width: Size, max_gap: u32) -> Rows { Rows { width, max_gap } }
 
 // Returns how many of the rows come before ground row `y`.
 fn count_before(held: [Row], y: Int) -> Size {
-  proved require every j in 0..held.size {
-    every i in 0..j { held[i].y < held[j].y }
-  }
+  proved require is_in_order(held)
 
   claim result <= held.size
   claim every at, row in held { (at < result) == (row.y < y) }
@@ -38,9 +40,7 @@ fn count_before(held: [Row], y: Int) -> Size {
 
 // Returns the first ground row from `start` on that isn't held.
 fn first_absent(held: [Row], start: Size) -> Size {
-  proved require every j in 0..held.size {
-    every i in 0..j { held[i].y < held[j].y }
-  }
+  proved require is_in_order(held)
 
   claim result >= start and every row in held { row.y != result }
   claim every y in start..result {
@@ -54,6 +54,68 @@ fn first_absent(held: [Row], start: Size) -> Size {
   }
 
   y
+}
+
+// Whether every ground row from `top` to `bottom` is held.
+fn has_all(held: [Row], top: Int, bottom: Int) -> Bool {
+  require top <= bottom
+  proved require is_in_order(held)
+
+  claim result == every y in top..bottom {
+    any row in held { row.y == y }
+  }
+
+  (from, to) = (count_before(held, top), count_before(held, bottom))
+  proof full_runs_are_long(held, top, bottom, from, to)
+  proof long_runs_are_full(held, top, bottom, from, to)
+  to - from >= bottom - top
+}
+
+// `held[from..to]` are the rows from `top` to `bottom`, in order.
+spec fn is_run(held: [Row], top: Int, bottom: Int, from: Int, to: Int) -> Bool {
+  0 <= from <= held.size
+    and 0 <= to <= held.size
+    and is_in_order(held)
+    and (every at, row in held {
+      (at < from) == (row.y < top) and (at < to) == (row.y < bottom)
+    })
+}
+
+proof fn full_runs_are_long(held: [Row], top: Int, bottom: Int, from: Int, to: Int) {
+  require is_run(held, top, bottom, from, to)
+  claim if top < bottom and every y in top..bottom {
+    any row in held { row.y == y }
+  } {
+    to - from >= bottom - top
+  }
+
+  decreases bottom - top
+
+  if top < bottom and from < held.size and held[from].y == top {
+    full_runs_are_long(held, top + 1, bottom, from + 1, to)
+  }
+}
+
+proof fn long_runs_are_full(held: [Row], top: Int, bottom: Int, from: Int, to: Int) {
+  require is_run(held, top, bottom, from, to)
+  claim if top <= bottom { to - from <= bottom - top }
+  claim if to - from >= bottom - top {
+    every y in top..bottom {
+      any row in held { row.y == y }
+    }
+  }
+
+  decreases bottom - top
+
+  if top < bottom {
+    long_runs_are_full(
+      held,
+      top + 1,
+      bottom,
+      if from < held.size and held[from].y == top { from + 1 } else { from },
+      to,
+    )
+  }
 }
 
 pub fn Rows.is_awaiting(self, y: u32) -> Bool {
@@ -133,6 +195,18 @@ pub fn Rows.settled(self) -> Size {
 
   latest = @held.get(count_before(@held, @awaited) - 1) else return @awaited
   if @awaited - latest.y - 1 <= @max_gap { Int(latest.y) + 1 } else { @awaited }
+}
+
+// Whether the ground rows from `top` to `bottom` are past changing. They can be while an earlier
+// row is still awaited, if they've all arrived.
+pub fn Rows.covers(self, top: Int, bottom: Int) -> Bool {
+  require top <= bottom
+  claim result
+    == (bottom <= @settled() or every y in top..bottom {
+      any row in @held { row.y == y }
+    })
+
+  bottom <= @settled() or has_all(@held, top, bottom)
 }
 
 // Frees the rows that only ground rows before `y` need.
