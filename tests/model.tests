@@ -1,0 +1,269 @@
+// Runs random passes through the tiler and through a slow model, which keeps every raw row and
+// works out one pixel at a time. They have to agree on each answer, each pixel, and when each tile
+// comes.
+
+import random
+import /src/camera { Band, Camera, Detector, Sensor }
+import /src/line { GapLimits }
+import /src/pixels { Quality }
+import /tiler { Placement, Refusal, Settings, Tile, Tiler }
+
+type Model {
+  camera: Camera,
+  settings: Settings,
+  // The samples for each sensor, band and row number.
+  received: Map<(Int, Int, Int), List<u16>> = Map(),
+  highest: Int = -1,
+  given_up: Int = 0,
+}
+
+type Answer = accepted(Placement) | refused(Refusal)
+
+fn Model.offset(self, sensor: Int, band: Int) -> Int {
+  Int(@settings.first_row) + @camera.sensors[sensor].bands[band].delay
+}
+
+fn Model.is_late(self, number: Int) -> Bool {
+  number < @given_up or @highest - number > @settings.max_lateness
+}
+
+fn Model.push(edit self, sensor: Int, band: Int, number: Int, samples: [u16]) -> Answer {
+  expected = max(max(@highest + 1, @given_up), Int(@settings.first_row))
+  if @is_late(number) { return :refused(:too_late) }
+  if number - expected > @settings.max_skip { return :refused(:too_far_ahead) }
+  if @received.has((sensor, band, number)) { return :refused(:duplicate) }
+
+  @highest = max(@highest, number)
+  if number < @offset(sensor, band) { return :accepted(:before_strip) }
+  @received[(sensor, band, number)] = samples
+  :accepted(:stored)
+}
+
+fn Model.width(self) -> Int {
+  @camera.sensors.map(each => each.first_column + each.bands[0].detectors.size).max() else never
+}
+
+fn Model.height(self) -> Int {
+  var height = 0
+  for (sensor, band, number), _ in @received {
+    height = max(height, number - @offset(sensor, band) + 1)
+  }
+
+  height
+}
+
+// Finds the nearest good position on each side of `at`, if the gap between is within the limit.
+fn find_gap(at: Int, limit: Int, is_good: fn(Int) -> Bool) -> (Int, Int)? {
+  for up in 1..=limit {
+    for down in 1..=limit + 1 - up {
+      if is_good(at - up) and is_good(at + down) { return (at - up, at + down) }
+    }
+  }
+
+  none
+}
+
+// Returns the weighted mean of (value, weight) pairs, with halves rounded up.
+fn mean(parts: [(Int, Int)]) -> Int {
+  weight = parts.sum(part => part.1)
+  (2 * parts.sum(part => part.0 * part.1) + weight) / (2 * weight)
+}
+
+// The tests' gains and dark levels are in quarters, so this is exact in sixteenths.
+fn corrected(detector: Detector, sample: u16) -> Int {
+  gain = (detector.gain * 4.0).to_int() else never
+  dark = (detector.dark * 4.0).to_int() else never
+  ((4 * Int(sample) - dark) * gain + 8).floor_div(16).clamp(0, 65_535)
+}
+
+fn Model.in_row(self, detectors: [Detector], samples: [u16], at: Int) -> (Int, Quality) {
+  if not detectors[at].is_dead { return (corrected(detectors[at], samples[at]), :measured) }
+
+  gap = find_gap(at, @settings.max_gap.columns, i => detectors.get(i)?.is_dead == false)
+  (left, right) = gap else return (0, :missing)
+  first = corrected(detectors[left], samples[left])
+  last = corrected(detectors[right], samples[right])
+  (mean([(first, right - at), (last, at - left)]), :estimated)
+}
+
+fn Model.in_line(self, sensor: Int, band: Int, at: Int, y: Int) -> (Int, Quality) {
+  detectors = @camera.sensors[sensor].bands[band].detectors
+  number = y + @offset(sensor, band)
+  if @received.get((sensor, band, number)) is some(row) { return @in_row(detectors, row, at) }
+
+  gap = find_gap(number, @settings.max_gap.rows, n => @received.has((sensor, band, n)))
+  (above, below) = gap else return (0, :missing)
+  (first, quality) = @in_row(detectors, @received.get((sensor, band, above)) else never, at)
+  (last, _) = @in_row(detectors, @received.get((sensor, band, below)) else never, at)
+  if quality == :missing { return (0, :missing) }
+  (mean([(first, below - number), (last, number - above)]), :estimated)
+}
+
+fn Model.pixel(self, band: Int, x: Int, y: Int) -> (Int, Quality) {
+  for wanted in [Quality.measured, :estimated] {
+    var parts = List<(Int, Int)>()
+    for index, sensor in @camera.sensors {
+      (at, width) = (x - sensor.first_column, sensor.bands[band].detectors.size)
+      if not 0 <= at < width { continue }
+
+      (value, quality) = @in_line(index, band, at, y)
+      if quality == wanted { parts.push((value, min(at + 1, width - at))) }
+    }
+
+    if not parts.is_empty() { return (mean(parts), wanted) }
+  }
+
+  (0, :missing)
+}
+
+// Whether the row could still come, or be estimated from a different pair of rows than it is now.
+fn Model.may_change(self, sensor: Int, band: Int, number: Int) -> Bool {
+  if @received.has((sensor, band, number)) { return false }
+  if not @is_late(number) { return true }
+
+  gap = find_gap(number, @settings.max_gap.rows, n => {
+    @received.has((sensor, band, n)) or not @is_late(n)
+  })
+
+  gap is some((_, below)) and not @received.has((sensor, band, below))
+}
+
+fn Model.is_covered(self, left: Int, top: Int) -> Bool {
+  size = Int(@settings.tile_size)
+  for index, sensor in @camera.sensors {
+    for band, line in sensor.bands {
+      if left + size <= sensor.first_column or sensor.first_column + line.detectors.size <= left {
+        continue
+      }
+
+      for y in top..top + size {
+        if @may_change(index, band, y + @offset(index, band)) { return false }
+      }
+    }
+  }
+
+  true
+}
+
+fn Model.covered_corners(self) -> List<(Int, Int)> {
+  size = Int(@settings.tile_size)
+  var corners = List<(Int, Int)>()
+  for left in 0..@width() by size {
+    for top in 0..@height() by size {
+      if @is_covered(left, top) { corners.push((left, top)) }
+    }
+  }
+
+  corners
+}
+
+// The sensors may overlap three deep, lie inside one another, or leave ground between them.
+fn random_camera(edit rng: random.Rng) -> Camera {
+  band_count = 1 + rng.below(2)
+  sensors = List.filled_by(1 + rng.below(3), _ => {
+    width = 1 + rng.below(8)
+    bands = List.filled_by(band_count, _ => Band {
+      delay: u32(rng.below(5)),
+      detectors: List.filled_by(width, _ => Detector {
+        gain: F32(1 + rng.below(8)) / 4.0,
+        dark: F32(rng.below(400)) / 4.0,
+        is_dead: rng.below(4) == 0,
+      }),
+    })
+
+    Sensor { first_column: u32(rng.below(7)), bands }
+  })
+
+  Camera { sensors }
+}
+
+fn random_settings(edit rng: random.Rng) -> Settings {
+  Settings {
+    tile_size: u16(1 + rng.below(4)),
+    first_row: u32(rng.below(3)),
+    max_gap: GapLimits { columns: u32(rng.below(3)), rows: u32(rng.below(4)) },
+    max_lateness: u32([0, 1, 3, 8, 99][rng.below(5)]),
+    max_skip: u32([1, 5, 99][rng.below(3)]),
+  }
+}
+
+// Returns the sensor, band and number of each row that a bad radio link delivers, in order.
+fn random_arrivals(edit rng: random.Rng, camera: Camera) -> List<(Int, Int, Int)> {
+  percent_lost = [0, 10, 50][rng.below(3)]
+  most_delay = [0, 2, 9][rng.below(3)]
+  var timed = List<(Int, (Int, Int, Int))>()
+  for number in 0..rng.below(25) {
+    for index, sensor in camera.sensors {
+      for band in 0..sensor.bands.size {
+        copies = if rng.below(100) < percent_lost { 0 } else if rng.below(20) == 0 { 2 } else { 1 }
+        for _ in 0..copies {
+          timed.push((number + rng.below(most_delay + 1), (index, band, number)))
+        }
+      }
+    }
+  }
+
+  timed.sorted_by(each => each.0).map(each => each.1)
+}
+
+// Takes the ready tiles. With the earlier ones, they have to be just those that are covered.
+fn take_tiles(edit tiler: Tiler, model: Model, edit tiles: List<Tile>) {
+  while tiler.next_tile() is some(tile) { tiles.push(tile) }
+  expect tiles.map(tile => (tile.left, tile.top)).sorted() == model.covered_corners()
+}
+
+fn check_pass(seed: Int) {
+  var rng = random.new(seed)
+  camera = random_camera(edit rng)
+  settings = random_settings(edit rng)
+  var tiler = Tiler(camera, settings), model = Model { camera, settings }, tiles = List<Tile>()
+  pushes_per_poll = [1, 1, 7][rng.below(3)]
+
+  for (sensor, band, number) in random_arrivals(edit rng, camera) {
+    samples = camera.sensors[sensor].bands[band].detectors.map(_ => u16(rng.below(50_000)))
+    answer = Answer.accepted(tiler.push_row(sensor, band, u32(number), samples)) catch e {
+      Answer.refused(e)
+    }
+
+    expect answer == model.push(sensor, band, number, samples)
+
+    if rng.below(40) == 0 {
+      mark = rng.below(number + 4)
+      tiler.give_up_before(u32(mark))
+      model.given_up = max(model.given_up, mark)
+    }
+
+    if rng.below(pushes_per_poll) == 0 { take_tiles(edit tiler, model, edit tiles) }
+  }
+
+  tiler.finish()
+  model.given_up = Int.max_value()
+  take_tiles(edit tiler, model, edit tiles)
+  expect (tiler.width(), tiler.height()) == (model.width(), model.height())
+
+  // Each ground pixel is in exactly one tile.
+  for x in 0..model.width() {
+    for y in 0..model.height() {
+      expect tiles.count(tile => 0 <= x - tile.left < tile.size and 0 <= y - tile.top < tile.size)
+        == 1
+    }
+  }
+
+  // The model has now seen every row, so a tile that came too early would differ.
+  for tile in tiles {
+    expect tile.planes.size == camera.sensors[0].bands.size
+    for band, plane in tile.planes {
+      for at, pixel in plane.pixels {
+        (x, y) = (tile.left + at % tile.size, tile.top + at / tile.size)
+        expect (Int(pixel), plane.mask[at]) == model.pixel(band, x, y)
+      }
+    }
+  }
+}
+
+test "the tiler agrees with the model on a generated pass" (seed: u32) { check_pass(seed) }
+
+test "the tiler agrees with the model on 500 fixed passes" {
+  set_time_limit(120s)
+  for seed in 0..500 { check_pass(seed) }
+}
