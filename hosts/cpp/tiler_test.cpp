@@ -1,0 +1,114 @@
+// Tests that each call, value and status gets across between C++ and the library.
+#include "tiler.hpp"
+
+#include <cmath>
+
+#include "check.hpp"
+
+using namespace strip;
+
+namespace {
+
+Settings small_settings() {
+  Settings settings{};
+  settings.tile_size = 4;
+  settings.first_row = 100;
+  settings.max_gap = {1, 1};
+  settings.max_lateness = 0;
+  settings.max_skip = 10;
+  return settings;
+}
+
+// One sensor of four detectors, whose second band is two rows behind its first.
+Camera small_camera() {
+  std::vector<Detector> detectors(4, {1.0f, 0.0f, false});
+  return {{0, {{0, detectors}, {2, detectors}}}};
+}
+
+void test_a_damaged_tile() {
+  Camera camera = small_camera();
+  camera[0].bands[0].detectors[1].is_dead = true;
+  camera[0].bands[1].detectors[3] = {2.0f, 3.0f, false};
+
+  std::optional<Tile> tile;
+  {
+    Tiler tiler(camera, small_settings());
+    camera.clear();  // The tiler has its own copy.
+    for (uint16_t number = 100; number < 106; number++) {
+      CHECK(!tiler.next_tile());
+      uint16_t first = 10 * (number - 100);
+      std::vector<uint16_t> samples{first, 7, uint16_t(first + 4), 13};
+      if (number != 101) CHECK(tiler.push_row(0, 0, number, samples) == RowStatus::stored);
+      if (number == 102) continue;
+      RowStatus expected = number < 102 ? RowStatus::before_strip : RowStatus::stored;
+      CHECK(tiler.push_row(0, 1, number, samples) == expected);
+    }
+
+    tile = tiler.next_tile();
+    CHECK(tiler.width() == 4 && tiler.height() == 6);
+  }  // The tile outlives its tiler.
+
+  CHECK(tile && tile->left() == 0 && tile->top() == 0 && tile->size() == 4);
+  CHECK(tile->band_count() == 2);
+  CHECK(tile->pixel(0, 2, 3) == 34 && tile->quality(0, 2, 3) == Quality::measured);
+  CHECK(tile->pixel(0, 1, 3) == 32 && tile->quality(0, 1, 3) == Quality::estimated);
+  CHECK(tile->pixel(0, 0, 1) == 10 && tile->quality(0, 0, 1) == Quality::estimated);
+  CHECK(tile->pixel(1, 3, 1) == 20 && tile->pixel(1, 0, 1) == 30);
+  CHECK(tile->pixel(1, 3, 0) == 0 && tile->quality(1, 3, 0) == Quality::missing);
+}
+
+void test_refused_rows() {
+  Tiler tiler(small_camera(), small_settings());
+  std::vector<uint16_t> row(4, 1);
+  CHECK(tiler.push_row(0, 0, 101, row) == RowStatus::stored);
+  CHECK(tiler.push_row(-1, 0, 101, row) == RowStatus::unknown_sensor);
+  CHECK(tiler.push_row(0, INT64_MAX, 101, row) == RowStatus::unknown_band);
+  CHECK(tiler.push_row(0, 0, 102, nullptr, 0) == RowStatus::wrong_width);
+  CHECK(tiler.push_row(0, 0, 101, row) == RowStatus::duplicate);
+  CHECK(tiler.push_row(0, 0, 100, row) == RowStatus::too_late);
+  CHECK(tiler.push_row(0, 0, 140, row) == RowStatus::too_far_ahead);
+
+  tiler.give_up_before(140);
+  CHECK(tiler.push_row(0, 0, 140, row) == RowStatus::stored);
+
+  Tiler moved = std::move(tiler);
+  moved.finish();
+  CHECK(moved.push_row(0, 0, 141, row) == RowStatus::too_late);
+
+  int tiles = 0;
+  while (moved.next_tile()) tiles++;
+  CHECK(tiles == 11);
+}
+
+std::string complaint(const Camera &camera, const Settings &settings = small_settings()) {
+  try {
+    Tiler tiler(camera, settings);
+  } catch (const std::invalid_argument &error) {
+    return error.what();
+  }
+  return "";
+}
+
+void test_bad_setups() {
+  Camera camera = small_camera();
+  CHECK(complaint(camera) == "");
+  CHECK(complaint(camera, Settings{}) == "the tile size is 0");
+  CHECK(complaint({}) == "the camera has no sensors");
+  CHECK(complaint({{0, {}}}) == "the camera has no bands");
+  CHECK(complaint({camera[0], {4, {}}}) == "sensor 1 has the wrong number of bands");
+
+  camera[0].bands[1].detectors[2].gain = NAN;
+  CHECK(complaint(camera) == "sensor 0, band 1, detector 2 has a bad gain or dark level");
+
+  camera[0].bands[1].detectors.pop_back();
+  CHECK(complaint(camera) == "sensor 0, band 1 has the wrong number of detectors");
+}
+
+}  // namespace
+
+int main() {
+  test_a_damaged_tile();
+  test_refused_rows();
+  test_bad_setups();
+  std::puts("tiler_test: passed");
+}
