@@ -56,7 +56,7 @@ pub fn paint(lines: [Line], left: Size, top: Size, size: u16) -> Plane {
   spans = split_at_edges(lines, left, left + size)
   area = Int(size) * size
   var pixels = List.filled(area, u16(0)), mask = List.filled(area, Quality.missing)
-  for row in 0..size {
+  for row in 0..Int(size) {
     invariant every done in 0..row {
       every column in 0..size {
         done * size + column < row * size

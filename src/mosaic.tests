@@ -29,3 +29,8 @@ test "ground that no sensor sees is missing" {
   expect plane.mask[..4] == [:measured, :missing, :measured, :missing]
   expect plane.mask[4..].all(quality => quality == :missing)
 }
+
+test "a square may have more pixels than a u16 can count" {
+  plane = paint([line_of(299, ".", 7, [299])], 0, 0, 300)
+  expect plane.pixels.last() == 7 and plane.mask.last() == :measured
+}

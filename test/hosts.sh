@@ -13,3 +13,6 @@ compile() {
 
 compile tiler_test
 dist/tiler_test
+
+compile long_pass_test
+dist/long_pass_test

@@ -1,0 +1,123 @@
+// Tiles a pass of a real camera's size, checks every pixel, and prints the time and memory it took.
+// An argument sets the tile size.
+#include <sys/resource.h>
+
+#include <chrono>
+#include <set>
+
+#include "check.hpp"
+#include "tiler.hpp"
+
+using namespace strip;
+using Clock = std::chrono::steady_clock;
+
+namespace {
+
+constexpr int sensor_count = 3, band_count = 4, sensor_width = 5120, overlap = 128;
+constexpr int width = sensor_count * (sensor_width - overlap) + overlap, height = 40'000;
+
+int first_column(int sensor) { return sensor * (sensor_width - overlap); }
+int delay(int sensor, int band) { return sensor % 2 * 600 + band * 90; }
+bool is_dead(int detector) { return detector % 1000 == 500; }
+bool is_lost(int sensor, int band, int y) { return y % 101 == 20 + sensor * band_count + band; }
+
+// The ground is a slope, so even an estimate has to be exact, and a shift of one pixel shows.
+int ground(int band, int x, int y) { return x + y + 1000 * band; }
+
+Camera make_camera() {
+  Camera camera;
+  for (int sensor = 0; sensor < sensor_count; sensor++) {
+    camera.push_back({uint32_t(first_column(sensor)), {}});
+    for (int band = 0; band < band_count; band++) {
+      std::vector<Detector> detectors;
+      for (int i = 0; i < sensor_width; i++) detectors.push_back({1.0f, float(i % 64), is_dead(i)});
+      camera[sensor].bands.push_back({uint32_t(delay(sensor, band)), detectors});
+    }
+  }
+  return camera;
+}
+
+Quality expected_quality(int band, int x, int y) {
+  if (x >= width || y >= height) return Quality::missing;
+  for (int sensor = 0; sensor < sensor_count; sensor++) {
+    int i = x - first_column(sensor);
+    if (0 <= i && i < sensor_width && !is_dead(i) && !is_lost(sensor, band, y)) {
+      return Quality::measured;
+    }
+  }
+  return Quality::estimated;
+}
+
+void check_tile(const Tile &tile) {
+  for (int band = 0; band < band_count; band++) {
+    for (int row = 0; row < tile.size(); row++) {
+      for (int column = 0; column < tile.size(); column++) {
+        int x = tile.left() + column, y = tile.top() + row;
+        Quality quality = expected_quality(band, x, y);
+        int pixel = quality == Quality::missing ? 0 : ground(band, x, y);
+        CHECK(tile.quality(band, column, row) == quality && tile.pixel(band, column, row) == pixel);
+      }
+    }
+  }
+}
+
+// Adds the time that a call takes to `seconds`.
+template <typename Call>
+auto timed(double &seconds, Call call) {
+  Clock::time_point start = Clock::now();
+  auto result = call();
+  seconds += std::chrono::duration<double>(Clock::now() - start).count();
+  return result;
+}
+
+}  // namespace
+
+int main(int argc, char **argv) {
+  Settings settings{};
+  settings.tile_size = argc > 1 ? std::stoi(argv[1]) : 256;
+  settings.max_gap = {2, 2};
+  settings.max_lateness = 16;
+  settings.max_skip = 100;
+
+  Tiler tiler(make_camera(), settings);
+  std::set<std::pair<int64_t, int64_t>> corners;
+  double pushing = 0, tiling = 0;
+  auto take_tiles = [&] {
+    while (std::optional<Tile> tile = timed(tiling, [&] { return tiler.next_tile(); })) {
+      CHECK(tile->left() % tile->size() == 0 && tile->top() % tile->size() == 0);
+      CHECK(tile->left() < width && tile->top() < height);
+      CHECK(corners.insert({tile->left(), tile->top()}).second);
+      check_tile(*tile);
+    }
+  };
+
+  std::vector<uint16_t> samples(sensor_width);
+  for (int number = 0; number < height + delay(1, band_count - 1); number++) {
+    for (int sensor = 0; sensor < sensor_count; sensor++) {
+      for (int band = 0; band < band_count; band++) {
+        int y = number - delay(sensor, band);
+        if (y < 0 || y >= height || is_lost(sensor, band, y)) continue;
+
+        for (int i = 0; i < sensor_width; i++) {
+          samples[i] = is_dead(i) ? 0 : ground(band, first_column(sensor) + i, y) + i % 64;
+        }
+        auto push = [&] { return tiler.push_row(sensor, band, number, samples); };
+        CHECK(timed(pushing, push) == RowStatus::stored);
+        take_tiles();
+      }
+    }
+  }
+
+  tiler.finish();
+  take_tiles();
+
+  auto cells = [&](size_t pixels) { return (pixels + settings.tile_size - 1) / settings.tile_size; };
+  CHECK(corners.size() == cells(width) * cells(height));
+
+  rusage usage{};
+  getrusage(RUSAGE_SELF, &usage);
+  double samples_in = double(sensor_count) * band_count * sensor_width * height;
+  std::printf("long_pass_test: %zu tiles, %.2f s pushing, %.2f s tiling, %.0f M samples/s, %ld MB\n",
+              corners.size(), pushing, tiling, samples_in / (pushing + tiling) / 1e6,
+              usage.ru_maxrss / 1024);
+}
