@@ -6,8 +6,8 @@ import ./src/rows { Row, Rows }
 pub fn covered_rows_are_final(
   take rows: Rows,
   take row: Row,
-  top: Int,
-  bottom: Int,
+  top: Size,
+  bottom: Size,
   y: Int,
 ) -> ProofOnly<Bool> {
   require row.pixels.size == rows.width and rows.is_awaiting(row.y)

@@ -1,6 +1,9 @@
 // Lines up the staggered color rows from a scanning satellite camera, and releases square tiles.
 // Push each row as it comes off the radio, and then take tiles until there are none.
 
+// A panic would abort the ground station.
+must not panic
+
 import ./src/camera { BadSetup, Camera }
 import ./src/grid { Cell, Grid, TileSize }
 import ./src/line { GapLimits, Line }
@@ -54,6 +57,9 @@ pub type Refusal =
 // This is so far past the last row that a line can have that no gap reaches it.
 const end_of_time = 1 << 40
 
+// Row numbers have 32 bits.
+type Height = Int where 0 <= it <= 1 << 32
+
 // Tiles one strip. Only one thread may use it at a time.
 pub type Tiler {
   // For each band, each sensor's line.
@@ -61,11 +67,15 @@ pub type Tiler {
   grid: Grid,
   window: Window,
   first_row: u32,
-  width: Size,
-  height: Size = 0,
+  width: u32,
+  height: Height = 0,
   // Whatever makes a tile ready has to add its cell to this.
   search: Search = Search(),
 }
+  claim every lines in @bands {
+    every line in lines { line.right() <= @width }
+  }
+  claim @width <= @grid.columns() * @grid.size
 
 export fn Tiler.new(camera: Camera, settings: Settings) -> Tiler fails BadSetup {
   tile_size = TileSize.of(settings.tile_size) else fail :zero_tile_size
@@ -75,7 +85,11 @@ export fn Tiler.new(camera: Camera, settings: Settings) -> Tiler fails BadSetup 
     camera.sensors.map(sensor => Line(sensor.first_column, sensor.bands[band], settings.max_gap))
   })
 
-  width = bands[0].map(line => line.right()).max() else never
+  var width: u32 = 0
+  for lines in bands {
+    for line in lines { width = max(width, u32(line.right())) }
+  }
+
   window = Window(settings.first_row, settings.max_lateness, settings.max_skip)
   Tiler { bands, grid: Grid(tile_size, width), window, first_row: settings.first_row, width }
 }
@@ -163,7 +177,7 @@ fn Tiler.give_up_late_rows(edit self) {
 export fn Tiler.next_tile(edit self) -> Tile? {
   cell = try @find_ready_cell()
   size = @grid.size
-  (left, top) = (cell.column * size, cell.row * size)
+  (left, top) = @grid.corner_of(cell)
   planes = @bands.map(lines => paint(lines, left, top, size))
 
   @grid.release(cell)
@@ -181,7 +195,7 @@ fn Tiler.find_ready_cell(edit self) -> Cell? {
 // A tile only waits for the lines that see it.
 fn Tiler.is_covered(self, cell: Cell) -> Bool {
   size = @grid.size
-  (left, top) = (cell.column * size, cell.row * size)
+  (left, top) = @grid.corner_of(cell)
   @bands.all(lines => {
     lines.all(line => not line.overlaps(left, left + size) or line.rows.covers(top, top + size))
   })

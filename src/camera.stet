@@ -38,10 +38,20 @@ pub type BadSetup =
   | wrong_band_count(Int)
   // This line has no detectors, or not as many as its sensor's first.
   | wrong_detector_count(LineId)
+  // With this sensor, the swath's width doesn't fit in 32 bits.
+  | too_wide(Int)
   // This live detector's gain isn't finite and positive, or its dark level isn't finite.
   | bad_calibration(DetectorId)
 
 pub fn Camera.check(self) fails BadSetup {
+  claim if succeeds {
+    @sensors.size > 0 and @sensors[0].bands.size > 0 and every sensor in @sensors {
+      sensor.bands.size == @sensors[0].bands.size and every line in sensor.bands {
+        1 <= line.detectors.size <= u32.max_value() - sensor.first_column
+      }
+    }
+  }
+
   first = @sensors.first() else fail :no_sensors
   if first.bands.is_empty() { fail :no_bands }
 
@@ -52,6 +62,8 @@ pub fn Camera.check(self) fails BadSetup {
       if line.detectors.is_empty() or line.detectors.size != sensor.bands[0].detectors.size {
         fail :wrong_detector_count(LineId { sensor: index, band })
       }
+
+      if line.detectors.size > u32.max_value() - sensor.first_column { fail :too_wide(index) }
 
       if line.detectors.find_where(each => not each.is_usable()) is some(detector) {
         fail :bad_calibration(DetectorId { sensor: index, band, detector })

@@ -38,3 +38,12 @@ test "a nonsensical calibration is refused, unless its detector is dead" {
   camera.sensors[0].bands[1].detectors[2].is_dead = true
   expect camera.check() succeeds
 }
+
+test "the swath's width has to fit in 32 bits" {
+  var camera = camera_of([[3], [3]])
+  camera.sensors[1].first_column = u32.max_value() - 3
+  expect camera.check() succeeds
+
+  camera.sensors[1].first_column += 1
+  expect camera.check() fails :too_wide(1)
+}

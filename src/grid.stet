@@ -3,25 +3,33 @@
 
 pub type TileSize = u16 where it >= 1
 
+pub type CellCount = Int where 0 <= it <= 1 << 32
+
 // A tile's place, counted in tiles from the strip's top left.
-pub data Cell { column: Size, row: Size }
+pub data Cell { column: u32, row: u32 }
 
 pub type Grid {
   pub readonly size: TileSize,
   // For each column of cells, how many have been released from the top with none left out.
-  done: List<Size>,
+  done: List<CellCount>,
   // The cells that were released while one above them was still waiting.
   early: Set<Cell> = Set(),
 }
+  claim @done.size <= 1 << 32
 
-pub fn Grid.new(size: TileSize, width: Size) -> Grid {
+pub fn Grid.new(size: TileSize, width: u32) -> Grid {
   claim result.size == size and result.columns() * size >= width
   claim every cell: Cell { not result.is_released(cell) }
 
-  Grid { size, done: List.filled(width.ceil_div(size), 0) }
+  Grid { size, done: List.filled(Int(width).ceil_div(size), 0) }
 }
 
-pub fn Grid.columns(self) -> Size { @done.size }
+pub fn Grid.columns(self) -> CellCount { @done.size }
+
+// Returns the ground column and row of the cell's top left pixel.
+pub fn Grid.corner_of(self, cell: Cell) -> (Size, Size) {
+  (Int(cell.column) * @size, Int(cell.row) * @size)
+}
 
 pub fn Grid.is_released(self, cell: Cell) -> Bool {
   (cell.column < @done.size and cell.row < @done[cell.column]) or @early.has(cell)
@@ -35,12 +43,13 @@ pub fn Grid.release(edit self, cell: Cell) {
   }
 
   @early.add(cell)
-  while @early.has(Cell { ..cell, row: @done[cell.column] }) {
+  while u32.of(@done[cell.column]) is some(row) and @early.has(Cell { ..cell, row }) {
+    decreases (1 << 32) - @done[cell.column]
     invariant every other: Cell {
       @is_released(other) == (other == cell or (old self).is_released(other))
     }
 
-    _ = @early.swap_remove(Cell { ..cell, row: @done[cell.column] })
+    _ = @early.swap_remove(Cell { ..cell, row })
     @done[cell.column] += 1
   }
 }

@@ -21,9 +21,10 @@ pub type Line {
   pub readonly rows: Rows,
 }
   claim @calibration.mask.size == @rows.width
+  claim 1 <= @rows.width <= u32.max_value() - @left
 
 pub fn Line.new(left: u32, band: Band, max_gap: GapLimits) -> Line {
-  require band.detectors.size <= u32.max_value()
+  proved require 1 <= band.detectors.size <= u32.max_value() - left
 
   Line {
     left,

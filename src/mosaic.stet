@@ -45,7 +45,7 @@ pub spec fn is_best(quality: Quality, lines: [Line], x: Int, y: Int) -> Bool {
 
 // Returns the square of ground whose top left pixel is at (`left`, `top`).
 pub fn paint(lines: [Line], left: Size, top: Size, size: u16) -> Plane {
-  require left <= 1 << 40, top <= 1 << 40
+  require left <= 1 << 48, top <= 1 << 48
   claim result.pixels.size == size * size and result.mask.size == size * size
   claim every row in 0..size {
     every column in 0..size {

@@ -57,7 +57,7 @@ fn first_absent(held: [Row], start: Size) -> Size {
 }
 
 // Whether every ground row from `top` to `bottom` is held.
-fn has_all(held: [Row], top: Int, bottom: Int) -> Bool {
+fn has_all(held: [Row], top: Size, bottom: Size) -> Bool {
   require top <= bottom
   proved require is_in_order(held)
 
@@ -199,7 +199,7 @@ pub fn Rows.settled(self) -> Size {
 
 // Whether the ground rows from `top` to `bottom` are past changing. They can be while an earlier
 // row is still awaited, if they've all arrived.
-pub fn Rows.covers(self, top: Int, bottom: Int) -> Bool {
+pub fn Rows.covers(self, top: Size, bottom: Size) -> Bool {
   require top <= bottom
   claim result
     == (bottom <= @settled() or every y in top..bottom {

@@ -161,6 +161,8 @@ class Tiler {
         return "sensor " + to_string(problem.wrong_band_count) + " has the wrong number of bands";
       case tiler_BadSetup_wrong_detector_count:
         return line(problem.wrong_detector_count) + " has the wrong number of detectors";
+      case tiler_BadSetup_too_wide:
+        return "sensor " + to_string(problem.too_wide) + " is too far to the right";
       case tiler_BadSetup_bad_calibration:
         return line(problem.bad_calibration) + ", detector " +
                to_string(problem.bad_calibration.detector) + " has a bad gain or dark level";

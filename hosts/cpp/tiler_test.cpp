@@ -96,6 +96,7 @@ void test_bad_setups() {
   CHECK(complaint({}) == "the camera has no sensors");
   CHECK(complaint({{0, {}}}) == "the camera has no bands");
   CHECK(complaint({camera[0], {4, {}}}) == "sensor 1 has the wrong number of bands");
+  CHECK(complaint({{UINT32_MAX, camera[0].bands}}) == "sensor 0 is too far to the right");
 
   camera[0].bands[1].detectors[2].gain = NAN;
   CHECK(complaint(camera) == "sensor 0, band 1, detector 2 has a bad gain or dark level");
