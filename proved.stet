@@ -1,5 +1,7 @@
-// Rules about several calls. Nothing runs these functions: they're here for their claims.
+// Rules that aren't about any one call. Nothing runs these functions: they're here for their
+// claims.
 
+import ./src/grid { Cell, Grid }
 import ./src/rows { Row, Rows }
 
 // Nothing that arrives later changes a row that's covered, so no tile is released too early.
@@ -27,4 +29,11 @@ pub fn forgetting_is_harmless(take rows: Rows, floor: Int, y: Int) -> ProofOnly<
   before = copy rows
   rows.forget_before(floor)
   proof_only(rows.source(y) == before.source(y))
+}
+
+// The tiler's claims say that each cell is released once, and this that each pixel is in one cell.
+pub proof fn each_pixel_is_in_one_cell(grid: Grid, x: u32, y: u32, cell: Cell) {
+  (left, top) = (grid.corner_of(cell).0, grid.corner_of(cell).1)
+  claim (left <= x < left + grid.size and top <= y < top + grid.size)
+    == (cell.column == x / grid.size and cell.row == y / grid.size)
 }

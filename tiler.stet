@@ -5,9 +5,10 @@
 must not panic
 
 import ./src/camera { BadSetup, Camera }
+import ./src/coverage { is_held_up, is_ready }
 import ./src/grid { Cell, Grid, TileSize }
 import ./src/line { GapLimits, Line }
-import ./src/mosaic { Plane, is_best, paint }
+import ./src/mosaic { Plane, paint }
 import ./src/search { Search }
 import ./src/window { Window }
 
@@ -34,6 +35,10 @@ pub data Tile {
   planes: List<Plane>,
 }
 
+spec fn Tile.fills(self, cell: Cell, size: Int) -> Bool {
+  @size == size and @left == cell.column * size and @top == cell.row * size
+}
+
 // What became of a row that was accepted.
 pub type Placement =
   | stored
@@ -54,8 +59,8 @@ pub type Refusal =
   // row's number, and push it again.
   | too_far_ahead
 
-// This is so far past the last row that a line can have that no gap reaches it.
-const end_of_time = 1 << 40
+// A row number that's far past the end of the last cell, and of any gap.
+const end_of_time = 1 << 50
 
 // Row numbers have 32 bits.
 type Height = Int where 0 <= it <= 1 << 32
@@ -76,6 +81,14 @@ pub type Tiler {
     every line in lines { line.right() <= @width }
   }
   claim @width <= @grid.columns() * @grid.size
+
+  // Only taking a tile releases any ground.
+  claim every pub method except [next_tile] { identical(@grid, old @grid) }
+
+  // No tile is overlooked.
+  claim every cell: Cell {
+    if is_ready(@bands, @grid, @height, cell) { @search.has(cell) }
+  }
 
 export fn Tiler.new(camera: Camera, settings: Settings) -> Tiler fails BadSetup {
   tile_size = TileSize.of(settings.tile_size) else fail :zero_tile_size
@@ -111,6 +124,11 @@ export fn Tiler.push_row(
 ) -> Placement fails Refusal {
   claim if fails { identical(self, old self) }
 
+  // A row's place depends on its number alone, and not on which rows came before it.
+  claim if succeeds and result == :stored {
+    @bands[band][sensor].has_row(number - @first_row - @bands[band][sensor].delay, samples)
+  }
+
   lines = @bands.get(band) else fail :unknown_band
   line = lines.get(sensor) else fail :unknown_sensor
   if samples.size != line.rows.width { fail :wrong_width }
@@ -133,16 +151,10 @@ fn Tiler.store(edit self, sensor: Size, band: Size, y: u32, samples: [u16]) {
   proved require samples.size == @bands[band][sensor].rows.width
   proved require @bands[band][sensor].rows.is_awaiting(y)
 
-  size = @grid.size
-  edit line = @bands[band][sensor]
-  settled = line.rows.settled()
-  line.add(y, samples)
+  coverage.add_row(edit @bands[band][sensor], y, samples, @grid.size, edit @search)
 
-  // A row can settle the rows around it, complete its own cells, or show that the strip goes on.
-  @search.add_rows(settled / size, line.rows.settled() / size)
-  row = Int(y) / size
-  if line.rows.covers(row * size, (row + 1) * size) { @search.add_rows(row, row + 1) }
-  @search.add_rows(@height.ceil_div(size), row + 1)
+  // The row may also show that the strip goes on into more cells.
+  @search.add_rows(@height.ceil_div(@grid.size), Int(y) / @grid.size + 1)
   @height = max(@height, Int(y) + 1)
 }
 
@@ -155,19 +167,23 @@ export fn Tiler.give_up_before(edit self, number: u32) {
 
 // Ends the strip. Each row that hasn't come is lost, and all the remaining tiles become ready.
 export fn Tiler.finish(edit self) {
+  claim every cell: Cell { not is_held_up(@bands, @grid.size, cell) }
+
   @window.close_before(end_of_time)
   @give_up_late_rows()
 }
 
 fn Tiler.give_up_late_rows(edit self) {
+  claim every lines in @bands {
+    every line in lines {
+      line.rows.awaited >= @window.cutoff - @first_row - line.delay
+    }
+  }
+
   for edit lines in @bands {
     for edit line in lines {
       y = @window.cutoff - @first_row - line.delay
-      if y <= line.rows.awaited { continue }
-
-      settled = line.rows.settled()
-      line.give_up_before(y)
-      @search.add_rows(settled / @grid.size, line.rows.settled() / @grid.size)
+      coverage.give_up_before(edit line, y, @grid.size, edit @search)
     }
   }
 }
@@ -175,39 +191,57 @@ fn Tiler.give_up_late_rows(edit self) {
 // Returns a tile that's ready, if there is one. A tile doesn't wait for the ones before it, so they
 // may come in any order.
 export fn Tiler.next_tile(edit self) -> Tile? {
-  cell = try @find_ready_cell()
-  size = @grid.size
-  (left, top) = @grid.corner_of(cell)
-  planes = @bands.map(lines => paint(lines, left, top, size))
-
-  @grid.release(cell)
-  @forget_used_rows(left, left + size)
-  Tile { left, top, size, planes }
-}
-
-fn Tiler.find_ready_cell(edit self) -> Cell? {
-  loop {
-    cell = try @search.pop(@grid.columns(), @height.ceil_div(@grid.size))
-    if not @grid.is_released(cell) and @is_covered(cell) { return cell }
+  // There's a tile whenever one is covered, and taking it holds up no other.
+  claim (result is none)
+    == every cell: Cell { not is_ready(old @bands, old @grid, old @height, cell) }
+  claim every cell: Cell {
+    @grid.is_released(cell)
+      or is_ready(@bands, @grid, @height, cell)
+        == is_ready(old @bands, old @grid, old @height, cell)
   }
-}
 
-// A tile only waits for the lines that see it.
-fn Tiler.is_covered(self, cell: Cell) -> Bool {
-  size = @grid.size
-  (left, top) = @grid.corner_of(cell)
-  @bands.all(lines => {
-    lines.all(line => not line.overlaps(left, left + size) or line.rows.covers(top, top + size))
-  })
+  // The tile's cell was ready, and it's the only one that's released.
+  claim if result is none { identical(@grid, old @grid) }
+  claim if result is some(tile) {
+    any cell: Cell {
+      tile.fills(cell, @grid.size)
+        and is_ready(old @bands, old @grid, old @height, cell)
+        and every other: Cell {
+          @grid.is_released(other) == (other == cell or (old @grid).is_released(other))
+        }
+    }
+  }
+
+  // Each mask gives the best that any line has for that pixel.
+  claim if result is some(tile) {
+    tile.planes.size == (old @bands).size and every band, plane in tile.planes {
+      plane.has_true_mask((old @bands)[band], tile.left, tile.top, tile.size)
+    }
+  }
+
+  loop {
+    invariant every cell: Cell {
+      if is_ready(@bands, @grid, @height, cell) { @search.has(cell) }
+    }
+
+    cell = try @search.pop(@grid.columns(), @height.ceil_div(@grid.size))
+    if @grid.is_released(cell) or not coverage.is_covered(@bands, @grid, cell) { continue }
+
+    size = @grid.size
+    (left, top) = @grid.corner_of(cell)
+    planes = @bands.map(lines => paint(lines, left, top, size))
+
+    @grid.release(cell)
+    @forget_used_rows(left, left + size)
+    return Tile { left, top, size, planes }
+  }
 }
 
 // Frees the rows that no tile still needs, in the lines that see these ground columns.
 fn Tiler.forget_used_rows(edit self, left: Int, right: Int) {
   for edit lines in @bands {
     for edit line in lines {
-      if line.overlaps(left, right) {
-        line.forget_before(@grid.first_needed_row(line.left, line.right()))
-      }
+      if line.overlaps(left, right) { coverage.forget_used_rows(edit line, @grid) }
     }
   }
 }

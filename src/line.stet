@@ -39,6 +39,12 @@ pub fn Line.right(self) -> Int { @left + @rows.width }
 
 pub fn Line.overlaps(self, left: Int, right: Int) -> Bool { @left < right and left < @right() }
 
+// Whether ground row `y` is made from these samples.
+pub spec fn Line.has_row(self, y: Int, samples: [u16]) -> Bool {
+  samples.size == @rows.width
+    and any row in @rows.held { row.y == y and row.pixels == @calibration.correct(samples) }
+}
+
 // Corrects the samples, and keeps them as ground row `y`.
 pub fn Line.add(edit self, y: u32, samples: [u16]) {
   proved require samples.size == @rows.width and @rows.is_awaiting(y)

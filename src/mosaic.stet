@@ -37,21 +37,25 @@ spec fn better(a: Quality, b: Quality) -> Quality {
 }
 
 // Whether `quality` is the best that any line has for this ground pixel.
-pub spec fn is_best(quality: Quality, lines: [Line], x: Int, y: Int) -> Bool {
+spec fn is_best(quality: Quality, lines: [Line], x: Int, y: Int) -> Bool {
   opaque
   (every line in lines { Int(line.quality(x, y)) <= Int(quality) })
     and (quality == :missing or any line in lines { line.quality(x, y) == quality })
 }
 
+pub spec fn Plane.has_true_mask(self, lines: [Line], left: Int, top: Int, size: Int) -> Bool {
+  @pixels.size == size * size and @mask.size == size * size and every row in 0..size {
+    every column in 0..size {
+      @mask.get(row * size + column) is some(quality)
+        and is_best(quality, lines, left + column, top + row)
+    }
+  }
+}
+
 // Returns the square of ground whose top left pixel is at (`left`, `top`).
 pub fn paint(lines: [Line], left: Size, top: Size, size: u16) -> Plane {
   require left <= 1 << 48, top <= 1 << 48
-  claim result.pixels.size == size * size and result.mask.size == size * size
-  claim every row in 0..size {
-    every column in 0..size {
-      is_best(result.mask[row * size + column], lines, left + column, top + row)
-    }
-  }
+  claim result.has_true_mask(lines, left, top, size)
 
   spans = split_at_edges(lines, left, left + size)
   area = Int(size) * size

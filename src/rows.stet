@@ -131,6 +131,7 @@ pub fn Rows.add(edit self, take row: Row) {
   claim @held.size == old @held.size + 1 and @held.has(old row)
   claim every other in old @held { @held.has(other) }
   claim @awaited >= old @awaited
+  claim every kept in @held { kept.y == (old row).y or (old @held).has(kept) }
 
   @held.insert(count_before(@held, row.y), row)
   @awaited = first_absent(@held, @awaited)
@@ -199,18 +200,25 @@ pub fn Rows.settled(self) -> Size {
 
 // Whether the ground rows from `top` to `bottom` are past changing. They can be while an earlier
 // row is still awaited, if they've all arrived.
+pub spec fn Rows.are_final(self, top: Int, bottom: Int) -> Bool {
+  bottom <= @settled() or every y in top..bottom {
+    any row in @held { row.y == y }
+  }
+}
+
 pub fn Rows.covers(self, top: Size, bottom: Size) -> Bool {
   require top <= bottom
-  claim result
-    == (bottom <= @settled() or every y in top..bottom {
-      any row in @held { row.y == y }
-    })
+  claim result == @are_final(top, bottom)
 
   bottom <= @settled() or has_all(@held, top, bottom)
 }
 
 // Frees the rows that only ground rows before `y` need.
 pub fn Rows.forget_before(edit self, y: Int) {
+  claim @settled() == old @settled() and @awaited == old @awaited
+  claim every row in @held { (old @held).has(row) }
+  claim every row in old @held { row.y < y or @held.has(row) }
+
   // The last one before y stays, since it may be the top of a gap.
-  @held.remove_range(0, max(count_before(@held, y) - 1, 0))
+  @held.remove_range(0, max(count_before(@held, min(y, @awaited)) - 1, 0))
 }

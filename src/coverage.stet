@@ -1,0 +1,100 @@
+// When the lines have covered a cell, and the changes to a line that bear on it.
+
+import ./grid { Cell, Grid, TileSize }
+import ./line { Line }
+import ./search { Search }
+
+// Whether the line sees the cell, and has yet to cover it.
+pub spec fn holds_up(line: Line, size: Int, cell: Cell) -> Bool {
+  opaque
+  line.left < (cell.column + 1) * size
+    and cell.column * size < line.right()
+    and not line.rows.are_final(cell.row * size, (cell.row + 1) * size)
+}
+
+pub spec fn is_held_up(bands: [List<Line>], size: Int, cell: Cell) -> Bool {
+  any lines in bands {
+    any line in lines { holds_up(line, size, cell) }
+  }
+}
+
+pub spec fn is_ready(bands: [List<Line>], grid: Grid, height: Int, cell: Cell) -> Bool {
+  cell.column < grid.columns()
+    and cell.row * grid.size < height
+    and not grid.is_released(cell)
+    and not is_held_up(bands, grid.size, cell)
+}
+
+// A tile only waits for the lines that see it.
+pub fn is_covered(bands: [List<Line>], grid: Grid, cell: Cell) -> Bool {
+  claim result == not is_held_up(bands, grid.size, cell)
+
+  size = grid.size
+  (left, top) = grid.corner_of(cell)
+  bands.all(lines => {
+    lines.all(line => not line.overlaps(left, left + size) or line.rows.covers(top, top + size))
+  })
+}
+
+// Gives the line a row, and has the search look at each cell that this lets go.
+pub fn add_row(edit line: Line, y: u32, samples: [u16], size: TileSize, edit search: Search) {
+  proved require samples.size == line.rows.width and line.rows.is_awaiting(y)
+  claim line.right() == old line.right()
+  claim every cell: Cell {
+    if (old search).has(cell) { search.has(cell) }
+  }
+
+  claim every cell: Cell {
+    if holds_up(old line, size, cell) { holds_up(line, size, cell) or search.has(cell) }
+  }
+
+  settled = line.rows.settled()
+  line.add(y, samples)
+
+  // A row can settle the rows around it, or complete its own cells.
+  search.add_rows(settled / size, line.rows.settled() / size)
+  row = Int(y) / size
+  if line.rows.covers(row * size, (row + 1) * size) { search.add_rows(row, row + 1) }
+}
+
+// Gives up on the line's rows before `y`, and has the search look at each cell that this lets go.
+pub fn give_up_before(edit line: Line, y: Int, size: TileSize, edit search: Search) {
+  require y <= 1 << 56
+  claim line.right() == old line.right() and line.rows.awaited >= y
+  claim every cell: Cell {
+    if (old search).has(cell) { search.has(cell) }
+  }
+
+  claim every cell: Cell {
+    if holds_up(old line, size, cell) { holds_up(line, size, cell) or search.has(cell) }
+  }
+
+  if y <= line.rows.awaited { return }
+
+  settled = line.rows.settled()
+  line.give_up_before(y)
+  search.add_rows(settled / size, line.rows.settled() / size)
+}
+
+// Frees the line's rows that no tile still needs.
+pub fn forget_used_rows(edit line: Line, grid: Grid) {
+  proved require line.right() <= grid.columns() * grid.size
+  claim line.right() == old line.right()
+  claim every cell: Cell {
+    if not grid.is_released(cell) {
+      holds_up(line, grid.size, cell) == holds_up(old line, grid.size, cell)
+    }
+  }
+
+  // No pixel that's still to be released loses a row that it's made from.
+  claim every cell: Cell {
+    if line.overlaps(grid.corner_of(cell).0, grid.corner_of(cell).0 + grid.size)
+        and not grid.is_released(cell) {
+      every y in cell.row * grid.size..(cell.row + 1) * grid.size {
+        line.rows.source(y) == (old line).rows.source(y)
+      }
+    }
+  }
+
+  line.forget_before(grid.first_needed_row(line.left, line.right()))
+}
