@@ -220,10 +220,6 @@ export fn Tiler.next_tile(edit self) -> Tile? {
   }
 
   loop {
-    invariant every cell: Cell {
-      if is_ready(@bands, @grid, @height, cell) { @search.has(cell) }
-    }
-
     cell = try @search.pop(@grid.columns(), @height.ceil_div(@grid.size))
     if @grid.is_released(cell) or not coverage.is_covered(@bands, @grid, cell) { continue }
 

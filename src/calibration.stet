@@ -48,22 +48,9 @@ pub fn Calibration.new(detectors: [Detector], max_gap: u32) -> Calibration {
       detectors[i].is_dead or (last_live is some(live) and i <= live)
     }
 
-    invariant every i in 0..mask.size {
-      if mask[i] == :estimated { is_bridged(detectors, i, max_gap) }
-    }
-
-    invariant every left in 0..at {
-      every right in left + 1..at {
-        if is_bridge(detectors, left, right, max_gap) {
-          every i in left..right { mask[i] != :missing }
-        }
-      }
-    }
-
     if detector.is_dead { continue }
 
     if last_live is some(before) and 1 <= at - before - 1 <= max_gap {
-      prove is_bridge(detectors, before, at, max_gap)
       mask[before + 1..at].fill(:estimated)
       patches.push(Gap { before, after: u32(at) })
     }

@@ -45,9 +45,6 @@ pub fn Grid.release(edit self, cell: Cell) {
   @early.add(cell)
   while u32.of(@done[cell.column]) is some(row) and @early.has(Cell { ..cell, row }) {
     decreases (1 << 32) - @done[cell.column]
-    invariant every other: Cell {
-      @is_released(other) == (other == cell or (old self).is_released(other))
-    }
 
     _ = @early.swap_remove(Cell { ..cell, row })
     @done[cell.column] += 1

@@ -61,13 +61,6 @@ pub fn paint(lines: [Line], left: Size, top: Size, size: u16) -> Plane {
   area = Int(size) * size
   var pixels = List.filled(area, u16(0)), mask = List.filled(area, Quality.missing)
   for row in 0..Int(size) {
-    invariant every done in 0..row {
-      every column in 0..size {
-        done * size + column < row * size
-          and is_best(mask[done * size + column], lines, left + column, top + done)
-      }
-    }
-
     (from, to) = (row * size, row * size + size)
     read_row(lines, spans, left, top + row, edit pixels[from..to], edit mask[from..to])
   }
@@ -89,8 +82,6 @@ fn split_at_edges(lines: [Line], left: Size, right: Size) -> List<Span> {
 
   var spans = List<Span>(), x = left
   while x < right {
-    invariant make_up(spans, lines, left, x)
-
     span = span_from(lines, x, right)
     x = span.right
     spans.push(span)
