@@ -1,5 +1,7 @@
 // Returns rows that are one pixel wide, where each pixel is 100 more than its ground row.
 fn rows_of(ys: [u32], max_gap: u32) -> Rows {
+  require Set.of(ys).size == ys.size
+
   var rows = Rows(1, max_gap)
   for y in ys { rows.add(Row { y, pixels: [u16(100 + y)] }) }
   rows
