@@ -1,2 +1,82 @@
 # Satellite Strip Tiler
-A library, for a ground station in C++, that turns a scanning camera's numbered rows into square tiles.
+A library for a ground station in C++. Push it the numbered rows of a scanning camera, and it corrects each detector's gain, lines up the colors, blends the overlapping sensors, and patches dead columns and lost rows. It gives back each square tile as soon as every band has covered it, with a mask that says whether each pixel is measured, estimated or missing.
+
+## Build it and try the demo
+```sh
+stet build tiler.stet --lib c -o dist/c   # To ship it, write `release` in place of `build`.
+c++ -std=c++17 -O2 -Idist/c hosts/cpp/ground_station.cpp dist/c/libtiler.a -pthread -o dist/ground_station
+dist/ground_station dist
+```
+The demo flies a made-up camera over farmland, with dead detectors and a bad radio link. It lists the tiles as they come, and writes dist/strip.ppm and dist/mask.ppm. `test/hosts.sh` builds and runs the C++ tests.
+
+## Use it
+Include hosts/cpp/tiler.hpp, which wraps the C interface in dist/c/tiler.h, and link with libtiler.a.
+```cpp
+#include <cstdio>
+#include "tiler.hpp"
+
+int main() {
+  // One sensor at ground column 0, with four detectors. Its second band is 3 rows behind its first.
+  std::vector<strip::Detector> detectors(4, {/*gain*/ 2.0f, /*dark*/ 10.0f, /*is_dead*/ false});
+  detectors[1].is_dead = true;
+  strip::Camera camera{{/*first_column*/ 0, {{/*delay*/ 0, detectors}, {/*delay*/ 3, detectors}}}};
+
+  strip::Settings settings{};
+  settings.tile_size = 4;
+  settings.max_gap = {/*columns*/ 2, /*rows*/ 2};
+  settings.max_lateness = 8;
+  settings.max_skip = 100;
+  strip::Tiler tiler(camera, settings);
+
+  auto take_tiles = [&] {
+    while (auto tile = tiler.next_tile()) {
+      bool estimated = tile->quality(/*band*/ 1, /*x*/ 1, /*y*/ 0) == strip::Quality::estimated;
+      std::printf("row %d: %d%s\n", int(tile->top()), tile->pixel(1, 1, 0), estimated ? "?" : "");
+    }
+  };
+
+  for (uint32_t number = 0; number < 8; number++) {
+    for (int band = 0; band < 2; band++) {
+      auto status = tiler.push_row(/*sensor*/ 0, band, number, {60, 0, 80, 90});
+      if (status != strip::RowStatus::stored && status != strip::RowStatus::before_strip) {
+        std::printf("row %u was refused\n", number);
+      }
+      take_tiles();  // Prints "row 0: 120?" at row 6.
+    }
+  }
+
+  tiler.finish();
+  take_tiles();  // Prints "row 4: 120?".
+}
+```
+A *line* is one band of one sensor. Its row `number` shows ground row `number - first_row - delay`, and its detector `i` ground column `first_column + i`. A pixel is `(sample - dark) * gain`, in 16 bits.
+
+| Setting | What it means |
+|-|-|
+| `tile_size` | A tile's side, in pixels |
+| `first_row` | The number of the row in which a line with no delay sees the strip's first ground row |
+| `max_gap.columns`, `max_gap.rows` | The longest runs of dead detectors and of lost rows that are filled in |
+| `max_lateness` | How far a row's number may be behind the highest so far, on any line, before the row counts as lost |
+| `max_skip` | How many numbers may be skipped at once. A row that's further ahead is refused as `too_far_ahead` |
+
+- **Take the tiles as you go.** They may come in any order, and taking them is what frees the rows. The tiler then holds about `tile_size + max_lateness + max_gap.rows` rows of each line, plus the spread of the delays. Running out of memory aborts the process.
+- **If the radio goes quiet,** `give_up_before(number)` counts the rows before that as lost. After an outage that's longer than `max_skip`, call it with the first new row's number, and push that row again.
+- **Check your packets' checksums.** A corrupt row number that's within `max_skip` is believed.
+- **One tiler does one strip, on one thread at a time.** `width()` and `height()` say where to crop the last tiles.
+
+On one core of a Xeon, a pass of 3 sensors × 4 bands × 5,120 detectors × 40,000 rows takes about 5 s and 100 MB, in tiles of 256. That's some 450 million samples a second.
+
+## What's proved
+- No call panics, whatever the rows and settings.
+- Each ground pixel lies in exactly one tile, and no tile is given twice. `next_tile` gives one exactly when there's one left that all the lines which see it have covered, and `finish` makes every tile covered.
+- A row that arrives later can't change the rows that a line has covered.
+- A row is stored at the ground row that its own number gives, and storing it moves no other. A refused row changes nothing.
+- A run of dead detectors or lost rows is filled in exactly when it's within its limit and has good data on both sides.
+- A tile's mask says measured exactly where a live detector's row arrived. Otherwise it says estimated exactly where some sensor's gap was filled, and missing elsewhere.
+
+## What's only tested
+- The pixels' values: gains, estimates and blending, including that a measurement is never blended with an estimate.
+- Which rows are refused, when a row counts as lost, and that the camera and the settings reach each line as they were given.
+- The strip's width and height, that rows are freed, that each call ends, and the C++ wrapper.
+
+The tests compare hundreds of random cameras and bad links with a slow model, for every answer, every pixel and the moment when each tile comes. The C++ tests check every pixel of the full-size pass above.

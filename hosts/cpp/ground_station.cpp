@@ -1,5 +1,5 @@
-// A small ground station. It flies a made-up camera over farmland, sends the rows through a bad radio
-// link, and pastes the tiles into two pictures: the strip, and a map of what was estimated or missing.
+// A small ground station. It flies a made-up camera over farmland, sends the rows through a bad
+// radio link, and pastes the tiles into two pictures: the strip, and a map of its masks.
 #include <algorithm>
 #include <cmath>
 #include <cstdio>
@@ -89,7 +89,8 @@ std::vector<Packet> downlink(const Camera &camera, std::mt19937 &random) {
 
 // Pastes the tiles into a PPM file. `shade` gives one color of one of a tile's pixels.
 template <typename Shade>
-void save(const std::string &path, const Tiler &tiler, const std::vector<Tile> &tiles, Shade shade) {
+void save(const std::string &path, const Tiler &tiler, const std::vector<Tile> &tiles,
+          Shade shade) {
   int64_t width = tiler.width(), height = tiler.height();
   std::string bytes(width * height * 3, 0);
   for (const Tile &tile : tiles) {

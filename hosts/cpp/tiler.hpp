@@ -1,5 +1,5 @@
-// The tiler for C++17. These classes free what the C interface in tiler.h returns, and have no rules
-// of their own. That header documents each call, setting and status.
+// The tiler for C++17. These classes free what the C interface in tiler.h returns, and have no
+// rules of their own. That header documents each call, setting and status.
 #pragma once
 
 #include <cstdint>
