@@ -13,13 +13,14 @@
 5. A tile comes out as soon as every band has covered it, and never while a row that could change it may still be accepted.
 6. An estimate never dilutes a real measurement from an overlapping sensor.
 7. A row that is malformed, repeated, too late or too far ahead is refused, changes nothing, and doesn't stop the station.
+8. A live detector's pixel is within 0.52 of `(sample - dark) * gain`, once that's clipped to 0 to 65,535.
 
 ## Other rules
 - Estimates lie on a straight line between the good pixels on both sides. So a gap at a sensor's edge, or at the strip's start or end, stays missing.
 - A gap that's over its limit is left missing as a whole.
 - Dead columns are patched first, so a pixel where one crosses a filled row is estimated too.
 - In an overlap, each sensor's weight is its detector's distance from its own nearer end, counting from 1.
-- Values are rounded to the nearest, with halves going up. A missing pixel is 0.
+- Values are rounded to the nearest, with halves going up. But gains are applied in 32-bit floats, so a product that's within 0.02 of a half may go either way. A missing pixel is 0.
 - Tiles are always whole squares, on a grid that starts at ground column 0 and row 0. What hangs over the strip, or lies between sensors, is missing.
 - The strip ends at the last ground row that any line has seen, so the delayed bands are missing from its last rows.
 - A long outage inside the strip still gives its tiles, all missing, once a later row has come.

@@ -8,6 +8,38 @@ test "each detector gets its own gain and dark level" {
   expect Calibration(detectors, 0).correct([100, 100, 100]) == [200, 70, 46]
 }
 
+test "a realistic gain and dark level are used in full" {
+  detectors = [
+    Detector { gain: 1.03 },
+    Detector { gain: 0.9871, dark: 101.3 },
+    Detector { gain: 1.0001, dark: -0.4 },
+  ]
+
+  expect Calibration(detectors, 0).correct([1000, 40_000, 62_000]) == [1030, 39_384, 62_007]
+}
+
+// Expects the bound in NOTES.md to hold, for every sample that the detector could give.
+fn expect_accurate(detector: Detector) {
+  samples = List.filled_by(65_536, sample => u16(sample))
+  row = Calibration(List.filled(samples.size, detector), 0).correct(samples)
+  for sample, pixel in row {
+    exact = (F64(sample) - F64(detector.dark)) * F64(detector.gain)
+    expect (F64(pixel) - exact.clamp(0.0, 65_535.0)).abs() <= 0.52
+  }
+}
+
+test "every sample is corrected to within 0.52, with a realistic calibration" {
+  expect_accurate(Detector { gain: each(0.8137, 1.03, 15.97), dark: each(0.0, 101.3, -7.77) })
+}
+
+test "every sample is corrected to within 0.52, with the most extreme calibration that's allowed" {
+  (least, most) = (F32.from_bits(1), F32.max_value())
+  expect_accurate(Detector {
+    gain: each(least, 1e-34, 1e7, most),
+    dark: each(-most, -least, 30_000.002, most),
+  })
+}
+
 test "a pixel is clipped at black and at white" {
   detectors = [Detector { dark: 50.0 }, Detector { gain: 2.0 }, Detector { gain: F32.max_value() }]
   expect Calibration(detectors, 0).correct([10, 40_000, 65_535]) == [0, 65_535, 65_535]

@@ -69,11 +69,13 @@ fn mean(parts: [(Int, Int)]) -> Int {
   (2 * parts.sum(part => part.0 * part.1) + weight) / (2 * weight)
 }
 
-// The tests' gains and dark levels are in quarters, so this is exact in sixteenths.
+// This is exact for gains and dark levels in quarters, and good to about 16 digits for the others.
+fn product(detector: Detector, sample: u16) -> F64 {
+  (F64(sample) - F64(detector.dark)) * F64(detector.gain)
+}
+
 fn corrected(detector: Detector, sample: u16) -> Int {
-  gain = (detector.gain * 4.0).to_int() else never
-  dark = (detector.dark * 4.0).to_int() else never
-  ((4 * Int(sample) - dark) * gain + 8).floor_div(16).clamp(0, 65_535)
+  (product(detector, sample) + 0.5).floor().to_int_clamped(0, 65_535)
 }
 
 fn Model.in_row(self, detectors: [Detector], samples: [u16], at: Int) -> (Int, Quality) {
@@ -157,18 +159,36 @@ fn Model.covered_corners(self) -> List<(Int, Int)> {
   corners
 }
 
+// With gains and dark levels in quarters, the tiler's floats are exact and halves are common.
+type Calibrations = in_quarters | realistic
+
+fn random_detector(edit rng: random.Rng, calibrations: Calibrations) -> Detector {
+  (gain, dark) = match calibrations {
+    :in_quarters => (F32(1 + rng.below(8)) / 4.0, F32(rng.below(400)) / 4.0)
+    :realistic => (F32(0.7 + 0.7 * rng.float()), F32(220.0 * rng.float() - 20.0))
+  }
+
+  Detector { gain, dark, is_dead: rng.below(4) == 0 }
+}
+
+// A realistic product that's within 0.02 of a half may be rounded either way, so it's drawn again,
+// and each pixel has just one right answer. calibration.tests tries those samples too.
+fn random_sample(edit rng: random.Rng, detector: Detector, calibrations: Calibrations) -> u16 {
+  loop {
+    sample = u16(rng.below(50_000))
+    exact = product(detector, sample)
+    if calibrations == :in_quarters or (exact - exact.floor() - 0.5).abs() > 0.02 { return sample }
+  }
+}
+
 // The sensors may overlap three deep, lie inside one another, or leave ground between them.
-fn random_camera(edit rng: random.Rng) -> Camera {
+fn random_camera(edit rng: random.Rng, calibrations: Calibrations) -> Camera {
   band_count = 1 + rng.below(2)
   sensors = List.filled_by(1 + rng.below(3), _ => {
     width = 1 + rng.below(8)
     bands = List.filled_by(band_count, _ => Band {
       delay: u32(rng.below(5)),
-      detectors: List.filled_by(width, _ => Detector {
-        gain: F32(1 + rng.below(8)) / 4.0,
-        dark: F32(rng.below(400)) / 4.0,
-        is_dead: rng.below(4) == 0,
-      }),
+      detectors: List.filled_by(width, _ => random_detector(edit rng, calibrations)),
     })
 
     Sensor { first_column: u32(rng.below(7)), bands }
@@ -212,15 +232,16 @@ fn take_tiles(edit tiler: Tiler, model: Model, edit tiles: List<Tile>) {
   expect tiles.map(tile => (tile.left, tile.top)).sorted() == model.covered_corners()
 }
 
-fn check_pass(seed: Int) {
+fn check_pass(seed: Int, calibrations: Calibrations) {
   var rng = random.new(seed)
-  camera = random_camera(edit rng)
+  camera = random_camera(edit rng, calibrations)
   settings = random_settings(edit rng)
   var tiler = Tiler(camera, settings), model = Model { camera, settings }, tiles = List<Tile>()
   pushes_per_poll = [1, 1, 7][rng.below(3)]
 
   for (sensor, band, number) in random_arrivals(edit rng, camera) {
-    samples = camera.sensors[sensor].bands[band].detectors.map(_ => u16(rng.below(50_000)))
+    detectors = camera.sensors[sensor].bands[band].detectors
+    samples = detectors.map(detector => random_sample(edit rng, detector, calibrations))
     answer = Answer.accepted(tiler.push_row(sensor, band, u32(number), samples)) catch e {
       Answer.refused(e)
     }
@@ -261,9 +282,12 @@ fn check_pass(seed: Int) {
   }
 }
 
-test "the tiler agrees with the model on a generated pass" (seed: u32) { check_pass(seed) }
+test "the tiler agrees with the model on a generated pass" (seed: u32) {
+  check_pass(seed, each(Calibrations.all))
+}
 
-test "the tiler agrees with the model on 500 fixed passes" {
+test "the tiler agrees with the model on 500 fixed passes of each kind" {
   set_time_limit(120s)
-  for seed in 0..500 { check_pass(seed) }
+  calibrations = each(Calibrations.all)
+  for seed in 0..500 { check_pass(seed, calibrations) }
 }

@@ -1,7 +1,9 @@
 // Tests that each call, value and status gets across between C++ and the library.
 #include "tiler.hpp"
 
+#include <algorithm>
 #include <cmath>
+#include <random>
 
 #include "check.hpp"
 
@@ -57,6 +59,33 @@ void test_a_damaged_tile() {
   CHECK(tile->pixel(1, 3, 0) == 0 && tile->quality(1, 3, 0) == Quality::missing);
 }
 
+// The built library corrects a row in vectors, so this one's width is odd, to leave some over.
+void test_realistic_gains() {
+  constexpr int size = 1001;
+  std::mt19937 rng(1);
+  std::uniform_real_distribution<float> gain(0.7f, 1.4f), dark(-20.0f, 200.0f);
+  std::vector<Detector> detectors;
+  for (int x = 0; x < size; x++) detectors.push_back({gain(rng), dark(rng), false});
+
+  Settings settings = small_settings();
+  settings.tile_size = size;
+  Tiler tiler({{0, {{0, detectors}}}}, settings);
+  std::vector<std::vector<uint16_t>> rows(size, std::vector<uint16_t>(size));
+  for (int y = 0; y < size; y++) {
+    for (uint16_t &sample : rows[y]) sample = uint16_t(rng());
+    CHECK(tiler.push_row(0, 0, settings.first_row + y, rows[y]) == RowStatus::stored);
+  }
+
+  std::optional<Tile> tile = tiler.next_tile();
+  CHECK(tile);
+  for (int y = 0; y < size; y++) {
+    for (int x = 0; x < size; x++) {
+      double exact = (rows[y][x] - double(detectors[x].dark)) * detectors[x].gain;
+      CHECK(std::abs(tile->pixel(0, x, y) - std::clamp(exact, 0.0, 65535.0)) <= 0.52);
+    }
+  }
+}
+
 void test_refused_rows() {
   Tiler tiler(small_camera(), small_settings());
   std::vector<uint16_t> row(4, 1);
@@ -109,6 +138,7 @@ void test_bad_setups() {
 
 int main() {
   test_a_damaged_tile();
+  test_realistic_gains();
   test_refused_rows();
   test_bad_setups();
   std::puts("tiler_test: passed");
