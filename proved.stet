@@ -2,6 +2,7 @@
 // claims.
 
 import ./src/grid { Cell, Grid }
+import ./src/recording { corrected }
 import ./src/rows { Row, Rows }
 
 // Nothing that arrives later changes a row that's covered, so no tile is released too early.
@@ -36,4 +37,17 @@ pub proof fn each_pixel_is_in_one_cell(grid: Grid, x: u32, y: u32, cell: Cell) {
   (left, top) = (grid.corner_of(cell).0, grid.corner_of(cell).1)
   claim (left <= x < left + grid.size and top <= y < top + grid.size)
     == (cell.column == x / grid.size and cell.row == y / grid.size)
+}
+
+// The tiler's 32-bit floats add at most 0.02 to the 0.5 that rounding to a whole number costs.
+pub proof fn gains_are_accurate(sample: u16, gain: F32, dark: F32) {
+  require 0.0 < gain <= 1e6, dark.abs() <= 1e6
+
+  // An F32 holds any 16-bit sample exactly.
+  exact = (F64(F32(sample)) - F64(dark)) * F64(gain)
+  claim (F64(corrected(sample, gain, dark)) - exact.clamp(0.0, 65_535.0)).abs() <= 0.52
+
+  level = F32(sample) - dark
+  prove if level >= 0.0 { (F64(level * gain) - exact).abs() <= exact * 2e-7 + 2e-3 }
+  prove if level < 0.0 { exact <= 1e-3 and level * gain <= 0.0 }
 }

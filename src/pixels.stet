@@ -1,5 +1,7 @@
 // What a pixel's mask can say, and how a pixel is estimated from its neighbors.
 
+import ./recording { on_line }
+
 // Where a pixel's value came from. The cases go from worst to best, and blending relies on that.
 pub type Quality =
   // Nothing is known, and the value is 0.
@@ -19,6 +21,7 @@ pub fn Gap.size(self) -> Int { Int(@after) - @before - 1 }
 pub fn Gap.interpolate(self, at: Int, first: u16, last: u16) -> u16 {
   require @before <= at <= @after
   claim min(first, last) <= result <= max(first, last)
+  claim result == on_line(@before, @after, at, first, last)
 
   span = Int(@after) - @before
   u16((first * (@after - at) + last * (at - @before) + span / 2) / span)

@@ -1,0 +1,101 @@
+// What each pixel should be, worked out from the raw samples. Only claims use this, and it shares
+// no function with the code that they judge, so one slip can't change both.
+
+import ./camera { Detector }
+import ./pixels { Quality }
+
+// The nearest good columns, or rows, on either side of a bad one.
+pub spec data Neighbors { before: Int, after: Int }
+
+// Returns the neighbors that the position `at` is estimated from. There are none if the run of bad
+// positions is longer than `limit`, or has nothing good on one side.
+pub spec fn neighbors_of(at: Int, good: [Int], limit: Int) -> Neighbors? {
+  opaque
+
+  claim if result is some(near) {
+    near.before < at < near.after
+      and near.after - near.before - 1 <= limit
+      and good.has(near.before)
+      and good.has(near.after)
+      and every other in good { other == at or not near.before < other < near.after }
+  }
+
+  claim if result is none {
+    every before in good {
+      every after in good {
+        if before < at < after { after - before - 1 > limit }
+      }
+    }
+  }
+
+  before = try last_good(good, at - limit, at)
+  after = try first_good(good, at + 1, at + 1 + limit)
+  if after - before - 1 <= limit { Neighbors { before, after } } else { none }
+}
+
+spec fn first_good(good: [Int], from: Int, to: Int) -> Int? {
+  claim if result is some(first) { from <= first < to and good.has(first) }
+  claim every other in good {
+    if from <= other < to { result is some(first) and first <= other }
+  }
+
+  decreases to - from
+
+  if from >= to { none } else if good.has(from) { from } else { first_good(good, from + 1, to) }
+}
+
+spec fn last_good(good: [Int], from: Int, to: Int) -> Int? {
+  claim if result is some(last) { from <= last < to and good.has(last) }
+  claim every other in good {
+    if from <= other < to { result is some(last) and other <= last }
+  }
+
+  decreases to - from
+
+  if from >= to { none } else if good.has(to - 1) { to - 1 } else { last_good(good, from, to - 1) }
+}
+
+// Returns the value at `at` on the straight line from `first` to `last`, with halves rounded up.
+pub spec fn on_line(before: Int, after: Int, at: Int, first: Int, last: Int) -> Int {
+  opaque
+  if before >= after { return 0 }
+  (2 * (first * (after - at) + last * (at - before)) + after - before) / (2 * (after - before))
+}
+
+// Applies a live detector's calibration. proved.stet says how close this is to the exact product.
+pub spec fn corrected(sample: u16, gain: F32, dark: F32) -> Int {
+  ((F32(sample) - dark) * gain + 0.5).to_int_clamped(0, 65_535)
+}
+
+pub spec fn live_columns(detectors: [Detector]) -> [Int] {
+  opaque
+
+  claim every at in result { 0 <= at < detectors.size and not detectors[at].is_dead }
+  claim every at, detector in detectors { detector.is_dead or result.has(at) }
+
+  range_list(0, detectors.size).filter(at => not detectors[at].is_dead)
+}
+
+spec fn measurement(samples: [u16], detectors: [Detector], at: Int) -> Int {
+  detector = detectors.get(at) else return 0
+  corrected(samples.get(at) else 0, detector.gain, detector.dark)
+}
+
+// Returns the quality of detector `at`'s pixel, in a row that arrived.
+pub spec fn quality_in_row(detectors: [Detector], max_gap: Int, at: Int) -> Quality {
+  detector = detectors.get(at) else return :missing
+  if not detector.is_dead { return :measured }
+  if neighbors_of(at, live_columns(detectors), max_gap) is none { :missing } else { :estimated }
+}
+
+// Returns detector `at`'s pixel, in a row that arrived with these samples.
+pub spec fn pixel_in_row(samples: [u16], detectors: [Detector], max_gap: Int, at: Int) -> Int {
+  opaque
+  detector = detectors.get(at) else return 0
+  if not detector.is_dead { return measurement(samples, detectors, at) }
+
+  near = neighbors_of(at, live_columns(detectors), max_gap) else return 0
+  first = measurement(samples, detectors, near.before)
+  last = measurement(samples, detectors, near.after)
+  on_line(near.before, near.after, at, first, last)
+}
