@@ -3,6 +3,7 @@
 import ./calibration { Calibration }
 import ./camera { Band }
 import ./pixels { Quality }
+import ./recording { Recording, pixel_in_row }
 import ./rows { Row, Rows }
 
 // The largest gaps that are filled in. A larger one is left missing, all of it.
@@ -19,9 +20,29 @@ pub type Line {
   pub readonly delay: u32,
   calibration: Calibration,
   pub readonly rows: Rows,
+  pub readonly recording: ProofOnly<Recording>,
 }
   claim @calibration.mask.size == @rows.width
   claim 1 <= @rows.width <= u32.max_value() - @left
+
+  // The line works from the recording's detectors and limits.
+  claim @left == @recording.left and identical(@calibration.detectors, @recording.detectors)
+  claim @calibration.max_gap == @recording.max_gap.columns
+    and @rows.max_gap == @recording.max_gap.rows
+
+  // It holds the recording's rows, corrected and each in its place, apart from those it has freed.
+  claim every row in @rows.held { is_made_from(row, @recording) }
+  claim every y: Int {
+    if @recording.rows.has(y) {
+      0 <= y < @rows.kept_from or any row in @rows.held { row.y == y }
+    }
+  }
+
+spec fn is_made_from(row: Row, recording: Recording) -> Bool {
+  recording.rows.get(row.y) is some(samples) and every at, pixel in row.pixels {
+    pixel == pixel_in_row(samples, recording.detectors, recording.max_gap.columns, at)
+  }
+}
 
 pub fn Line.new(left: u32, band: Band, max_gap: GapLimits) -> Line {
   proved require 1 <= band.detectors.size <= u32.max_value() - left
@@ -31,6 +52,7 @@ pub fn Line.new(left: u32, band: Band, max_gap: GapLimits) -> Line {
     delay: band.delay,
     calibration: Calibration(band.detectors, max_gap.columns),
     rows: Rows(band.detectors.size, max_gap.rows),
+    recording: proof_only(Recording { left, detectors: band.detectors, max_gap, rows: SpecMap() }),
   }
 }
 
@@ -48,8 +70,10 @@ pub spec fn Line.has_row(self, y: Int, samples: [u16]) -> Bool {
 // Corrects the samples, and keeps them as ground row `y`.
 pub fn Line.add(edit self, y: u32, samples: [u16]) {
   proved require samples.size == @rows.width and @rows.is_awaiting(y)
+  claim identical(@recording, (old @recording).with_row(y, samples))
 
   @rows.add(Row { y, pixels: @calibration.correct(samples) })
+  @recording = proof_only(@recording.with_row(y, samples))
 }
 
 pub fn Line.give_up_before(edit self, y: Size) { @rows.give_up_before(y) }
@@ -70,6 +94,11 @@ pub spec fn Line.quality(self, x: Int, y: Int) -> Quality {
 pub fn Line.read(self, x: Size, y: Int, edit pixels: [u16], edit mask: [Quality]) {
   require mask.size == pixels.size, @left <= x, x + pixels.size <= @right()
   claim every at, quality in mask { quality == @quality(x + at, y) }
+  claim if y >= @rows.kept_from {
+    every at, pixel in pixels {
+      pixel == @recording.pixel(x + at, y) and mask[at] == @recording.quality(x + at, y)
+    }
+  }
 
   from = x - @left
   to = from + pixels.size

@@ -2,7 +2,47 @@
 // no function with the code that they judge, so one slip can't change both.
 
 import ./camera { Detector }
+import ./line { GapLimits }
 import ./pixels { Quality }
+
+// Everything that one line has been told, none of which is ever forgotten.
+pub spec data Recording {
+  // The ground column of the first detector.
+  left: u32,
+  detectors: List<Detector>,
+  max_gap: GapLimits,
+  // The samples that were accepted for each ground row.
+  rows: SpecMap<Int, List<u16>>,
+}
+
+pub spec fn Recording.with_row(self, y: u32, samples: [u16]) -> Recording {
+  Recording { ..self, rows: @rows.with_entry(y, samples) }
+}
+
+// A pixel is only measured if its row arrived and its detector is alive.
+pub spec fn Recording.quality(self, x: Int, y: Int) -> Quality {
+  opaque
+
+  claim @left <= x < @left + @detectors.size or result == :missing
+
+  column = quality_in_row(@detectors, @max_gap.columns, x - @left)
+  if column == :missing or @rows.has(y) { return column }
+  if neighbors_of(y, @rows.keys(), @max_gap.rows) is none { :missing } else { :estimated }
+}
+
+pub spec fn Recording.pixel(self, x: Int, y: Int) -> Int {
+  opaque
+  if @rows.has(y) { return @received_pixel(x, y) }
+
+  near = neighbors_of(y, @rows.keys(), @max_gap.rows) else return 0
+  (first, last) = (@received_pixel(x, near.before), @received_pixel(x, near.after))
+  on_line(near.before, near.after, y, first, last)
+}
+
+pub spec fn Recording.received_pixel(self, x: Int, y: Int) -> Int {
+  samples = @rows.get(y) else return 0
+  pixel_in_row(samples, @detectors, @max_gap.columns, x - @left)
+}
 
 // The nearest good columns, or rows, on either side of a bad one.
 pub spec data Neighbors { before: Int, after: Int }

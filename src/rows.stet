@@ -16,9 +16,15 @@ pub type Rows {
   pub readonly held: List<Row> = [],
   // Each row before this one has either arrived or been given up on.
   pub readonly awaited: Size = 0,
+  // Only rows before this one have been freed.
+  pub readonly kept_from: ProofOnly<Int> = proof_only(0),
 }
   claim is_in_order(@held)
   claim every row in @held { row.pixels.size == @width and row.y != @awaited }
+
+  // No gap reaches back to a freed row.
+  claim @kept_from == 0 or (@kept_from < @awaited and any row in @held { row.y == @kept_from })
+  claim every row in @held { row.y >= @kept_from }
 
 spec fn is_in_order(held: [Row]) -> Bool {
   every j in 0..held.size {
@@ -130,7 +136,7 @@ pub fn Rows.add(edit self, take row: Row) {
   // The row goes in its own place, and every other row stays in its.
   claim @held.size == old @held.size + 1 and @held.has(old row)
   claim every other in old @held { @held.has(other) }
-  claim @awaited >= old @awaited
+  claim @awaited >= old @awaited and @kept_from == old @kept_from
   claim every kept in @held { kept.y == (old row).y or (old @held).has(kept) }
 
   @held.insert(count_before(@held, row.y), row)
@@ -217,8 +223,11 @@ pub fn Rows.covers(self, top: Size, bottom: Size) -> Bool {
 pub fn Rows.forget_before(edit self, y: Int) {
   claim @settled() == old @settled() and @awaited == old @awaited
   claim every row in @held { (old @held).has(row) }
-  claim every row in old @held { row.y < y or @held.has(row) }
+  claim every row in old @held { row.y < @kept_from or @held.has(row) }
+  claim old @kept_from <= @kept_from <= max(old @kept_from, y)
 
   // The last one before y stays, since it may be the top of a gap.
-  @held.remove_range(0, max(count_before(@held, min(y, @awaited)) - 1, 0))
+  freed = max(count_before(@held, min(y, @awaited)) - 1, 0)
+  @kept_from = proof_only(if freed > 0 { Int(@held[freed].y) } else { @kept_from })
+  @held.remove_range(0, freed)
 }
