@@ -85,12 +85,51 @@ pub type Tiler {
   // Only taking a tile releases any ground.
   claim every pub method except [next_tile] { identical(@grid, old @grid) }
 
+  // The settings and the lines' delays never change, and only a push adds to a recording.
+  claim every method { @has_same_setup(old self) }
+  claim every method except [push_row, store] {
+    every band, lines in @bands {
+      every sensor, line in lines {
+        identical(line.recording, (old @bands)[band][sensor].recording)
+      }
+    }
+  }
+
   // No tile is overlooked.
   claim every cell: Cell {
     if is_ready(@bands, @grid, @height, cell) { @search.has(cell) }
   }
 
+spec fn Tiler.has_same_setup(self, other: Tiler) -> Bool {
+  @grid.size == other.grid.size
+    and @first_row == other.first_row
+    and @window.max_lateness == other.window.max_lateness
+    and @window.max_skip == other.window.max_skip
+    and @bands.size == other.bands.size
+    and every band, lines in @bands {
+      lines.size == other.bands[band].size
+        and every sensor, line in lines { line.delay == other.bands[band][sensor].delay }
+    }
+}
+
 export fn Tiler.new(camera: Camera, settings: Settings) -> Tiler fails BadSetup {
+  // The settings and the camera reach each line as they were given.
+  claim if succeeds {
+    result.grid.size == settings.tile_size
+      and result.first_row == settings.first_row
+      and result.window.max_lateness == settings.max_lateness
+      and result.window.max_skip == settings.max_skip
+  }
+
+  claim if succeeds {
+    every index, sensor in camera.sensors {
+      result.bands.size == sensor.bands.size and every band, lines in result.bands {
+        lines.size == camera.sensors.size
+          and lines[index].is_new(sensor.first_column, sensor.bands[band], settings.max_gap)
+      }
+    }
+  }
+
   tile_size = TileSize.of(settings.tile_size) else fail :zero_tile_size
   camera.check()
 
@@ -127,6 +166,18 @@ export fn Tiler.push_row(
   // A row's place depends on its number alone, and not on which rows came before it.
   claim if succeeds and result == :stored {
     @bands[band][sensor].has_row(number - @first_row - @bands[band][sensor].delay, samples)
+  }
+
+  // That line records it there, and no other recording changes.
+  claim every b, lines in @bands {
+    every s, line in lines {
+      before = (old @bands)[b][s].recording
+      if succeeds and result == :stored and b == band and s == sensor {
+        identical(line.recording, before.with_row(u32(number - @first_row - line.delay), samples))
+      } else {
+        identical(line.recording, before)
+      }
+    }
   }
 
   lines = @bands.get(band) else fail :unknown_band

@@ -39,6 +39,7 @@ pub fn is_covered(bands: [List<Line>], grid: Grid, cell: Cell) -> Bool {
 // Gives the line a row, and has the search look at each cell that this lets go.
 pub fn add_row(edit line: Line, y: u32, samples: [u16], size: TileSize, edit search: Search) {
   proved require samples.size == line.rows.width and line.rows.is_awaiting(y)
+  claim identical(line.recording, (old line).recording.with_row(y, samples))
   claim line.right() == old line.right()
   claim every cell: Cell {
     if (old search).has(cell) { search.has(cell) }

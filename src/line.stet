@@ -44,8 +44,18 @@ spec fn is_made_from(row: Row, recording: Recording) -> Bool {
   }
 }
 
+// Whether the line is made from just these, and has been given no row.
+pub spec fn Line.is_new(self, left: u32, band: Band, max_gap: GapLimits) -> Bool {
+  @delay == band.delay
+    and @recording.left == left
+    and identical(@recording.detectors, band.detectors)
+    and @recording.max_gap == max_gap
+    and @recording.rows.is_empty()
+}
+
 pub fn Line.new(left: u32, band: Band, max_gap: GapLimits) -> Line {
   proved require 1 <= band.detectors.size <= u32.max_value() - left
+  claim result.is_new(left, band, max_gap)
 
   Line {
     left,

@@ -2,8 +2,8 @@
 // gone silent can't hold up the tiles, or fill the memory with the other sensors' rows.
 
 pub type Window {
-  max_lateness: u32,
-  max_skip: u32,
+  pub readonly max_lateness: u32,
+  pub readonly max_skip: u32,
   // The number that would come next if none were skipped.
   pub readonly expected: Size,
   // A row before this number is lost, if it hasn't come.
