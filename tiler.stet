@@ -5,7 +5,7 @@
 must not panic
 
 import ./src/camera { BadSetup, Camera }
-import ./src/coverage { is_held_up, is_ready }
+import ./src/coverage { has_needed_rows, is_held_up, is_ready }
 import ./src/grid { Cell, Grid, TileSize }
 import ./src/line { GapLimits, Line }
 import ./src/mosaic { Plane, paint }
@@ -93,6 +93,11 @@ pub type Tiler {
         identical(line.recording, (old @bands)[band][sensor].recording)
       }
     }
+  }
+
+  // No row is freed while a tile still needs it.
+  claim every lines in @bands {
+    every line in lines { has_needed_rows(line, @grid) }
   }
 
   // No tile is overlooked.
@@ -263,7 +268,7 @@ export fn Tiler.next_tile(edit self) -> Tile? {
     }
   }
 
-  // Each mask gives the best that any line has for that pixel.
+  // Each mask gives the best that any line's recording has for that pixel.
   claim if result is some(tile) {
     tile.planes.size == (old @bands).size and every band, plane in tile.planes {
       plane.has_true_mask((old @bands)[band], tile.left, tile.top, tile.size)

@@ -25,6 +25,15 @@ pub spec fn is_ready(bands: [List<Line>], grid: Grid, height: Int, cell: Cell) -
     and not is_held_up(bands, grid.size, cell)
 }
 
+// Whether the line still has the rows for each cell that it sees, and that's yet to be released.
+pub spec fn has_needed_rows(line: Line, grid: Grid) -> Bool {
+  every cell: Cell {
+    if line.overlaps(cell.column * grid.size, (cell.column + 1) * grid.size) {
+      grid.is_released(cell) or line.keeps(cell.row * grid.size)
+    }
+  }
+}
+
 // A tile only waits for the lines that see it.
 pub fn is_covered(bands: [List<Line>], grid: Grid, cell: Cell) -> Bool {
   claim result == not is_held_up(bands, grid.size, cell)
@@ -88,6 +97,7 @@ pub fn forget_used_rows(edit line: Line, grid: Grid) {
   }
 
   // No pixel that's still to be released loses a row that it's made from.
+  claim if has_needed_rows(old line, grid) { has_needed_rows(line, grid) }
   claim every cell: Cell {
     if line.overlaps(grid.corner_of(cell).0, grid.corner_of(cell).0 + grid.size)
         and not grid.is_released(cell) {

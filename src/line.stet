@@ -90,25 +90,15 @@ pub fn Line.give_up_before(edit self, y: Size) { @rows.give_up_before(y) }
 
 pub fn Line.forget_before(edit self, y: Int) { @rows.forget_before(y) }
 
-// A pixel is only measured if its row arrived and its detector is alive.
-pub spec fn Line.quality(self, x: Int, y: Int) -> Quality {
-  column = @calibration.mask.get(x - @left) else return :missing
-  match @rows.source(y) {
-    :received(_) => column
-    :between(_, _, _) => if column == :missing { :missing } else { :estimated }
-    :lost => :missing
-  }
-}
+// Whether none of the rows that ground row `y` or a later one is made from has been freed.
+pub spec fn Line.keeps(self, y: Int) -> Bool { @rows.kept_from <= y }
 
 // Reads a part of ground row `y`, starting at ground column `x`.
 pub fn Line.read(self, x: Size, y: Int, edit pixels: [u16], edit mask: [Quality]) {
   require mask.size == pixels.size, @left <= x, x + pixels.size <= @right()
-  claim every at, quality in mask { quality == @quality(x + at, y) }
-  claim if y >= @rows.kept_from {
-    every at, pixel in pixels {
-      pixel == @recording.pixel(x + at, y) and mask[at] == @recording.quality(x + at, y)
-    }
-  }
+  proved require @keeps(y)
+  claim every at, quality in mask { quality == @recording.quality(x + at, y) }
+  claim every at, pixel in pixels { pixel == @recording.pixel(x + at, y) }
 
   from = x - @left
   to = from + pixels.size

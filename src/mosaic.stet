@@ -39,8 +39,8 @@ spec fn better(a: Quality, b: Quality) -> Quality {
 // Whether `quality` is the best that any line has for this ground pixel.
 spec fn is_best(quality: Quality, lines: [Line], x: Int, y: Int) -> Bool {
   opaque
-  (every line in lines { Int(line.quality(x, y)) <= Int(quality) })
-    and (quality == :missing or any line in lines { line.quality(x, y) == quality })
+  (every line in lines { Int(line.recording.quality(x, y)) <= Int(quality) })
+    and (quality == :missing or any line in lines { line.recording.quality(x, y) == quality })
 }
 
 pub spec fn Plane.has_true_mask(self, lines: [Line], left: Int, top: Int, size: Int) -> Bool {
@@ -52,9 +52,15 @@ pub spec fn Plane.has_true_mask(self, lines: [Line], left: Int, top: Int, size: 
   }
 }
 
+// Whether the lines that see these columns still have what they need for row `y` and those below.
+spec fn all_keep(lines: [Line], left: Int, right: Int, y: Int) -> Bool {
+  every line in lines { line.keeps(y) or not line.overlaps(left, right) }
+}
+
 // Returns the square of ground whose top left pixel is at (`left`, `top`).
 pub fn paint(lines: [Line], left: Size, top: Size, size: u16) -> Plane {
   require left <= 1 << 48, top <= 1 << 48
+  proved require all_keep(lines, left, left + size, top)
   claim result.has_true_mask(lines, left, top, size)
 
   spans = split_at_edges(lines, left, left + size)
@@ -123,6 +129,7 @@ fn read_row(
   edit mask: [Quality],
 ) {
   proved require make_up(spans, lines, left, left + pixels.size) and mask.size == pixels.size
+  proved require all_keep(lines, left, left + pixels.size, y)
   claim every at, quality in mask { is_best(quality, lines, left + at, y) }
 
   for done, span in spans {
@@ -145,6 +152,7 @@ fn read_span(lines: [Line], span: Span, y: Int, edit pixels: [u16], edit mask: [
   proved require span.fits(lines)
     and pixels.size == span.right - span.left
     and mask.size == pixels.size
+  proved require span.left < span.right and all_keep(lines, span.left, span.right, y)
   claim every at, quality in mask { is_best(quality, lines, span.left + at, y) }
 
   // Most of the ground is seen by just one line, and is copied from it.
@@ -157,10 +165,10 @@ fn read_span(lines: [Line], span: Span, y: Int, edit pixels: [u16], edit mask: [
   for done, index in span.seen_by {
     invariant every at, blend in blends {
       (every i in span.seen_by[..done] {
-        Int(lines[i].quality(span.left + at, y)) <= Int(blend.quality)
+        Int(lines[i].recording.quality(span.left + at, y)) <= Int(blend.quality)
       })
         and (blend.quality == :missing
-          or any line in lines { line.quality(span.left + at, y) == blend.quality })
+          or any line in lines { line.recording.quality(span.left + at, y) == blend.quality })
     }
 
     lines[index].read(span.left, y, edit pixels, edit mask)
