@@ -275,6 +275,13 @@ export fn Tiler.next_tile(edit self) -> Tile? {
     }
   }
 
+  // Each pixel is the blend of the recordings that have that quality, or 0 if it's missing.
+  claim if result is some(tile) {
+    every band, plane in tile.planes {
+      plane.has_true_pixels((old @bands)[band], tile.left, tile.top, tile.size)
+    }
+  }
+
   loop {
     cell = try @search.pop(@grid.columns(), @height.ceil_div(@grid.size))
     if @grid.is_released(cell) or not coverage.is_covered(@bands, @grid, cell) { continue }

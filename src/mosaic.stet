@@ -1,5 +1,7 @@
 // One color across the whole swath, put together from each sensor's line of that color.
 
+part proofs/mosaic
+
 import ./line { Line }
 import ./pixels { Quality }
 
@@ -13,11 +15,11 @@ data Span { left: Size, right: Size, seen_by: List<Size> }
 // estimate never dilutes a measurement.
 data Blend { quality: Quality = :missing, total: F64 = 0.0, weight: F64 = 0.0 }
 
-fn Blend.add(edit self, pixel: u16, quality: Quality, weight: F64) {
+fn Blend.add(edit self, pixel: u16, quality: Quality, weight: u32) {
   if Int(quality) > Int(@quality) { self = Blend { quality } }
   if quality == @quality {
-    @total += F64(pixel) * weight
-    @weight += weight
+    @total += F64(Int(pixel) * weight)
+    @weight += F64(weight)
   }
 }
 
@@ -26,10 +28,10 @@ fn Blend.pixel(self) -> u16 {
 }
 
 // A line counts for less toward its ends, so that one sensor fades into the next with no seam.
-fn weight_at(line: Line, x: Int) -> F64 {
+fn weight_at(line: Line, x: Int) -> u32 {
   require line.left <= x < line.right()
 
-  F64(min(x - line.left + 1, line.right() - x))
+  u32(min(x - line.left + 1, line.right() - x))
 }
 
 spec fn better(a: Quality, b: Quality) -> Quality {
@@ -52,6 +54,40 @@ pub spec fn Plane.has_true_mask(self, lines: [Line], left: Int, top: Int, size: 
   }
 }
 
+spec fn total_weight(lines: [Line], quality: Quality, x: Int, y: Int) -> Int {
+  lines.sum(line => line.recording.weight(quality, x, y))
+}
+
+spec fn weighted_sum(lines: [Line], quality: Quality, x: Int, y: Int) -> Int {
+  lines.sum(line => line.recording.pixel(x, y) * line.recording.weight(quality, x, y))
+}
+
+// A blend's floats are exact up to this total weight. To pass it, the lines that overlap would need
+// 8 billion detectors between them.
+const max_exact_weight = 1 << 32
+
+// Whether `pixel` is a nearest whole number to the weighted mean of the lines that have this
+// quality there. No other line has any part in it, and if there's just one, it's that line's pixel
+// exactly.
+spec fn is_mean(pixel: Int, quality: Quality, lines: [Line], x: Int, y: Int) -> Bool {
+  opaque
+  if quality == :missing { return pixel == 0 }
+
+  weight = total_weight(lines, quality, x, y)
+  weight > max_exact_weight
+    or (weight > 0 and 2 * (pixel * weight - weighted_sum(lines, quality, x, y)).abs() <= weight)
+}
+
+pub spec fn Plane.has_true_pixels(self, lines: [Line], left: Int, top: Int, size: Int) -> Bool {
+  every row in 0..size {
+    every column in 0..size {
+      @pixels.get(row * size + column) is some(pixel)
+        and @mask.get(row * size + column) is some(quality)
+        and is_mean(pixel, quality, lines, left + column, top + row)
+    }
+  }
+}
+
 // Whether the lines that see these columns still have what they need for row `y` and those below.
 spec fn all_keep(lines: [Line], left: Int, right: Int, y: Int) -> Bool {
   every line in lines { line.keeps(y) or not line.overlaps(left, right) }
@@ -62,6 +98,7 @@ pub fn paint(lines: [Line], left: Size, top: Size, size: u16) -> Plane {
   require left <= 1 << 48, top <= 1 << 48
   proved require all_keep(lines, left, left + size, top)
   claim result.has_true_mask(lines, left, top, size)
+  claim result.has_true_pixels(lines, left, top, size)
 
   spans = split_at_edges(lines, left, left + size)
   area = Int(size) * size
@@ -117,7 +154,11 @@ fn span_from(lines: [Line], left: Size, limit: Size) -> Span {
 spec fn Span.fits(self, lines: [Line]) -> Bool {
   (every index in @seen_by {
     index < lines.size and lines[index].left <= @left and @right <= lines[index].right()
-  }) and (every index, line in lines { @seen_by.has(index) or not line.overlaps(@left, @right) })
+  })
+    and (every index, line in lines { @seen_by.has(index) or not line.overlaps(@left, @right) })
+    and (every j, later in @seen_by {
+      every i in 0..j { @seen_by[i] < later }
+    })
 }
 
 fn read_row(
@@ -131,11 +172,15 @@ fn read_row(
   proved require make_up(spans, lines, left, left + pixels.size) and mask.size == pixels.size
   proved require all_keep(lines, left, left + pixels.size, y)
   claim every at, quality in mask { is_best(quality, lines, left + at, y) }
+  claim every at, pixel in pixels { is_mean(pixel, mask[at], lines, left + at, y) }
 
   for done, span in spans {
     invariant every i in 0..done {
       every at in 0..mask.size {
-        if spans[i].left <= left + at < spans[i].right { is_best(mask[at], lines, left + at, y) }
+        if spans[i].left <= left + at < spans[i].right {
+          is_best(mask[at], lines, left + at, y)
+            and is_mean(pixels[at], mask[at], lines, left + at, y)
+        }
       }
     }
 
@@ -154,10 +199,15 @@ fn read_span(lines: [Line], span: Span, y: Int, edit pixels: [u16], edit mask: [
     and mask.size == pixels.size
   proved require span.left < span.right and all_keep(lines, span.left, span.right, y)
   claim every at, quality in mask { is_best(quality, lines, span.left + at, y) }
+  claim every at, pixel in pixels { is_mean(pixel, mask[at], lines, span.left + at, y) }
 
   // Most of the ground is seen by just one line, and is copied from it.
   if span.seen_by is [only] {
     lines[only].read(span.left, y, edit pixels, edit mask)
+    prove every at, pixel in pixels { is_mean(pixel, mask[at], lines, span.left + at, y) } by {
+      only_line_is_the_mean(lines, only, span.left + at, y)
+    }
+
     return
   }
 
@@ -171,8 +221,25 @@ fn read_span(lines: [Line], span: Span, y: Int, edit pixels: [u16], edit mask: [
           or any line in lines { line.recording.quality(span.left + at, y) == blend.quality })
     }
 
+    invariant every at, blend in blends {
+      blend.sums_up(lines, span.lines_passed(done), span.left + at, y)
+    }
+
     lines[index].read(span.left, y, edit pixels, edit mask)
+    spec before = blends
     add_line(edit blends, lines[index], span.left, pixels, mask)
+    prove every at, blend in blends { blend.sums_up(lines, index + 1, span.left + at, y) } by {
+      unseen_lines_add_nothing(before[at], lines, span.lines_passed(done), index, span.left + at, y)
+      adding_sums_up(before[at], blend, lines, index, span.left + at, y)
+    }
+  }
+
+  prove every at, blend in blends {
+    is_mean(blend.pixel(), blend.quality, lines, span.left + at, y)
+  } by {
+    passed = span.lines_passed(span.seen_by.size)
+    unseen_lines_add_nothing(blend, lines, passed, lines.size, span.left + at, y)
+    blend_is_the_mean(blend, lines, span.left + at, y)
   }
 
   for at, blend in blends { (pixels[at], mask[at]) = (blend.pixel(), blend.quality) }
@@ -183,6 +250,9 @@ fn add_line(edit blends: [Blend], line: Line, left: Size, pixels: [u16], mask: [
   require pixels.size == blends.size, mask.size == blends.size
   require line.left <= left, left + blends.size <= line.right()
   claim every at, blend in blends { blend.quality == better(mask[at], (old blends)[at].quality) }
+  claim every at, blend in blends {
+    blend.follows((old blends)[at], pixels[at], mask[at], weight_at(line, left + at))
+  }
 
   for at in 0..blends.size {
     blends[at].add(pixels[at], mask[at], weight_at(line, left + at))

@@ -39,7 +39,19 @@ pub spec fn Recording.pixel(self, x: Int, y: Int) -> Int {
   on_line(near.before, near.after, y, first, last)
 }
 
-pub spec fn Recording.received_pixel(self, x: Int, y: Int) -> Int {
+// Returns how much this line counts toward a ground pixel of this quality. A worse pixel counts for
+// nothing, and any other by its detector's distance from the line's nearer end.
+pub spec fn Recording.weight(self, quality: Quality, x: Int, y: Int) -> Int {
+  opaque
+
+  claim result >= 0
+
+  at = x - @left
+  if quality == :missing or @quality(x, y) != quality { return 0 }
+  min(at + 1, @detectors.size - at)
+}
+
+spec fn Recording.received_pixel(self, x: Int, y: Int) -> Int {
   samples = @rows.get(y) else return 0
   pixel_in_row(samples, @detectors, @max_gap.columns, x - @left)
 }
