@@ -80,7 +80,12 @@ pub type Tiler {
   claim every lines in @bands {
     every line in lines { line.right() <= @width }
   }
-  claim @width <= @grid.columns() * @grid.size
+  claim @width <= @grid.columns() * @grid.size < @width + @grid.size
+
+  // The strip reaches just as far as the lines do, and as the rows that they were given.
+  claim ends_at(@bands, @width)
+  claim every y: Int { y < @height or not has_seen(@bands, y) }
+  claim @height == 0 or has_seen(@bands, @height - 1)
 
   // Only taking a tile releases any ground.
   claim every pub method except [next_tile] { identical(@grid, old @grid) }
@@ -104,6 +109,18 @@ pub type Tiler {
   claim every cell: Cell {
     if is_ready(@bands, @grid, @height, cell) { @search.has(cell) }
   }
+
+spec fn ends_at(bands: [List<Line>], x: Int) -> Bool {
+  any lines in bands {
+    any line in lines { line.right() == x }
+  }
+}
+
+spec fn has_seen(bands: [List<Line>], y: Int) -> Bool {
+  any lines in bands {
+    any line in lines { line.recording.rows.has(y) }
+  }
+}
 
 spec fn Tiler.has_same_setup(self, other: Tiler) -> Bool {
   @grid.size == other.grid.size
@@ -135,6 +152,10 @@ export fn Tiler.new(camera: Camera, settings: Settings) -> Tiler fails BadSetup 
     }
   }
 
+  claim if succeeds {
+    every cell: Cell { not result.grid.is_released(cell) }
+  }
+
   tile_size = TileSize.of(settings.tile_size) else fail :zero_tile_size
   camera.check()
 
@@ -142,20 +163,51 @@ export fn Tiler.new(camera: Camera, settings: Settings) -> Tiler fails BadSetup 
     camera.sensors.map(sensor => Line(sensor.first_column, sensor.bands[band], settings.max_gap))
   })
 
-  var width: u32 = 0
-  for lines in bands {
-    for line in lines { width = max(width, u32(line.right())) }
-  }
-
+  prove bands[0][0].right() > 0
+  width = width_of(bands)
   window = Window(settings.first_row, settings.max_lateness, settings.max_skip)
   Tiler { bands, grid: Grid(tile_size, width), window, first_row: settings.first_row, width }
 }
 
+fn width_of(bands: [List<Line>]) -> u32 {
+  claim every lines in bands {
+    every line in lines { line.right() <= result }
+  }
+
+  claim result == 0 or ends_at(bands, result)
+
+  var width: u32 = 0
+  for lines in bands {
+    invariant width == 0 or ends_at(bands, width)
+
+    for line in lines {
+      invariant width == 0 or ends_at(bands, width)
+
+      width = max(width, u32(line.right()))
+    }
+  }
+
+  width
+}
+
 // Returns how many ground columns there are, up to the end of the rightmost sensor.
-export fn Tiler.width(self) -> Int { @width }
+export fn Tiler.width(self) -> Int {
+  claim every lines in @bands {
+    every line in lines { line.right() <= result }
+  }
+
+  claim ends_at(@bands, result)
+
+  @width
+}
 
 // Returns how many ground rows there are so far, up to the last that any line has seen.
-export fn Tiler.height(self) -> Int { @height }
+export fn Tiler.height(self) -> Int {
+  claim every y: Int { y < result or not has_seen(@bands, y) }
+  claim result == 0 or has_seen(@bands, result - 1)
+
+  @height
+}
 
 // Takes one row of raw samples from one band of one sensor. `number` is the camera's row counter,
 // which all the lines share.
@@ -254,6 +306,16 @@ export fn Tiler.next_tile(edit self) -> Tile? {
     @grid.is_released(cell)
       or is_ready(@bands, @grid, @height, cell)
         == is_ready(old @bands, old @grid, old @height, cell)
+  }
+
+  // Once nothing is held up and there are no more tiles, each row that was stored is in some.
+  claim if result is none {
+    every cell: Cell {
+      if cell.column * @grid.size < @width and not is_held_up(@bands, @grid.size, cell) {
+        @grid.is_released(cell)
+          or every y: u32 { y < cell.row * @grid.size or not has_seen(@bands, y) }
+      }
+    }
   }
 
   // The tile's cell was ready, and it's the only one that's released.

@@ -18,7 +18,7 @@ pub type Grid {
   claim @done.size <= 1 << 32
 
 pub fn Grid.new(size: TileSize, width: u32) -> Grid {
-  claim result.size == size and result.columns() * size >= width
+  claim result.size == size and width <= result.columns() * size < width + size
   claim every cell: Cell { not result.is_released(cell) }
 
   Grid { size, done: List.filled(Int(width).ceil_div(size), 0) }
