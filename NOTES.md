@@ -4,6 +4,7 @@
 - **When is a row lost, and not just late?** The spec doesn't say. Here the station sets `max_lateness`, in rows, and can also give up on rows itself.
 - **Is "the set limit" one limit?** Here there are two, one for dead columns and one for lost rows. Each applies to a gap as one sensor saw it, so a gap that's too large stays unfilled even if another sensor covers a part of it.
 - **Does a saturated pixel need a mark?** The masks only say missing or estimated. A value that its gain takes past 65,535 is clipped, and still counts as measured.
+- **Should a repeated row from before the strip be refused?** A delayed line's first rows belong to no tile, so nothing is kept of them. A repeat of one is answered `before_strip` again, and not `duplicate` as rule 7 would have it. It changes nothing either way.
 
 ## Rules that must always hold
 1. Every ground pixel belongs to exactly one tile, and no tile comes out twice.

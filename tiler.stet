@@ -100,6 +100,16 @@ pub type Tiler {
     }
   }
 
+  // Each line waits for just the rows that it hasn't had, and that aren't too late.
+  claim every lines in @bands {
+    every line in lines { line.awaits_from(@window.cutoff - @first_row - line.delay) }
+  }
+
+  // Only a push or giving up moves the window.
+  claim every pub method except [push_row, give_up_before, finish] {
+    identical(@window, old @window)
+  }
+
   // No row is freed while a tile still needs it.
   claim every lines in @bands {
     every line in lines { has_needed_rows(line, @grid) }
@@ -141,6 +151,8 @@ export fn Tiler.new(camera: Camera, settings: Settings) -> Tiler fails BadSetup 
       and result.first_row == settings.first_row
       and result.window.max_lateness == settings.max_lateness
       and result.window.max_skip == settings.max_skip
+      and result.window.expected == settings.first_row
+      and result.window.cutoff == 0
   }
 
   claim if succeeds {
@@ -209,6 +221,17 @@ export fn Tiler.height(self) -> Int {
   @height
 }
 
+// Returns the first reason there is to refuse this row.
+spec fn Tiler.refusal(self, sensor: Int, band: Int, number: Int, samples: [u16]) -> Refusal? {
+  lines = @bands.get(band) else return :unknown_band
+  line = lines.get(sensor) else return :unknown_sensor
+  if samples.size != line.recording.detectors.size { return :wrong_width }
+  if number < @window.cutoff { return :too_late }
+  if number > @window.expected + @window.max_skip { return :too_far_ahead }
+  if line.recording.rows.has(number - @first_row - line.delay) { return :duplicate }
+  none
+}
+
 // Takes one row of raw samples from one band of one sensor. `number` is the camera's row counter,
 // which all the lines share.
 export fn Tiler.push_row(
@@ -218,7 +241,18 @@ export fn Tiler.push_row(
   number: u32,
   samples: [u16],
 ) -> Placement fails Refusal {
+  claim if (old self).refusal(sensor, band, number, samples) is some(reason) {
+    fails reason
+  } else {
+    succeeds
+  }
+
   claim if fails { identical(self, old self) }
+  claim if succeeds {
+    (result == :stored) == (number >= @first_row + @bands[band][sensor].delay)
+      and @window.expected == max(old @window.expected, number + 1)
+      and @window.cutoff == max(old @window.cutoff, number - @window.max_lateness)
+  }
 
   // A row's place depends on its number alone, and not on which rows came before it.
   claim if succeeds and result == :stored {
@@ -250,7 +284,11 @@ export fn Tiler.push_row(
   }
 
   @window.accept(number)
-  @give_up_late_rows()
+  spec stored = @bands[band][sensor]
+  prove if ground_row is some(y) { stored.has_row(y, samples) }
+  coverage.give_up_late_rows(edit @bands, @window.cutoff - @first_row, @grid.size, edit @search)
+  prove @bands[band][sensor].has_given_up(stored, @window.cutoff - @first_row - stored.delay)
+  prove if ground_row is some(y) { @bands[band][sensor].has_row(y, samples) }
   if ground_row is none { :before_strip } else { :stored }
 }
 
@@ -258,6 +296,7 @@ fn Tiler.store(edit self, sensor: Size, band: Size, y: u32, samples: [u16]) {
   proved require band < @bands.size and sensor < @bands[band].size
   proved require samples.size == @bands[band][sensor].rows.width
   proved require @bands[band][sensor].rows.is_awaiting(y)
+  claim @bands[band][sensor].has_row(y, samples)
 
   coverage.add_row(edit @bands[band][sensor], y, samples, @grid.size, edit @search)
 
@@ -269,31 +308,20 @@ fn Tiler.store(edit self, sensor: Size, band: Size, y: u32, samples: [u16]) {
 // Counts each row before this number that hasn't come as lost, and expects the rows to go on from
 // there. Call it when the radio has gone quiet, or has come back after a long outage.
 export fn Tiler.give_up_before(edit self, number: u32) {
+  claim @window.expected == max(old @window.expected, number)
+  claim @window.cutoff == max(old @window.cutoff, number)
+
   @window.close_before(number)
-  @give_up_late_rows()
+  coverage.give_up_late_rows(edit @bands, @window.cutoff - @first_row, @grid.size, edit @search)
 }
 
 // Ends the strip. Each row that hasn't come is lost, and all the remaining tiles become ready.
 export fn Tiler.finish(edit self) {
   claim every cell: Cell { not is_held_up(@bands, @grid.size, cell) }
+  claim every number: u32 { number < @window.cutoff }
 
   @window.close_before(end_of_time)
-  @give_up_late_rows()
-}
-
-fn Tiler.give_up_late_rows(edit self) {
-  claim every lines in @bands {
-    every line in lines {
-      line.rows.awaited >= @window.cutoff - @first_row - line.delay
-    }
-  }
-
-  for edit lines in @bands {
-    for edit line in lines {
-      y = @window.cutoff - @first_row - line.delay
-      coverage.give_up_before(edit line, y, @grid.size, edit @search)
-    }
-  }
+  coverage.give_up_late_rows(edit @bands, @window.cutoff - @first_row, @grid.size, edit @search)
 }
 
 // Returns a tile that's ready, if there is one. A tile doesn't wait for the ones before it, so they

@@ -106,6 +106,15 @@ test "a bad row is refused" {
   expect tiler.push_row(0, 0, 0, [5, 5]) fails :duplicate
 }
 
+test "a repeated row from before the strip is dropped again, and changes nothing" {
+  var tiler = narrow_tiler([3])
+  expect tiler.push_row(0, 0, 1, [0, 0]) == :before_strip
+
+  before = copy tiler
+  expect tiler.push_row(0, 0, 1, [5, 5]) == :before_strip
+  expect tiler.window == before.window and tiler.bands[0][0].rows.held.is_empty()
+}
+
 test "rows are freed once their tiles have been taken" {
   var tiler = narrow_tiler([0])
   for number in 0..100 {

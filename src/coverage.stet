@@ -49,6 +49,8 @@ pub fn is_covered(bands: [List<Line>], grid: Grid, cell: Cell) -> Bool {
 pub fn add_row(edit line: Line, y: u32, samples: [u16], size: TileSize, edit search: Search) {
   proved require samples.size == line.rows.width and line.rows.is_awaiting(y)
   claim identical(line.recording, (old line).recording.with_row(y, samples))
+  claim line.rows.awaited >= old line.rows.awaited
+  claim every passed in old line.rows.awaited..line.rows.awaited { line.recording.rows.has(passed) }
   claim line.right() == old line.right()
   claim every cell: Cell {
     if (old search).has(cell) { search.has(cell) }
@@ -67,10 +69,38 @@ pub fn add_row(edit line: Line, y: u32, samples: [u16], size: TileSize, edit sea
   if line.rows.covers(row * size, (row + 1) * size) { search.add_rows(row, row + 1) }
 }
 
+// Gives up on the rows before `cutoff`, which is the ground row for a line with no delay.
+pub fn give_up_late_rows(
+  edit bands: [List<Line>],
+  cutoff: Int,
+  size: TileSize,
+  edit search: Search,
+) {
+  require -(1 << 32) <= cutoff <= 1 << 56
+  claim every band, lines in bands { have_given_up(lines, (old bands)[band], cutoff) }
+
+  for edit lines in bands { give_up_in_band(edit lines, cutoff, size, edit search) }
+}
+
+spec fn have_given_up(lines: [Line], before: [Line], cutoff: Int) -> Bool {
+  lines.size == before.size
+    and every sensor, line in lines { line.has_given_up(before[sensor], cutoff - line.delay) }
+}
+
+fn give_up_in_band(edit lines: [Line], cutoff: Int, size: TileSize, edit search: Search) {
+  require -(1 << 32) <= cutoff <= 1 << 56
+  claim have_given_up(lines, old lines, cutoff)
+
+  for edit line in lines {
+    give_up_before(edit line, cutoff - line.delay, size, edit search)
+  }
+}
+
 // Gives up on the line's rows before `y`, and has the search look at each cell that this lets go.
-pub fn give_up_before(edit line: Line, y: Int, size: TileSize, edit search: Search) {
+fn give_up_before(edit line: Line, y: Int, size: TileSize, edit search: Search) {
   require y <= 1 << 56
   claim line.right() == old line.right() and line.rows.awaited >= y
+  claim line.has_given_up(old line, y)
   claim every cell: Cell {
     if (old search).has(cell) { search.has(cell) }
   }

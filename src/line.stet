@@ -77,6 +77,22 @@ pub spec fn Line.has_row(self, y: Int, samples: [u16]) -> Bool {
     and any row in @rows.held { row.y == y and row.pixels == @calibration.correct(samples) }
 }
 
+// Whether the line waits for just those ground rows, from `cutoff` on, that it hasn't been given.
+pub spec fn Line.awaits_from(self, cutoff: Int) -> Bool {
+  @rows.awaited >= cutoff and every y in max(cutoff, 0)..@rows.awaited { @recording.rows.has(y) }
+}
+
+// Whether the line is `before`, except that it has given up on just the rows before `y`.
+pub spec fn Line.has_given_up(self, before: Line, y: Int) -> Bool {
+  identical(@recording, before.recording)
+    and identical(@rows.held, before.rows.held)
+    and @rows.width == before.rows.width
+    and identical(@calibration, before.calibration)
+    and @delay == before.delay
+    and @rows.awaited >= max(y, before.rows.awaited)
+    and every passed in max(y, before.rows.awaited)..@rows.awaited { @recording.rows.has(passed) }
+}
+
 // Corrects the samples, and keeps them as ground row `y`.
 pub fn Line.add(edit self, y: u32, samples: [u16]) {
   proved require samples.size == @rows.width and @rows.is_awaiting(y)

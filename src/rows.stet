@@ -137,6 +137,10 @@ pub fn Rows.add(edit self, take row: Row) {
   claim @held.size == old @held.size + 1 and @held.has(old row)
   claim every other in old @held { @held.has(other) }
   claim @awaited >= old @awaited and @kept_from == old @kept_from
+  claim every passed in old @awaited..@awaited {
+    any kept in @held { kept.y == passed }
+  }
+
   claim every kept in @held { kept.y == (old row).y or (old @held).has(kept) }
 
   @held.insert(count_before(@held, row.y), row)
