@@ -2,7 +2,7 @@
 // claims.
 
 import ./src/grid { Cell, Grid }
-import ./src/recording { corrected }
+import ./src/recording { Recording, corrected }
 import ./src/rows { Row, Rows }
 
 // Nothing that arrives later changes a row that's covered, so no tile is released too early.
@@ -20,6 +20,26 @@ pub fn covered_rows_are_final(
   before = copy rows
   rows.add(row)
   proof_only(rows.source(y) == before.source(y))
+}
+
+// The same, as the station sees it. No row that can still be accepted changes a pixel of a final
+// row, which stays final as the window moves on.
+pub proof fn final_rows_never_change(
+  recording: Recording,
+  cutoff: Int,
+  x: Int,
+  y: Int,
+  late: u32,
+  samples: [u16],
+) {
+  require recording.is_final(y, cutoff)
+  require late >= cutoff and not recording.rows.has(late)
+
+  after = recording.with_row(late, samples)
+  claim after.pixel(x, y) == recording.pixel(x, y)
+    and after.quality(x, y) == recording.quality(x, y)
+  claim after.is_final(y, cutoff)
+  claim every later: Int { later < cutoff or recording.is_final(y, later) }
 }
 
 // Freeing rows changes nothing about the ones that are still needed.

@@ -5,7 +5,7 @@
 must not panic
 
 import ./src/camera { BadSetup, Camera }
-import ./src/coverage { has_needed_rows, is_held_up, is_ready }
+import ./src/coverage { has_needed_rows, holds_up, is_held_up, is_ready, may_change }
 import ./src/grid { Cell, Grid, TileSize }
 import ./src/line { GapLimits, Line }
 import ./src/mosaic { Plane, paint }
@@ -322,6 +322,31 @@ export fn Tiler.finish(edit self) {
 
   @window.close_before(end_of_time)
   coverage.give_up_late_rows(edit @bands, @window.cutoff - @first_row, @grid.size, edit @search)
+}
+
+// Whether a row that can still be accepted bears on the cell, in any line that sees it.
+spec fn Tiler.may_change(self, cell: Cell) -> Bool {
+  any lines in @bands {
+    any line in lines {
+      may_change(line, @window.cutoff - @first_row - line.delay, @grid.size, cell)
+    }
+  }
+}
+
+// The claims on `next_tile` say that a cell's tile comes just when nothing holds it up. This says
+// that it's held up just while it may change, going by every row that was accepted.
+pub proof fn tiles_only_wait_for_changes(tiler: Tiler, cell: Cell) {
+  require not tiler.grid.is_released(cell)
+  claim is_held_up(tiler.bands, tiler.grid.size, cell) == tiler.may_change(cell)
+
+  (grid, cutoff) = (tiler.grid, tiler.window.cutoff - tiler.first_row)
+  prove every lines in tiler.bands {
+    every line in lines {
+      holds_up(line, grid.size, cell) == may_change(line, cutoff - line.delay, grid.size, cell)
+    }
+  } by {
+    coverage.only_changes_hold_up(line, cutoff - line.delay, grid, cell)
+  }
 }
 
 // Returns a tile that's ready, if there is one. A tile doesn't wait for the ones before it, so they

@@ -1,7 +1,7 @@
 // When the lines have covered a cell, and the changes to a line that bear on it.
 
 import ./grid { Cell, Grid, TileSize }
-import ./line { Line }
+import ./line { Line, covering_is_finality }
 import ./search { Search }
 
 // Whether the line sees the cell, and has yet to cover it.
@@ -31,6 +31,22 @@ pub spec fn has_needed_rows(line: Line, grid: Grid) -> Bool {
     if line.overlaps(cell.column * grid.size, (cell.column + 1) * grid.size) {
       grid.is_released(cell) or line.keeps(cell.row * grid.size)
     }
+  }
+}
+
+// Whether the line sees the cell, and a row from `cutoff` on could still change what it sees there.
+pub spec fn may_change(line: Line, cutoff: Int, size: Int, cell: Cell) -> Bool {
+  opaque
+  line.overlaps(cell.column * size, (cell.column + 1) * size)
+    and any y in cell.row * size..(cell.row + 1) * size { not line.recording.is_final(y, cutoff) }
+}
+
+pub proof fn only_changes_hold_up(line: Line, cutoff: Int, grid: Grid, cell: Cell) {
+  require line.awaits_from(cutoff), has_needed_rows(line, grid), not grid.is_released(cell)
+  claim holds_up(line, grid.size, cell) == may_change(line, cutoff, grid.size, cell)
+
+  if line.overlaps(cell.column * grid.size, (cell.column + 1) * grid.size) {
+    covering_is_finality(line, cutoff, Int(cell.row) * grid.size, (Int(cell.row) + 1) * grid.size)
   }
 }
 

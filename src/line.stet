@@ -109,6 +109,21 @@ pub fn Line.forget_before(edit self, y: Int) { @rows.forget_before(y) }
 // Whether none of the rows that ground row `y` or a later one is made from has been freed.
 pub spec fn Line.keeps(self, y: Int) -> Bool { @rows.kept_from <= y }
 
+// The line, which only has the rows that it hasn't freed, agrees with its whole recording.
+pub proof fn covering_is_finality(line: Line, cutoff: Int, top: Size, bottom: Int) {
+  require line.awaits_from(cutoff), line.keeps(top), top < bottom
+  claim line.rows.are_final(top, bottom)
+    == every y in top..bottom { line.recording.is_final(y, cutoff) }
+
+  (settled, awaited) = (line.rows.settled(), line.rows.awaited)
+  prove every y in top..settled { line.recording.is_final(y, cutoff) }
+  prove not line.recording.is_final(awaited, cutoff)
+  prove every y in settled..awaited { not line.recording.is_final(y, cutoff) }
+  prove every y in max(top, awaited)..bottom {
+    line.recording.is_final(y, cutoff) == any row in line.rows.held { row.y == y }
+  }
+}
+
 // Reads a part of ground row `y`, starting at ground column `x`.
 pub fn Line.read(self, x: Size, y: Int, edit pixels: [u16], edit mask: [Quality]) {
   require mask.size == pixels.size, @left <= x, x + pixels.size <= @right()

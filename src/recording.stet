@@ -39,6 +39,17 @@ pub spec fn Recording.pixel(self, x: Int, y: Int) -> Int {
   on_line(near.before, near.after, y, first, last)
 }
 
+// Whether ground row `y` is past changing, when only rows from `cutoff` on can still be accepted.
+// A lost row isn't while its gap is still open, and would be filled if the next row came.
+pub spec fn Recording.is_final(self, y: Int, cutoff: Int) -> Bool {
+  opaque
+  if @rows.has(y) { return true }
+  if y >= cutoff { return false }
+
+  (any after in y..=cutoff { @rows.has(after) })
+    or every before in cutoff - 1 - @max_gap.rows..y { not @rows.has(before) }
+}
+
 // Returns how much this line counts toward a ground pixel of this quality. A worse pixel counts for
 // nothing, and any other by its detector's distance from the line's nearer end.
 pub spec fn Recording.weight(self, quality: Quality, x: Int, y: Int) -> Int {
