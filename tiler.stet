@@ -145,6 +145,8 @@ spec fn Tiler.has_same_setup(self, other: Tiler) -> Bool {
 }
 
 export fn Tiler.new(camera: Camera, settings: Settings) -> Tiler fails BadSetup {
+  claim succeeds == (settings.tile_size > 0 and camera.is_sound())
+
   // The settings and the camera reach each line as they were given.
   claim if succeeds {
     result.grid.size == settings.tile_size

@@ -43,14 +43,22 @@ pub type BadSetup =
   // This live detector's gain isn't finite and positive, or its dark level isn't finite.
   | bad_calibration(DetectorId)
 
-pub fn Camera.check(self) fails BadSetup {
-  claim if succeeds {
-    @sensors.size > 0 and @sensors[0].bands.size > 0 and every sensor in @sensors {
-      sensor.bands.size == @sensors[0].bands.size and every line in sensor.bands {
-        1 <= line.detectors.size <= u32.max_value() - sensor.first_column
-      }
+// Whether there's nothing that a BadSetup could say against the camera.
+pub spec fn Camera.is_sound(self) -> Bool {
+  @sensors.size > 0 and @sensors[0].bands.size > 0 and every sensor in @sensors {
+    sensor.bands.size == @sensors[0].bands.size and every line in sensor.bands {
+      1 <= line.detectors.size <= u32.max_value() - sensor.first_column
+        and line.detectors.size == sensor.bands[0].detectors.size
+        and every each in line.detectors {
+          each.is_dead
+            or (0.0 < each.gain <= F32.max_value() and each.dark.abs() <= F32.max_value())
+        }
     }
   }
+}
+
+pub fn Camera.check(self) fails BadSetup {
+  claim succeeds == @is_sound()
 
   first = @sensors.first() else fail :no_sensors
   if first.bands.is_empty() { fail :no_bands }
