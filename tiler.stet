@@ -145,6 +145,7 @@ spec fn Tiler.has_same_setup(self, other: Tiler) -> Bool {
 }
 
 export fn Tiler.new(camera: Camera, settings: Settings) -> Tiler fails BadSetup {
+  claim terminates
   claim succeeds == (settings.tile_size > 0 and camera.is_sound())
 
   // The settings and the camera reach each line as they were given.
@@ -243,6 +244,7 @@ export fn Tiler.push_row(
   number: u32,
   samples: [u16],
 ) -> Placement fails Refusal {
+  claim terminates
   claim if (old self).refusal(sensor, band, number, samples) is some(reason) {
     fails reason
   } else {
@@ -310,6 +312,7 @@ fn Tiler.store(edit self, sensor: Size, band: Size, y: u32, samples: [u16]) {
 // Counts each row before this number that hasn't come as lost, and expects the rows to go on from
 // there. Call it when the radio has gone quiet, or has come back after a long outage.
 export fn Tiler.give_up_before(edit self, number: u32) {
+  claim terminates
   claim @window.expected == max(old @window.expected, number)
   claim @window.cutoff == max(old @window.cutoff, number)
 
@@ -319,6 +322,7 @@ export fn Tiler.give_up_before(edit self, number: u32) {
 
 // Ends the strip. Each row that hasn't come is lost, and all the remaining tiles become ready.
 export fn Tiler.finish(edit self) {
+  claim terminates
   claim every cell: Cell { not is_held_up(@bands, @grid.size, cell) }
   claim every number: u32 { number < @window.cutoff }
 
@@ -354,6 +358,8 @@ pub proof fn tiles_only_wait_for_changes(tiler: Tiler, cell: Cell) {
 // Returns a tile that's ready, if there is one. A tile doesn't wait for the ones before it, so they
 // may come in any order.
 export fn Tiler.next_tile(edit self) -> Tile? {
+  claim terminates
+
   // There's a tile whenever one is covered, and taking it holds up no other.
   claim (result is none)
     == every cell: Cell { not is_ready(old @bands, old @grid, old @height, cell) }
@@ -400,6 +406,8 @@ export fn Tiler.next_tile(edit self) -> Tile? {
   }
 
   loop {
+    decreases @search.most_left()
+
     cell = try @search.pop(@grid.columns(), @height.ceil_div(@grid.size))
     if @grid.is_released(cell) or not coverage.is_covered(@bands, @grid, cell) { continue }
 

@@ -12,6 +12,11 @@ pub spec fn Search.has(self, cell: Cell) -> Bool {
   cell.row < @end and (cell.row > @row or (cell.row == @row and cell.column >= @column))
 }
 
+// Returns a bound on how many cells are left, in a grid of any width.
+pub spec fn Search.most_left(self) -> Int {
+  max(@end - @row, 0) * (1 << 33) + max((1 << 32) - @column, 0)
+}
+
 // Adds the rows of cells from `first` up to `end`.
 pub fn Search.add_rows(edit self, first: Size, end: Size) {
   claim every cell: Cell {
@@ -29,6 +34,7 @@ pub fn Search.add_rows(edit self, first: Size, end: Size) {
 // Removes and returns the first cell that's inside a grid of this many columns and rows.
 pub fn Search.pop(edit self, columns: CellCount, rows: CellCount) -> Cell? {
   claim if result is some(cell) { cell.column < columns and cell.row < rows }
+  claim result is none or @most_left() < (old self).most_left()
   claim every cell: Cell {
     if cell.column < columns and cell.row < rows and (old self).has(cell) {
       result is some(first) and (first == cell or @has(cell))
