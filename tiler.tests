@@ -124,6 +124,24 @@ test "rows are freed once their tiles have been taken" {
   }
 }
 
+test "every line's rows are freed, with staggered sensors and a link that loses rows" {
+  camera = Camera { sensors: [sensor_of(0, 5, [0, 2]), sensor_of(3, 6, [4, 7])] }
+  var tiler = Tiler(camera, Settings { ..settings, tile_size: 4, max_lateness: 3 })
+
+  // The README's figure: the tile size, the lateness, the gap, and the spread of the delays.
+  most = 4 + 3 + 1 + 7
+  for number in 0..200 {
+    for line in 0..4 {
+      if (number + 3 * line) % 11 == 0 { continue }
+
+      (sensor, band) = (line / 2, line % 2)
+      _ = tiler.push_row(sensor, band, u32(number), List.filled(5 + sensor, u16(0)))
+      _ = tiler.ready_tiles()
+      expect tiler.bands.all(lines => lines.all(each => each.rows.held.size <= most))
+    }
+  }
+}
+
 test "a row may come late, up to the limit" {
   var tiler = narrow_tiler([0], Settings { ..settings, max_lateness: 2 })
   tiler.push_rows(0, [0, 2])
