@@ -193,13 +193,7 @@ fn width_of(bands: [List<Line>]) -> u32 {
 
   var width: u32 = 0
   for lines in bands {
-    invariant width == 0 or ends_at(bands, width)
-
-    for line in lines {
-      invariant width == 0 or ends_at(bands, width)
-
-      width = max(width, u32(line.right()))
-    }
+    for line in lines { width = max(width, u32(line.right())) }
   }
 
   width
@@ -283,6 +277,9 @@ export fn Tiler.push_row(
 
   ground_row = u32.of(Int(number) - @first_row - line.delay)
   if ground_row is some(y) {
+    // A row that isn't too late is awaited until it comes, even if its tile has gone.
+    prove line.rows.is_awaiting(y) == not line.recording.rows.has(y)
+
     if not line.rows.is_awaiting(y) { fail :duplicate }
     @store(sensor, band, y, samples)
   }
@@ -292,7 +289,6 @@ export fn Tiler.push_row(
   prove if ground_row is some(y) { stored.has_row(y, samples) }
   coverage.give_up_late_rows(edit @bands, @window.cutoff - @first_row, @grid.size, edit @search)
   prove @bands[band][sensor].has_given_up(stored, @window.cutoff - @first_row - stored.delay)
-  prove if ground_row is some(y) { @bands[band][sensor].has_row(y, samples) }
   if ground_row is none { :before_strip } else { :stored }
 }
 

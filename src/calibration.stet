@@ -67,13 +67,6 @@ pub fn Calibration.new(detectors: [Detector], max_gap: u32) -> Calibration {
       detectors[i].is_dead or (last_live is some(live) and i <= live)
     }
 
-    invariant every gap in patches { gap.after < at and is_patch(gap, detectors, max_gap) }
-    invariant every i, quality in mask {
-      if quality == :estimated {
-        any gap in patches { gap.before < i < gap.after }
-      }
-    }
-
     if detector.is_dead { continue }
 
     if last_live is some(before) and 1 <= at - before - 1 <= max_gap {

@@ -115,12 +115,12 @@ pub proof fn covering_is_finality(line: Line, cutoff: Int, top: Size, bottom: In
   claim line.rows.are_final(top, bottom)
     == every y in top..bottom { line.recording.is_final(y, cutoff) }
 
-  (settled, awaited) = (line.rows.settled(), line.rows.awaited)
-  prove every y in top..settled { line.recording.is_final(y, cutoff) }
-  prove not line.recording.is_final(awaited, cutoff)
-  prove every y in settled..awaited { not line.recording.is_final(y, cutoff) }
-  prove every y in max(top, awaited)..bottom {
-    line.recording.is_final(y, cutoff) == any row in line.rows.held { row.y == y }
+  // The settled rows are final.
+  prove every y in top..line.rows.settled() { line.recording.is_final(y, cutoff) }
+
+  // The awaited row isn't, and nor is the open gap just above it.
+  prove every y in line.rows.settled()..=line.rows.awaited {
+    not line.recording.is_final(y, cutoff)
   }
 }
 

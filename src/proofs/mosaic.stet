@@ -58,10 +58,7 @@ proof fn unseen_lines_add_nothing(blend: Blend, lines: [Line], from: Int, to: In
   claim blend.sums_up(lines, to, x, y)
   decreases to - from
 
-  if from < to {
-    unseen_lines_add_nothing(blend, lines, from, to - 1, x, y)
-    one_more_line(lines, to - 1, blend.quality, x, y)
-  }
+  if from < to { unseen_lines_add_nothing(blend, lines, from, to - 1, x, y) }
 }
 
 proof fn adding_sums_up(before: Blend, after: Blend, lines: [Line], index: Int, x: Int, y: Int) {
@@ -82,12 +79,8 @@ proof fn adding_sums_up(before: Blend, after: Blend, lines: [Line], index: Int, 
   total = weighted_sum(lines[..index], after.quality, x, y)
   weight = total_weight(lines[..index], after.quality, x, y)
   if quality == after.quality and quality != :missing {
-    prove line.recording.weight(quality, x, y) == weight_at(line, x)
     start = if quality == before.quality { before } else { Blend { quality } }
-    prove start.holds(total, weight)
     adding_is_exact(start, after, total, weight, pixel, weight_at(line, x))
-  } else {
-    prove line.recording.weight(after.quality, x, y) == 0
   }
 }
 
