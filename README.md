@@ -67,16 +67,27 @@ A *line* is one band of one sensor. Its row `number` shows ground row `number - 
 On one core of a Xeon, a pass of 3 sensors × 4 bands × 5,120 detectors × 40,000 rows takes about 5 s and 100 MB, in tiles of 256. That's some 450 million samples a second.
 
 ## What's proved
-- No call panics, whatever the rows and settings.
-- Each ground pixel lies in exactly one tile, and no tile is given twice. `next_tile` gives one exactly when there's one left that all the lines which see it have covered, and `finish` makes every tile covered.
-- A row that arrives later can't change the rows that a line has covered.
-- A row is stored at the ground row that its own number gives, and storing it moves no other. A refused row changes nothing.
-- A run of dead detectors or lost rows is filled in exactly when it's within its limit and has good data on both sides.
-- A tile's mask says measured exactly where a live detector's row arrived. Otherwise it says estimated exactly where some sensor's gap was filled, and missing elsewhere.
+The claims judge a tile by the camera, the settings and every raw row that was accepted, including those that have since been freed. src/recording.stet says what those make each pixel.
+- **Calls.** No call panics, and each one ends, whatever the rows and settings. A tiler is made exactly when its camera and tile size make sense, and it uses them and the other settings as they were given.
+- **Rows.** A row is refused exactly when it's malformed, too late, too far ahead or a repeat of a stored one, and the answer says which. A refused row changes nothing. Any other is stored at the ground row that its own number gives, unless that's before the strip, and it moves no other.
+- **Tiles.** The strip reaches just to the rightmost detector, and to the last ground row that was stored. Each ground pixel lies in exactly one tile, and no tile is given twice. After `finish`, `next_tile` gives all that are left.
+- **Timing.** `next_tile` gives a tile exactly when there's one left for which no line that sees it is waiting. A line waits only for a row of the tile that isn't too late yet, or one that would close a gap there within the limit. No row that can be accepted after that changes the tile's pixels or masks.
+- **Gaps.** A run of dead detectors or lost rows is filled in exactly when it's within its limit in the settings, and has good data on both sides. Its pixels lie on the straight line between those, rounded with halves going up.
+- **Masks.** A tile's mask says measured exactly where a live detector's row arrived. Otherwise it says estimated exactly where some sensor's gap was filled, and missing elsewhere.
+- **Pixels.** Each pixel of a tile is made from the samples for its own ground column and row, or from its gap's two sides, so a lost row shifts nothing. In an overlap it's the sensors' weighted mean, to the nearest whole number, and an estimate has no part in it if any sensor measured it. A missing pixel is 0.
+- **Accuracy.** A live detector's pixel is within 0.52 of `(sample - dark) * gain`, clipped to 0 to 65,535. So it's the nearest whole number, unless the product is within 0.02 of a half, when it may be the one on the other side.
+
+### Where the proofs stop
+- The 0.52 is proved for gains up to a million and dark levels within a million of 0. It's measured from the product in 64-bit floats, of the 32-bit gain and dark level that you pass, and takes it as given that a 32-bit float holds a sample exactly.
+- The 0.52 is for one detector. Estimates and blends are made from those rounded pixels, and round again.
+- A blend's value is proved while its weights add up to at most 2^32. To pass that, the sensors that overlap would need 8 billion detectors between them.
+- Nothing is proved about time or memory, and the proofs end at the Stet functions that the C interface calls.
 
 ## What's only tested
-- The pixels' values: gains, estimates and blending, including that a measurement is never blended with an estimate.
-- Which rows are refused, when a row counts as lost, and that the camera and the settings reach each line as they were given.
-- The strip's width and height, that rows are freed, that each call ends, and the C++ wrapper.
+- The 0.52 for larger gains and dark levels, on every sample for a few extreme calibrations.
+- That a blend which falls exactly on a half is rounded up.
+- Which fault a bad setup is refused for.
+- That rows are freed. That none is freed too soon is proved.
+- The C interface and the C++ wrapper.
 
-The tests compare hundreds of random cameras and bad links with a slow model, for every answer, every pixel and the moment when each tile comes. The C++ tests check every pixel of the full-size pass above.
+The tests compare over a thousand random cameras and bad links with a slow model, for every answer, every pixel and the moment when each tile comes. Half have realistic gains and dark levels, and half have them in quarters, where exact halves are common. The C++ tests check every pixel of the full-size pass above, and a million with realistic gains.

@@ -201,6 +201,7 @@ fn width_of(bands: [List<Line>]) -> u32 {
 
 // Returns how many ground columns there are, up to the end of the rightmost sensor.
 export fn Tiler.width(self) -> Int {
+  claim terminates
   claim every lines in @bands {
     every line in lines { line.right() <= result }
   }
@@ -212,6 +213,7 @@ export fn Tiler.width(self) -> Int {
 
 // Returns how many ground rows there are so far, up to the last that any line has seen.
 export fn Tiler.height(self) -> Int {
+  claim terminates
   claim every y: Int { y < result or not has_seen(@bands, y) }
   claim result == 0 or has_seen(@bands, result - 1)
 
