@@ -209,6 +209,20 @@ test "the strip goes on after a long outage, whose tiles are all missing" {
   expect tiles[249].planes[0].pixels == [5000, 5000, 5010, 5010]
 }
 
+test "the rows after a long outage may come out of order, like any others" {
+  var tiler = narrow_tiler([0, 0], Settings { ..settings, max_lateness: 3 })
+  tiler.push_rows(0, [0])
+  expect tiler.push_row(0, 0, 503, [0, 0]) fails :too_far_ahead
+
+  tiler.give_up_before(503)
+  tiler.push_rows(0, [503, 500, 502, 501])
+  tiler.push_rows(1, [500, 501, 502, 503])
+  expect tiler.push_row(0, 0, 499, [0, 0]) fails :too_late
+
+  planes = tiler.ready_tiles().filter(tile => tile.top >= 500).flat_map(tile => tile.planes)
+  expect planes.map(plane => plane.mask) == [[:measured; 4]; 4]
+}
+
 test "the largest numbers and limits don't overflow" {
   most = u32.max_value()
   var tiler = narrow_tiler([0, most], Settings {
