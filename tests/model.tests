@@ -226,6 +226,10 @@ fn random_arrivals(edit rng: random.Rng, camera: Camera) -> List<(Int, Int, Int)
   timed.sorted_by(each => each.0).map(each => each.1)
 }
 
+fn answer_to(edit tiler: Tiler, sensor: Int, band: Int, number: Int, samples: [u16]) -> Answer {
+  Answer.accepted(tiler.push_row(sensor, band, u32(number), samples)) catch e { Answer.refused(e) }
+}
+
 // Takes the ready tiles. With the earlier ones, they have to be just those that are covered.
 fn take_tiles(edit tiler: Tiler, model: Model, edit tiles: List<Tile>) {
   while tiler.next_tile() is some(tile) { tiles.push(tile) }
@@ -242,11 +246,8 @@ fn check_pass(seed: Int, calibrations: Calibrations) {
   for (sensor, band, number) in random_arrivals(edit rng, camera) {
     detectors = camera.sensors[sensor].bands[band].detectors
     samples = detectors.map(detector => random_sample(edit rng, detector, calibrations))
-    answer = Answer.accepted(tiler.push_row(sensor, band, u32(number), samples)) catch e {
-      Answer.refused(e)
-    }
-
-    expect answer == model.push(sensor, band, number, samples)
+    expect answer_to(edit tiler, sensor, band, number, samples)
+      == model.push(sensor, band, number, samples)
 
     if rng.below(40) == 0 {
       mark = rng.below(number + 4)
@@ -290,4 +291,38 @@ test "the tiler agrees with the model on 500 fixed passes of each kind" {
   set_time_limit(120s)
   calibrations = each(Calibrations.all)
   for seed in 0..500 { check_pass(seed, calibrations) }
+}
+
+fn remaining_tiles(take tiler: Tiler) -> List<Tile> {
+  tiler.finish()
+  var tiles = List<Tile>()
+  while tiler.next_tile() is some(tile) { tiles.push(tile) }
+  tiles.sorted_by(tile => (tile.left, tile.top))
+}
+
+// One tiler has no limit on skipping. The other's station does as the README says at each outage.
+test "an outage that's longer than max_skip costs no more rows than a shorter one" (seed: u32) {
+  var rng = random.new(seed)
+  camera = random_camera(edit rng, :in_quarters)
+  settings = random_settings(edit rng)
+  var limited = Tiler(camera, settings)
+  var unlimited = Tiler(camera, Settings { ..settings, max_skip: u32.max_value() })
+
+  for start in [rng.below(10), 40 + rng.below(120)] {
+    for (sensor, band, offset) in random_arrivals(edit rng, camera) {
+      number = start + offset
+      detectors = camera.sensors[sensor].bands[band].detectors
+      samples = detectors.map(detector => random_sample(edit rng, detector, :in_quarters))
+
+      var answer = answer_to(edit limited, sensor, band, number, samples)
+      if answer == :refused(:too_far_ahead) {
+        limited.give_up_before(u32(number))
+        answer = answer_to(edit limited, sensor, band, number, samples)
+      }
+
+      expect answer == answer_to(edit unlimited, sensor, band, number, samples)
+    }
+  }
+
+  expect remaining_tiles(limited) == remaining_tiles(unlimited)
 }
