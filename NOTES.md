@@ -15,6 +15,7 @@
 6. An estimate never dilutes a real measurement from an overlapping sensor.
 7. A row that is malformed, repeated, too late or too far ahead is refused, changes nothing, and doesn't stop the station.
 8. A live detector's pixel is within 0.52 of `(sample - dark) * gain`, once that's clipped to 0 to 65,535.
+9. Going on after a long outage costs no row that comes within `max_lateness`.
 
 ## Other rules
 - Estimates lie on a straight line between the good pixels on both sides. So a gap at a sensor's edge, or at the strip's start or end, stays missing.

@@ -60,7 +60,8 @@ A *line* is one band of one sensor. Its row `number` shows ground row `number - 
 | `max_skip` | How many numbers may be skipped at once. A row that's further ahead is refused as `too_far_ahead` |
 
 - **Take the tiles as you go.** They may come in any order, and taking them is what frees the rows. The tiler then holds about `tile_size + max_lateness + max_gap.rows` rows of each line, plus the spread of the delays. Running out of memory aborts the process.
-- **If the radio goes quiet,** `give_up_before(number)` counts the rows before that as lost. After an outage that's longer than `max_skip`, call it with the first new row's number, and push that row again.
+- **If the radio goes quiet,** `give_up_before(number)` counts the rows before that as lost.
+- **After an outage that's longer than `max_skip`,** every row is refused as `too_far_ahead`. Call `skip_to` with the first new row's number, and push that row again. The rows just before it may still come, within `max_lateness`.
 - **Check your packets' checksums.** A corrupt row number that's within `max_skip` is believed.
 - **One tiler does one strip, on one thread at a time.** `width()` and `height()` say where to crop the last tiles.
 
@@ -69,7 +70,7 @@ On one core of a Xeon, a pass of 3 sensors × 4 bands × 5,120 detectors × 40,0
 ## What's proved
 The claims judge a tile by the camera, the settings and every raw row that was accepted, including those that have since been freed. src/recording.stet says what those make each pixel.
 - **Calls.** No call panics, and each one ends, whatever the rows and settings. A tiler is made exactly when its camera and tile size make sense, and it uses them and the other settings as they were given.
-- **Rows.** A row is refused exactly when it's malformed, too late, too far ahead or a repeat of a stored one, and the answer says which. A refused row changes nothing. Any other is stored at the ground row that its own number gives, unless that's before the strip, and it moves no other.
+- **Rows.** A row is refused exactly when it's malformed, too late, too far ahead or a repeat of a stored one, and the answer says which. A refused row changes nothing. Any other is stored at the ground row that its own number gives, unless that's before the strip, and it moves no other. `skip_to` makes no row too late.
 - **Tiles.** The strip reaches just to the rightmost detector, and to the last ground row that was stored. Each ground pixel lies in exactly one tile, and no tile is given twice. After `finish`, `next_tile` gives all that are left.
 - **Timing.** `next_tile` gives a tile exactly when there's one left for which no line that sees it is waiting. A line waits only for a row of the tile that isn't too late yet, or one that would close a gap there within the limit. No row that can be accepted after that changes the tile's pixels or masks.
 - **Gaps.** A run of dead detectors or lost rows is filled in exactly when it's within its limit in the settings, and has good data on both sides. Its pixels lie on the straight line between those, rounded with halves going up.

@@ -55,8 +55,8 @@ pub type Refusal =
   | duplicate
   // It's more than `max_lateness` behind, it was given up on, or the strip has been finished.
   | too_late
-  // It skips more than `max_skip` numbers. If that outage was real, call `give_up_before` with this
-  // row's number, and push it again.
+  // It skips more than `max_skip` numbers. If that outage was real, call `skip_to` with this row's
+  // number, and push it again.
   | too_far_ahead
 
 // A row number that's far past the end of the last cell, and of any gap.
@@ -105,8 +105,8 @@ pub type Tiler {
     every line in lines { line.awaits_from(@window.cutoff - @first_row - line.delay) }
   }
 
-  // Only a push or giving up moves the window.
-  claim every pub method except [push_row, give_up_before, finish] {
+  // Only a push, skipping or giving up moves the window.
+  claim every pub method except [push_row, skip_to, give_up_before, finish] {
     identical(@window, old @window)
   }
 
@@ -307,8 +307,18 @@ fn Tiler.store(edit self, sensor: Size, band: Size, y: u32, samples: [u16]) {
   @height = max(@height, Int(y) + 1)
 }
 
+// Expects the rows to go on from this number, however far ahead it is. Call it when the radio comes
+// back after a long outage. It gives up on no row, so those just before it may still come.
+export fn Tiler.skip_to(edit self, number: u32) {
+  claim terminates
+  claim @window.expected == max(old @window.expected, number)
+  claim @window.cutoff == old @window.cutoff
+
+  @window.skip_to(number)
+}
+
 // Counts each row before this number that hasn't come as lost, and expects the rows to go on from
-// there. Call it when the radio has gone quiet, or has come back after a long outage.
+// there. Call it when the radio has gone quiet.
 export fn Tiler.give_up_before(edit self, number: u32) {
   claim terminates
   claim @window.expected == max(old @window.expected, number)

@@ -214,7 +214,7 @@ test "the rows after a long outage may come out of order, like any others" {
   tiler.push_rows(0, [0])
   expect tiler.push_row(0, 0, 503, [0, 0]) fails :too_far_ahead
 
-  tiler.give_up_before(503)
+  tiler.skip_to(503)
   tiler.push_rows(0, [503, 500, 502, 501])
   tiler.push_rows(1, [500, 501, 502, 503])
   expect tiler.push_row(0, 0, 499, [0, 0]) fails :too_late

@@ -27,9 +27,11 @@ pub fn Window.accept(edit self, number: u32) {
   @cutoff = max(@cutoff, Int(number) - @max_lateness)
 }
 
+pub fn Window.skip_to(edit self, number: Size) { @expected = max(@expected, number) }
+
 pub fn Window.close_before(edit self, number: Size) {
   claim @cutoff == max(old @cutoff, number)
 
-  @expected = max(@expected, number)
+  @skip_to(number)
   @cutoff = max(@cutoff, number)
 }

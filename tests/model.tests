@@ -316,7 +316,7 @@ test "an outage that's longer than max_skip costs no more rows than a shorter on
 
       var answer = answer_to(edit limited, sensor, band, number, samples)
       if answer == :refused(:too_far_ahead) {
-        limited.give_up_before(u32(number))
+        limited.skip_to(u32(number))
         answer = answer_to(edit limited, sensor, band, number, samples)
       }
 

@@ -122,6 +122,7 @@ class Tiler {
     return Tile(next.value);
   }
 
+  void skip_to(uint32_t number) { tiler_Tiler_skip_to(tiler_.get(), number); }
   void give_up_before(uint32_t number) { tiler_Tiler_give_up_before(tiler_.get(), number); }
   void finish() { tiler_Tiler_finish(tiler_.get()); }
   int64_t width() const { return tiler_Tiler_width(tiler_.get()); }

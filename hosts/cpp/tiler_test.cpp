@@ -109,6 +109,19 @@ void test_refused_rows() {
   CHECK(tiles == 11);
 }
 
+void test_a_long_outage() {
+  Settings settings = small_settings();
+  settings.max_lateness = 2;
+  Tiler tiler(small_camera(), settings);
+  std::vector<uint16_t> row(4, 1);
+  CHECK(tiler.push_row(0, 0, 140, row) == RowStatus::too_far_ahead);
+
+  tiler.skip_to(140);
+  CHECK(tiler.push_row(0, 0, 140, row) == RowStatus::stored);
+  CHECK(tiler.push_row(0, 1, 138, row) == RowStatus::stored);
+  CHECK(tiler.push_row(0, 1, 137, row) == RowStatus::too_late);
+}
+
 std::string complaint(const Camera &camera, const Settings &settings = small_settings()) {
   try {
     Tiler tiler(camera, settings);
@@ -140,6 +153,7 @@ int main() {
   test_a_damaged_tile();
   test_realistic_gains();
   test_refused_rows();
+  test_a_long_outage();
   test_bad_setups();
   std::puts("tiler_test: passed");
 }
