@@ -4,6 +4,7 @@ part proofs/mosaic
 
 import ./line { Line }
 import ./pixels { Quality }
+import ./recording { rank }
 
 // One color of a tile. Both lists go row by row, from the top left.
 pub data Plane { pixels: List<u16>, mask: List<Quality> }
@@ -41,7 +42,7 @@ spec fn better(a: Quality, b: Quality) -> Quality {
 // Whether `quality` is the best that any line has for this ground pixel.
 spec fn is_best(quality: Quality, lines: [Line], x: Int, y: Int) -> Bool {
   opaque
-  (every line in lines { Int(line.recording.quality(x, y)) <= Int(quality) })
+  (every line in lines { rank(line.recording.quality(x, y)) <= rank(quality) })
     and (quality == :missing or any line in lines { line.recording.quality(x, y) == quality })
 }
 

@@ -50,6 +50,15 @@ pub spec fn Recording.is_final(self, y: Int, cutoff: Int) -> Bool {
     or every before in cutoff - 1 - @max_gap.rows..y { not @rows.has(before) }
 }
 
+// A measurement is better than an estimate, whatever order Quality lists its cases in.
+pub spec fn rank(quality: Quality) -> Int {
+  match quality {
+    :missing => 0
+    :estimated => 1
+    :measured => 2
+  }
+}
+
 // Returns how much this line counts toward a ground pixel of this quality. A worse pixel counts for
 // nothing, and any other by its detector's distance from the line's nearer end.
 pub spec fn Recording.weight(self, quality: Quality, x: Int, y: Int) -> Int {
