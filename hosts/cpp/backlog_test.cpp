@@ -14,10 +14,11 @@ namespace {
 constexpr int size = 16, height = 400'000;
 
 using Order = std::vector<uint32_t>;
+enum class Taking { as_they_come, at_the_end };
 
 // Pushes the rows in this order, and checks the tiles. Returns the processor seconds that it took,
 // or fails as soon as those pass `limit`.
-double run_pass(const Order &order, double limit) {
+double run_pass(const Order &order, Taking taking, double limit) {
   std::clock_t start = std::clock();
   auto seconds = [&] { return double(std::clock() - start) / CLOCKS_PER_SEC; };
 
@@ -38,11 +39,18 @@ double run_pass(const Order &order, double limit) {
     std::vector<uint16_t> samples(size, uint16_t(number));
     CHECK(tiler.push_row(0, 0, number, samples) == RowStatus::stored);
     if (number % 1000 == 0) CHECK(seconds() < limit);
-    take_tiles();
+    if (taking == Taking::as_they_come) take_tiles();
   }
 
+  take_tiles();
   CHECK(tiles == height / size);
   return seconds();
+}
+
+// Returns the order with its first `count` rows moved to the end.
+Order delay_first(Order order, int count) {
+  std::rotate(order.begin(), order.begin() + count, order.end());
+  return order;
 }
 
 }  // namespace
@@ -52,8 +60,13 @@ int main() {
   std::iota(forward.begin(), forward.end(), 0);
   Order backward(forward.rbegin(), forward.rend());
 
-  // Work that grows with the number of rows held takes hundreds of times as long as this first pass.
-  double limit = 25 * run_pass(forward, 60);
-  run_pass(backward, limit);
+  // Work that grows with the number of rows held takes a hundred times as long as this, or more.
+  double limit = 25 * run_pass(forward, Taking::as_they_come, 60);
+  for (int late : {0, 1, 1000, height / 2, height - 1000}) {
+    run_pass(delay_first(forward, late), Taking::as_they_come, limit);
+  }
+  run_pass(forward, Taking::at_the_end, limit);
+  run_pass(backward, Taking::as_they_come, limit);
+  run_pass(backward, Taking::at_the_end, limit);
   std::puts("backlog_test: passed");
 }
