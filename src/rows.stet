@@ -12,14 +12,15 @@ pub type Rows {
   pub readonly width: Size,
   // The longest run of lost rows that's filled in.
   pub readonly max_gap: u32,
-  // A lost row has no entry, so a long outage takes no memory.
-  pub readonly held: List<Row> = [],
+  // A lost row has no entry, so a long outage takes no memory. There may be a whole pass of rows
+  // here, so adding or freeing one at either end mustn't move the others.
+  pub readonly held: Deque<Row> = Deque(),
   // Each row before this one has either arrived or been given up on.
   pub readonly awaited: Size = 0,
   // Only rows before this one have been freed.
   pub readonly kept_from: ProofOnly<Int> = proof_only(0),
 }
-  claim is_in_order(@held)
+  claim is_in_order(@held.items())
   claim every row in @held { row.pixels.size == @width and row.y != @awaited }
 
   // No gap reaches back to a freed row.
@@ -35,18 +36,28 @@ spec fn is_in_order(held: [Row]) -> Bool {
 pub fn Rows.new(width: Size, max_gap: u32) -> Rows { Rows { width, max_gap } }
 
 // Returns how many of the rows come before ground row `y`.
-fn count_before(held: [Row], y: Int) -> Size {
-  proved require is_in_order(held)
+fn count_before(held: Deque<Row>, y: Int) -> Size {
+  proved require is_in_order(held.items())
 
   claim result <= held.size
   claim every at, row in held { (at < result) == (row.y < y) }
 
-  held.partition_point(row => row.y < y)
+  var low: Size = 0, high: Size = held.size
+  while low < high {
+    invariant low <= high <= held.size
+    invariant every at, row in held { (at >= low or row.y < y) and (at < high or row.y >= y) }
+    decreases high - low
+
+    middle = (low + high) / 2
+    if held[middle].y < y { low = middle + 1 } else { high = middle }
+  }
+
+  low
 }
 
 // Returns the first ground row from `start` on that isn't held.
-fn first_absent(held: [Row], start: Size) -> Size {
-  proved require is_in_order(held)
+fn first_absent(held: Deque<Row>, start: Size) -> Size {
+  proved require is_in_order(held.items())
 
   claim result >= start and every row in held { row.y != result }
   claim every y in start..result {
@@ -63,17 +74,17 @@ fn first_absent(held: [Row], start: Size) -> Size {
 }
 
 // Whether every ground row from `top` to `bottom` is held.
-fn has_all(held: [Row], top: Size, bottom: Size) -> Bool {
+fn has_all(held: Deque<Row>, top: Size, bottom: Size) -> Bool {
   require top <= bottom
-  proved require is_in_order(held)
+  proved require is_in_order(held.items())
 
   claim result == every y in top..bottom {
     any row in held { row.y == y }
   }
 
   (from, to) = (count_before(held, top), count_before(held, bottom))
-  proof full_runs_are_long(held, top, bottom, from, to)
-  proof long_runs_are_full(held, top, bottom, from, to)
+  proof full_runs_are_long(held.items(), top, bottom, from, to)
+  proof long_runs_are_full(held.items(), top, bottom, from, to)
   to - from >= bottom - top
 }
 
@@ -233,5 +244,5 @@ pub fn Rows.forget_before(edit self, y: Int) {
   // The last one before y stays, since it may be the top of a gap.
   freed = max(count_before(@held, min(y, @awaited)) - 1, 0)
   @kept_from = proof_only(if freed > 0 { Int(@held[freed].y) } else { @kept_from })
-  @held.remove_range(0, freed)
+  for _ in 0..freed { @held.pop_front() }
 }
