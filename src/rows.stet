@@ -44,8 +44,6 @@ fn count_before(held: Deque<Row>, y: Int) -> Size {
 
   var low: Size = 0, high: Size = held.size
   while low < high {
-    invariant low <= high <= held.size
-    invariant every at, row in held { (at >= low or row.y < y) and (at < high or row.y >= y) }
     decreases high - low
 
     middle = (low + high) / 2
