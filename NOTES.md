@@ -5,6 +5,9 @@
 - **Is "the set limit" one limit?** Here there are two, one for dead columns and one for lost rows. Each applies to a gap as one sensor saw it, so a gap that's too large stays unfilled even if another sensor covers a part of it.
 - **Does a saturated pixel need a mark?** The masks only say missing or estimated. A value that its gain takes past 65,535 is clipped, and still counts as measured.
 - **Should a repeated row from before the strip be refused?** A delayed line's first rows belong to no tile, so nothing is kept of them. A repeat of one is answered `before_strip` again, and not `duplicate` as rule 7 would have it. It changes nothing either way.
+- **Can a corrupt row number get past the station?** One that's within `max_skip` is believed. With a `max_skip` of 100 and a `max_lateness` of 8, row 1 arriving as 65 has 57 good rows refused, and its pixels show at row 65 as measured. The alternative is to hold a jump back until a second row confirms it, which would delay tiles.
+- **Can the camera's row counter wrap during a pass?** Here every row after a wrap is refused as `too_late`, so the station has to count from the start of the pass itself.
+- **Should a gap at the edge be filled from what lies beyond it?** A lost first row stays missing even if the row before the strip arrived. So does a sensor's dead last detector, even if the next sensor begins right beside it.
 
 ## Rules that must always hold
 1. Every ground pixel belongs to exactly one tile, and no tile comes out twice.

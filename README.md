@@ -59,7 +59,8 @@ A *line* is one band of one sensor. Its row `number` shows ground row `number - 
 | `max_lateness` | How far a row's number may be behind the highest so far, on any line, before the row counts as lost |
 | `max_skip` | How many numbers may be skipped at once. A row that's further ahead is refused as `too_far_ahead` |
 
-- **Take the tiles as you go.** They may come in any order, and taking them is what frees the rows. The tiler then holds about `tile_size + max_lateness + max_gap.rows` rows of each line, plus the spread of the delays. Running out of memory aborts the process.
+- **Take the tiles as you go.** They may come in any order, and taking them is what frees the rows. The tiler then holds about `tile_size + max_lateness + max_gap.rows` rows of each line, plus the spread of the delays. Running out of memory aborts the process. With tiles under 16 pixels, take them after every push, since that's several times faster than after every few.
+- **To replay a pass from files,** in any order, set `max_lateness` and `max_skip` to its length. The tiler may then hold all of it. Forward and backward are quick, but shuffled rows take time that grows with the square of their number.
 - **If the radio goes quiet,** `give_up_before(number)` counts the rows before that as lost.
 - **After an outage that's longer than `max_skip`,** every row is refused as `too_far_ahead`. Call `skip_to` with the first new row's number, and push that row again. The rows just before it may still come, within `max_lateness`.
 - **Check your packets' checksums.** A corrupt row number that's within `max_skip` is believed.
@@ -89,6 +90,7 @@ The claims judge a tile by the camera, the settings and every raw row that was a
 - That a blend which falls exactly on a half is rounded up.
 - Which fault a bad setup is refused for.
 - That rows are freed. That none is freed too soon is proved.
+- That a pass stays quick when it comes backward or its second half comes first, or when its tiles are left until the end.
 - The C interface and the C++ wrapper.
 
 The tests compare over a thousand random cameras and bad links with a slow model, for every answer, every pixel and the moment when each tile comes. Half have realistic gains and dark levels, and half have them in quarters, where exact halves are common. The C++ tests check every pixel of the full-size pass above, and a million with realistic gains.
