@@ -63,7 +63,8 @@ A *line* is one band of one sensor. Its row `number` shows ground row `number - 
 - **To replay a pass from files,** in any order, set `max_lateness` and `max_skip` to its length. The tiler may then hold all of it. Forward and backward are quick, but shuffled rows take time that grows with the square of their number.
 - **If the radio goes quiet,** `give_up_before(number)` counts the rows before that as lost.
 - **After an outage that's longer than `max_skip`,** every row is refused as `too_far_ahead`. Call `skip_to` with the first new row's number, and push that row again. The rows just before it may still come, within `max_lateness`.
-- **Check your packets' checksums.** A corrupt row number that's within `max_skip` is believed.
+- **Check your packets' checksums.** A corrupt row number that's within `max_skip` is believed. Its pixels show at the wrong ground row as if they were real, and the real row of that number is refused as `duplicate`. It also makes every row that's more than `max_lateness` behind it `too_late`, on every line: with a `max_lateness` of 8, row 1 arriving as 65 costs the rows up to 56. A `max_lateness` above `max_skip` keeps one such number from making in-order rows late.
+- **Row numbers don't wrap.** If your counter may wrap during a pass, subtract the pass's first number from each, in unsigned 32 bits, and set `first_row` to 0. Drop any row from before that first number: it would come out near 2^32, and a `skip_to` for it would lose the rest of the pass.
 - **One tiler does one strip, on one thread at a time.** `width()` and `height()` say where to crop the last tiles.
 
 On one core of a Xeon, a pass of 3 sensors × 4 bands × 5,120 detectors × 40,000 rows takes about 5 s and 100 MB, in tiles of 256. That's some 450 million samples a second.

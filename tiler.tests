@@ -196,6 +196,33 @@ test "a corrupt row number from the far future costs no real row" {
   expect tiler.ready_corners() == [(0, 0)]
 }
 
+// Pushes rows 0 to 299 of two bands in step, but with the wrong number on one band's row 1. Returns
+// the band, the number and the reason for each row that's refused.
+fn refusals_after(corrupt_band: Int, corrupt: u32, max_lateness: u32) -> List<(Int, u32, Refusal)> {
+  var tiler = narrow_tiler([0, 0], Settings { ..settings, max_lateness, max_skip: 100 })
+  var refusals = List<(Int, u32, Refusal)>()
+  for row in 0..300 {
+    for band in 0..2 {
+      number = if band == corrupt_band and row == 1 { corrupt } else { u32(row) }
+      _ = tiler.push_row(0, band, number, [0, 0]) catch e { refusals.push((band, number, e)) }
+    }
+  }
+
+  refusals
+}
+
+test "with max_lateness above max_skip, a corrupt number only costs the row that it belongs to" {
+  expect refusals_after(0, 101, max_lateness: 101) == [(0, 101, :duplicate)]
+  expect refusals_after(1, 102, max_lateness: 101) == [(1, 102, :duplicate)]
+}
+
+test "with a small max_lateness, a corrupt number within max_skip makes good rows late" {
+  refusals = refusals_after(0, 65, max_lateness: 8)
+  late = refusals.filter(each => each.0 == 1 and each.2 == :too_late)
+  expect late.map(each => each.1) == List.filled_by(56, i => u32(1 + i))
+  expect refusals.size == 55 + 56 + 1 and refusals.last() == (0, 65, :duplicate)
+}
+
 test "the strip goes on after a long outage, whose tiles are all missing" {
   var tiler = narrow_tiler([0])
   tiler.push_rows(0, [0])

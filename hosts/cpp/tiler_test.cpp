@@ -122,6 +122,23 @@ void test_a_long_outage() {
   CHECK(tiler.push_row(0, 1, 137, row) == RowStatus::too_late);
 }
 
+// The station does as the README says.
+void test_a_counter_that_wraps() {
+  Settings settings = small_settings();
+  settings.first_row = 0;
+  Tiler tiler(small_camera(), settings);
+  const uint32_t first = UINT32_MAX - 1;
+  for (uint32_t counter : {first, first + 1, 0u, 1u}) {
+    std::vector<uint16_t> row(4, uint8_t(counter));
+    CHECK(tiler.push_row(0, 0, counter - first, row) == RowStatus::stored);
+  }
+
+  tiler.finish();
+  std::optional<Tile> tile = tiler.next_tile();
+  CHECK(tile && tiler.height() == 4);
+  for (int y = 0; y < 4; y++) CHECK(tile->pixel(0, 0, y) == uint8_t(first + y));
+}
+
 std::string complaint(const Camera &camera, const Settings &settings = small_settings()) {
   try {
     Tiler tiler(camera, settings);
@@ -154,6 +171,7 @@ int main() {
   test_realistic_gains();
   test_refused_rows();
   test_a_long_outage();
+  test_a_counter_that_wraps();
   test_bad_setups();
   std::puts("tiler_test: passed");
 }
