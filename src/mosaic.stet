@@ -13,11 +13,11 @@ pub data Plane { pixels: List<u16>, mask: List<Quality> }
 data Span { left: Size, right: Size, seen_by: List<Size> }
 
 // The pixel that several lines are giving to one spot. Only those of the best quality count, so an
-// estimate never dilutes a measurement.
+// estimate never dilutes a reading, and a saturated reading never spoils a good one.
 data Blend { quality: Quality = :missing, total: F64 = 0.0, weight: F64 = 0.0 }
 
 fn Blend.add(edit self, pixel: u16, quality: Quality, weight: u32) {
-  if Int(quality) > Int(@quality) { self = Blend { quality } }
+  if quality.priority() > @quality.priority() { self = Blend { quality } }
   if quality == @quality {
     @total += F64(Int(pixel) * weight)
     @weight += F64(weight)
@@ -36,7 +36,7 @@ fn weight_at(line: Line, x: Int) -> u32 {
 }
 
 spec fn better(a: Quality, b: Quality) -> Quality {
-  if Int(a) > Int(b) { a } else { b }
+  if rank(a) > rank(b) { a } else { b }
 }
 
 // Whether `quality` is the best that any line has for this ground pixel.
@@ -216,7 +216,7 @@ fn read_span(lines: [Line], span: Span, y: Int, edit pixels: [u16], edit mask: [
   for done, index in span.seen_by {
     invariant every at, blend in blends {
       (every i in span.seen_by[..done] {
-        Int(lines[i].recording.quality(span.left + at, y)) <= Int(blend.quality)
+        rank(lines[i].recording.quality(span.left + at, y)) <= rank(blend.quality)
       })
         and (blend.quality == :missing
           or any line in lines { line.recording.quality(span.left + at, y) == blend.quality })

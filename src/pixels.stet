@@ -2,7 +2,8 @@
 
 import ./recording { on_line }
 
-// Where a pixel's value came from. The cases go from worst to best, and blending relies on that.
+// Where a pixel's value came from. Stations write the cases' numbers to files, so a new case has to
+// go last.
 pub type Quality =
   // Nothing is known, and the value is 0.
   | missing
@@ -10,6 +11,18 @@ pub type Quality =
   | estimated
   // A live detector saw it.
   | measured
+  // A live detector saw it, but its sample or its value hit the top, so the ground may be brighter.
+  | saturated
+
+// Where sensors overlap, only the pixels with the highest priority are used.
+pub fn Quality.priority(self) -> u8 {
+  match self {
+    :missing => 0
+    :estimated => 1
+    :saturated => 2
+    :measured => 3
+  }
+}
 
 // The two good rows or columns on either side of some bad ones.
 pub data Gap { before: u32, after: u32 } where before < after

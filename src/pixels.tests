@@ -8,3 +8,7 @@ test "the brightest pixels don't overflow across the longest gap" {
   gap = Gap { before: 0, after: u32.max_value() }
   expect gap.interpolate(1 << 31, 65_535, 65_535) == 65_535
 }
+
+test "a mask's numbers are the ones that stations have in their files" {
+  expect [Quality.missing, :estimated, :measured, :saturated].map(each => Int(each)) == [0, 1, 2, 3]
+}

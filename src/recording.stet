@@ -50,12 +50,13 @@ pub spec fn Recording.is_final(self, y: Int, cutoff: Int) -> Bool {
     or every before in cutoff - 1 - @max_gap.rows..y { not @rows.has(before) }
 }
 
-// A measurement is better than an estimate, whatever order Quality lists its cases in.
+// Any reading is better than an estimate, and one that isn't saturated is best.
 pub spec fn rank(quality: Quality) -> Int {
   match quality {
     :missing => 0
     :estimated => 1
-    :measured => 2
+    :saturated => 2
+    :measured => 3
   }
 }
 

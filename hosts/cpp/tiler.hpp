@@ -36,6 +36,7 @@ enum class Quality : uint8_t {
   missing = tiler_Quality_missing,
   estimated = tiler_Quality_estimated,
   measured = tiler_Quality_measured,
+  saturated = tiler_Quality_saturated,
 };
 
 // A radio delivers bad rows all the time, so a refusal is a status and not an exception.

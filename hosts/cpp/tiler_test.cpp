@@ -11,6 +11,10 @@ using namespace strip;
 
 namespace {
 
+// Stations write these numbers to files.
+static_assert(int(Quality::missing) == 0 && int(Quality::estimated) == 1);
+static_assert(int(Quality::measured) == 2 && int(Quality::saturated) == 3);
+
 Settings small_settings() {
   Settings settings{};
   settings.tile_size = 4;

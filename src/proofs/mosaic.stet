@@ -17,7 +17,7 @@ spec fn Blend.holds(self, total: Int, weight: Int) -> Bool {
 spec fn Blend.sums_up(self, lines: [Line], count: Int, x: Int, y: Int) -> Bool {
   opaque
   0 <= count <= lines.size
-    and (every i in 0..count { Int(lines[i].recording.quality(x, y)) <= Int(@quality) })
+    and (every i in 0..count { rank(lines[i].recording.quality(x, y)) <= rank(@quality) })
     and (@quality == :missing
       or (total_weight(lines[..count], @quality, x, y) > 0
         and @holds(
@@ -28,7 +28,7 @@ spec fn Blend.sums_up(self, lines: [Line], count: Int, x: Int, y: Int) -> Bool {
 
 // Whether the blend is what `before` becomes when this pixel is added.
 spec fn Blend.follows(self, before: Blend, pixel: u16, quality: Quality, weight: u32) -> Bool {
-  if Int(quality) < Int(before.quality) { return identical(self, before) }
+  if rank(quality) < rank(before.quality) { return identical(self, before) }
 
   (total, sum) = if quality == before.quality { (before.total, before.weight) } else { (0.0, 0.0) }
   @quality == quality
