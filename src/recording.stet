@@ -140,6 +140,11 @@ pub spec fn corrected(sample: u16, gain: F32, dark: F32) -> Int {
   ((F32(sample) - dark) * gain + 0.5).to_int_clamped(0, 65_535)
 }
 
+// Whether a live detector's pixel is saturated, given its raw sample and its corrected value.
+pub spec fn is_saturated(sample: Int, value: Int, level: Int) -> Bool {
+  (level != 0 and sample >= level) or value == 65_535
+}
+
 pub spec fn live_columns(detectors: [Detector]) -> [Int] {
   opaque
 
