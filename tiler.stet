@@ -23,6 +23,9 @@ pub data Settings {
   max_lateness: u32,
   // How many row numbers may be skipped at once, by all the lines together.
   max_skip: u32,
+  // A live detector's pixel is saturated if its raw sample is at or above this. 0 means that no
+  // level is given. Whatever the level, a pixel whose corrected value is 65,535 is saturated too.
+  saturation_level: u16,
 }
 
 // A square of ground. Whatever part of it hangs over the strip's edge or end is marked as missing.
@@ -162,7 +165,12 @@ export fn Tiler.new(camera: Camera, settings: Settings) -> Tiler fails BadSetup 
     every index, sensor in camera.sensors {
       result.bands.size == sensor.bands.size and every band, lines in result.bands {
         lines.size == camera.sensors.size
-          and lines[index].is_new(sensor.first_column, sensor.bands[band], settings.max_gap)
+          and lines[index].is_new(
+            sensor.first_column,
+            sensor.bands[band],
+            settings.max_gap,
+            settings.saturation_level,
+          )
       }
     }
   }
@@ -175,7 +183,9 @@ export fn Tiler.new(camera: Camera, settings: Settings) -> Tiler fails BadSetup 
   camera.check()
 
   bands = List.filled_by(camera.sensors[0].bands.size, band => {
-    camera.sensors.map(sensor => Line(sensor.first_column, sensor.bands[band], settings.max_gap))
+    camera.sensors.map(sensor => {
+      Line(sensor.first_column, sensor.bands[band], settings.max_gap, settings.saturation_level)
+    })
   })
 
   prove bands[0][0].right() > 0

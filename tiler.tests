@@ -6,6 +6,7 @@ const settings = Settings {
   max_gap: GapLimits { columns: 1, rows: 1 },
   max_lateness: 100,
   max_skip: 100,
+  saturation_level: 0,
 }
 
 fn sensor_of(first_column: u32, width: Size, delays: [u32]) -> Sensor {
@@ -258,6 +259,7 @@ test "the largest numbers and limits don't overflow" {
     max_gap: GapLimits { columns: most, rows: most },
     max_lateness: most,
     max_skip: most,
+    saturation_level: u16.max_value(),
   })
 
   expect tiler.push_row(0, 0, most, [9, 9]) == :stored

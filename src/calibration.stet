@@ -10,7 +10,7 @@ pub type Calibration {
   darks: List<F32>,
   // The runs of dead detectors that are narrow enough to patch.
   patches: List<Gap>,
-  // The quality of each pixel in a corrected row.
+  // The quality of each pixel in a corrected row, before the saturated ones are marked.
   pub readonly mask: List<Quality>,
   // What it was made from.
   pub readonly detectors: ProofOnly<List<Detector>>,

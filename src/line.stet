@@ -3,8 +3,9 @@
 import ./calibration { Calibration }
 import ./camera { Band }
 import ./pixels { Quality }
-import ./recording { Recording, pixel_in_row }
+import ./recording { Recording, is_saturated, pixel_in_row }
 import ./rows { Row, Rows }
+import ./saturation { Saturation }
 
 // The largest gaps that are filled in. A larger one is left missing, all of it.
 pub data GapLimits {
@@ -19,6 +20,7 @@ pub type Line {
   pub readonly left: u32,
   pub readonly delay: u32,
   calibration: Calibration,
+  saturation_level: u16,
   pub readonly rows: Rows,
   pub readonly recording: ProofOnly<Recording>,
 }
@@ -29,6 +31,7 @@ pub type Line {
   claim @left == @recording.left and identical(@calibration.detectors, @recording.detectors)
   claim @calibration.max_gap == @recording.max_gap.columns
     and @rows.max_gap == @recording.max_gap.rows
+  claim @saturation_level == @recording.saturation_level
 
   // It holds the recording's rows, corrected and each in its place, apart from those it has freed.
   claim every row in @rows.held { is_made_from(row, @recording) }
@@ -41,28 +44,40 @@ pub type Line {
 spec fn is_made_from(row: Row, recording: Recording) -> Bool {
   recording.rows.get(row.y) is some(samples) and every at, pixel in row.pixels {
     pixel == pixel_in_row(samples, recording.detectors, recording.max_gap.columns, at)
+      and row.saturation.has(at)
+        == is_saturated(samples.get(at) else 0, pixel, recording.saturation_level)
   }
 }
 
 // Whether the line is made from just these, and has been given no row.
-pub spec fn Line.is_new(self, left: u32, band: Band, max_gap: GapLimits) -> Bool {
+pub spec fn Line.is_new(
+  self,
+  left: u32,
+  band: Band,
+  max_gap: GapLimits,
+  saturation_level: u16,
+) -> Bool {
   @delay == band.delay
     and @recording.left == left
     and identical(@recording.detectors, band.detectors)
     and @recording.max_gap == max_gap
+    and @recording.saturation_level == saturation_level
     and @recording.rows.is_empty()
 }
 
-pub fn Line.new(left: u32, band: Band, max_gap: GapLimits) -> Line {
+pub fn Line.new(left: u32, band: Band, max_gap: GapLimits, saturation_level: u16) -> Line {
   proved require 1 <= band.detectors.size <= u32.max_value() - left
-  claim result.is_new(left, band, max_gap)
+  claim result.is_new(left, band, max_gap, saturation_level)
 
   Line {
     left,
     delay: band.delay,
     calibration: Calibration(band.detectors, max_gap.columns),
+    saturation_level,
     rows: Rows(band.detectors.size, max_gap.rows),
-    recording: proof_only(Recording { left, detectors: band.detectors, max_gap, rows: SpecMap() }),
+    recording: proof_only(
+      Recording { left, detectors: band.detectors, max_gap, saturation_level, rows: SpecMap() }
+    ),
   }
 }
 
@@ -98,7 +113,9 @@ pub fn Line.add(edit self, y: u32, samples: [u16]) {
   proved require samples.size == @rows.width and @rows.is_awaiting(y)
   claim identical(@recording, (old @recording).with_row(y, samples))
 
-  @rows.add(Row { y, pixels: @calibration.correct(samples) })
+  pixels = @calibration.correct(samples)
+  saturation = Saturation(samples, pixels, @saturation_level)
+  @rows.add(Row { y, pixels, saturation })
   @recording = proof_only(@recording.with_row(y, samples))
 }
 
@@ -134,9 +151,10 @@ pub fn Line.read(self, x: Size, y: Int, edit pixels: [u16], edit mask: [Quality]
   from = x - @left
   to = from + pixels.size
   match @rows.source(y) {
-    :received(row) => {
+    :received(row, saturation) => {
       pixels.copy_from(row[from..to])
       mask.copy_from(@calibration.mask[from..to])
+      saturation.mark(u32(from), edit mask)
     }
     :between(gap, first, last) => for at in from..to {
       pixels[at - from] = gap.interpolate(y, first[at], last[at])

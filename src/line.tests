@@ -3,7 +3,7 @@ import ./camera { Detector }
 // The middle detector can be patched, and the last can't.
 fn damaged_line() -> Line {
   detectors = [false, true, false, true].map(is_dead => Detector { is_dead })
-  var line = Line(100, Band { delay: 0, detectors }, GapLimits { columns: 1, rows: 1 })
+  var line = Line(100, Band { delay: 0, detectors }, GapLimits { columns: 1, rows: 1 }, 0)
   line.add(0, [10, 999, 30, 999])
   line.add(2, [50, 999, 70, 999])
   line

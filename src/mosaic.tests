@@ -6,7 +6,7 @@ fn line_of(left: u32, drawing: Str, pixel: u16, ys: [u32]) -> Line {
   require 1 <= drawing.size <= u32.max_value() - left, Set.of(ys).size == ys.size
 
   detectors = drawing.bytes.map(letter => Detector { is_dead: letter == 'x' })
-  var line = Line(left, Band { delay: 0, detectors }, GapLimits { columns: 1, rows: 1 })
+  var line = Line(left, Band { delay: 0, detectors }, GapLimits { columns: 1, rows: 1 }, 0)
   for y in ys { line.add(y, List.filled(detectors.size, pixel)) }
   line
 }

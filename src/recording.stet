@@ -11,6 +11,7 @@ pub spec data Recording {
   left: u32,
   detectors: List<Detector>,
   max_gap: GapLimits,
+  saturation_level: u16,
   // The samples that were accepted for each ground row.
   rows: SpecMap<Int, List<u16>>,
 }
@@ -19,13 +20,14 @@ pub spec fn Recording.with_row(self, y: u32, samples: [u16]) -> Recording {
   Recording { ..self, rows: @rows.with_entry(y, samples) }
 }
 
-// A pixel is only measured if its row arrived and its detector is alive.
+// A pixel is only measured or saturated if its row arrived and its detector is alive.
 pub spec fn Recording.quality(self, x: Int, y: Int) -> Quality {
   opaque
 
   claim @left <= x < @left + @detectors.size or result == :missing
 
   column = quality_in_row(@detectors, @max_gap.columns, x - @left)
+  if column == :measured and @reads_saturated(x, y) { return :saturated }
   if column == :missing or @rows.has(y) { return column }
   if neighbors_of(y, @rows.keys(), @max_gap.rows) is none { :missing } else { :estimated }
 }
@@ -70,6 +72,11 @@ pub spec fn Recording.weight(self, quality: Quality, x: Int, y: Int) -> Int {
   at = x - @left
   if quality == :missing or @quality(x, y) != quality { return 0 }
   min(at + 1, @detectors.size - at)
+}
+
+spec fn Recording.reads_saturated(self, x: Int, y: Int) -> Bool {
+  samples = @rows.get(y) else return false
+  is_saturated(samples.get(x - @left) else 0, @received_pixel(x, y), @saturation_level)
 }
 
 spec fn Recording.received_pixel(self, x: Int, y: Int) -> Int {
@@ -159,7 +166,7 @@ spec fn measurement(samples: [u16], detectors: [Detector], at: Int) -> Int {
   corrected(samples.get(at) else 0, detector.gain, detector.dark)
 }
 
-// Returns the quality of detector `at`'s pixel, in a row that arrived.
+// Returns the quality of detector `at`'s pixel, in a row that arrived, leaving saturation aside.
 pub spec fn quality_in_row(detectors: [Detector], max_gap: Int, at: Int) -> Quality {
   detector = detectors.get(at) else return :missing
   if not detector.is_dead { return :measured }

@@ -2,11 +2,12 @@
 // be estimated. A row is only ever found by its ground row, `y`, so a lost one can't shift another.
 
 import ./pixels { Gap }
+import ./saturation { Saturation }
 
-pub data Row { y: u32, pixels: List<u16> }
+pub data Row { y: u32, pixels: List<u16>, saturation: Saturation }
 
 // What a ground row's pixels are made from.
-pub type Source = received([u16]) | between(Gap, [u16], [u16]) | lost
+pub type Source = received([u16], read Saturation) | between(Gap, [u16], [u16]) | lost
 
 pub type Rows {
   pub readonly width: Size,
@@ -136,7 +137,7 @@ proof fn long_runs_are_full(held: [Row], top: Int, bottom: Int, from: Int, to: I
 pub fn Rows.is_awaiting(self, y: u32) -> Bool {
   claim result == (y >= @awaited and every row in @held { row.y != y })
 
-  y >= @awaited and @source(y) is not :received(_)
+  y >= @awaited and @source(y) is not :received(_, _)
 }
 
 pub fn Rows.add(edit self, take row: Row) {
@@ -170,9 +171,11 @@ pub fn Rows.give_up_before(edit self, y: Size) {
 
 pub fn Rows.source(self, y: Int) -> Source {
   // A row that arrived is read from its own number, and from no other.
-  claim (result is :received(_)) == any row in @held { row.y == y }
-  claim if result is :received(pixels) {
-    any row in @held { row.y == y and row.pixels == pixels }
+  claim (result is :received(_, _)) == any row in @held { row.y == y }
+  claim if result is :received(pixels, saturation) {
+    any row in @held {
+      row.y == y and row.pixels == pixels and row.saturation == saturation
+    }
   }
 
   // A row is only estimated from the nearest two that arrived, across a gap within the limit.
@@ -195,7 +198,7 @@ pub fn Rows.source(self, y: Int) -> Source {
 
   at = count_before(@held, y)
   below = @held.get(at) else return :lost
-  if below.y == y { return :received(below.pixels) }
+  if below.y == y { return :received(below.pixels, below.saturation) }
 
   above = @held.get(at - 1) else return :lost
   gap = Gap { before: above.y, after: below.y }

@@ -1,15 +1,23 @@
+const unsaturated = Saturation([0], [0], 0)
+
 // Returns rows that are one pixel wide, where each pixel is 100 more than its ground row.
 fn rows_of(ys: [u32], max_gap: u32) -> Rows {
   require Set.of(ys).size == ys.size
 
   var rows = Rows(1, max_gap)
-  for y in ys { rows.add(Row { y, pixels: [u16(100 + y)] }) }
+  for y in ys {
+    rows.add(Row { y, pixels: [u16(100 + y)], saturation: unsaturated })
+  }
+
   rows
 }
 
 test "rows keep their places, whatever order they come in and whichever are lost" {
   rows = rows_of([5, 0, 4, 1], 0)
-  for y in [0, 1, 4, 5] { expect rows.source(y) == :received([u16(100 + y)]) }
+  for y in [0, 1, 4, 5] {
+    expect rows.source(y) == :received([u16(100 + y)], unsaturated)
+  }
+
   for y in [2, 3, 6] { expect rows.source(y) == :lost }
 }
 
@@ -27,7 +35,7 @@ test "a row is awaited until it comes or is given up on" {
   rows.give_up_before(2)
   expect not rows.is_awaiting(1) and rows.settled() == 2
 
-  rows.add(Row { y: 2, pixels: [0] })
+  rows.add(Row { y: 2, pixels: [0], saturation: unsaturated })
   expect rows.settled() == 4
 }
 

@@ -5,7 +5,7 @@ import masks
 import ./pixels { Quality }
 import ./recording { is_saturated }
 
-pub type Saturation { words: List<u32> = [] }
+pub type Saturation { words: List<u32> }
 
 pub spec fn Saturation.has(self, at: Int) -> Bool {
   at >= 0 and @words.get(at / 32) is some(word) and has_bit32(word, at % 32)

@@ -79,7 +79,11 @@ fn corrected(detector: Detector, sample: u16) -> Int {
 }
 
 fn Model.in_row(self, detectors: [Detector], samples: [u16], at: Int) -> (Int, Quality) {
-  if not detectors[at].is_dead { return (corrected(detectors[at], samples[at]), :measured) }
+  if not detectors[at].is_dead {
+    (value, level) = (corrected(detectors[at], samples[at]), @settings.saturation_level)
+    is_saturated = value == 65_535 or 0 < level <= samples[at]
+    return (value, if is_saturated { :saturated } else { :measured })
+  }
 
   gap = find_gap(at, @settings.max_gap.columns, i => detectors.get(i)?.is_dead == false)
   (left, right) = gap else return (0, :missing)
@@ -102,7 +106,7 @@ fn Model.in_line(self, sensor: Int, band: Int, at: Int, y: Int) -> (Int, Quality
 }
 
 fn Model.pixel(self, band: Int, x: Int, y: Int) -> (Int, Quality) {
-  for wanted in [Quality.measured, :estimated] {
+  for wanted in [Quality.measured, :saturated, :estimated] {
     var parts = List<(Int, Int)>()
     for index, sensor in @camera.sensors {
       (at, width) = (x - sensor.first_column, sensor.bands[band].detectors.size)
@@ -204,6 +208,7 @@ fn random_settings(edit rng: random.Rng) -> Settings {
     max_gap: GapLimits { columns: u32(rng.below(3)), rows: u32(rng.below(4)) },
     max_lateness: u32([0, 1, 3, 8, 99][rng.below(5)]),
     max_skip: u32([1, 5, 99][rng.below(3)]),
+    saturation_level: u16([0, 25_000, 45_000, rng.below(65_536)][rng.below(4)]),
   }
 }
 
