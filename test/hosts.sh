@@ -10,6 +10,7 @@ done
 
 dist/tiler_test
 dist/long_pass_test
+dist/long_pass_test 256 30000  # About half of the pass is saturated.
 dist/backlog_test
 
 dist/ground_station dist > dist/ground_station.log

@@ -1,5 +1,5 @@
 // Tiles a pass of a real camera's size, checks every pixel, and prints the time and memory it took.
-// An argument sets the tile size.
+// The first argument sets the tile size, and the second the saturation level.
 #include <sys/resource.h>
 
 #include <chrono>
@@ -24,6 +24,10 @@ bool is_lost(int sensor, int band, int y) { return y % 101 == 20 + sensor * band
 // The ground is a slope, so even an estimate has to be exact, and a shift of one pixel shows.
 int ground(int band, int x, int y) { return x + y + 1000 * band; }
 
+int sample(int sensor, int band, int i, int y) {
+  return is_dead(i) ? 0 : ground(band, first_column(sensor) + i, y) + i % 64;
+}
+
 Camera make_camera() {
   Camera camera;
   for (int sensor = 0; sensor < sensor_count; sensor++) {
@@ -37,23 +41,25 @@ Camera make_camera() {
   return camera;
 }
 
-Quality expected_quality(int band, int x, int y) {
+Quality expected_quality(int band, int x, int y, int level) {
   if (x >= width || y >= height) return Quality::missing;
+  Quality best = Quality::estimated;
   for (int sensor = 0; sensor < sensor_count; sensor++) {
     int i = x - first_column(sensor);
     if (0 <= i && i < sensor_width && !is_dead(i) && !is_lost(sensor, band, y)) {
-      return Quality::measured;
+      if (level == 0 || sample(sensor, band, i, y) < level) return Quality::measured;
+      best = Quality::saturated;
     }
   }
-  return Quality::estimated;
+  return best;
 }
 
-void check_tile(const Tile &tile) {
+void check_tile(const Tile &tile, int level) {
   for (int band = 0; band < band_count; band++) {
     for (int row = 0; row < tile.size(); row++) {
       for (int column = 0; column < tile.size(); column++) {
         int x = tile.left() + column, y = tile.top() + row;
-        Quality quality = expected_quality(band, x, y);
+        Quality quality = expected_quality(band, x, y, level);
         int pixel = quality == Quality::missing ? 0 : ground(band, x, y);
         CHECK(tile.quality(band, column, row) == quality && tile.pixel(band, column, row) == pixel);
       }
@@ -78,6 +84,7 @@ int main(int argc, char **argv) {
   settings.max_gap = {2, 2};
   settings.max_lateness = 16;
   settings.max_skip = 100;
+  settings.saturation_level = argc > 2 ? std::stoi(argv[2]) : 0;
 
   Tiler tiler(make_camera(), settings);
   std::set<std::pair<int64_t, int64_t>> corners;
@@ -87,7 +94,7 @@ int main(int argc, char **argv) {
       CHECK(tile->left() % tile->size() == 0 && tile->top() % tile->size() == 0);
       CHECK(tile->left() < width && tile->top() < height);
       CHECK(corners.insert({tile->left(), tile->top()}).second);
-      check_tile(*tile);
+      check_tile(*tile, settings.saturation_level);
     }
   };
 
@@ -98,9 +105,7 @@ int main(int argc, char **argv) {
         int y = number - delay(sensor, band);
         if (y < 0 || y >= height || is_lost(sensor, band, y)) continue;
 
-        for (int i = 0; i < sensor_width; i++) {
-          samples[i] = is_dead(i) ? 0 : ground(band, first_column(sensor) + i, y) + i % 64;
-        }
+        for (int i = 0; i < sensor_width; i++) samples[i] = sample(sensor, band, i, y);
         auto push = [&] { return tiler.push_row(sensor, band, number, samples); };
         CHECK(timed(pushing, push) == RowStatus::stored);
         take_tiles();
