@@ -150,6 +150,7 @@ pub fn Line.read(self, x: Size, y: Int, edit pixels: [u16], edit mask: [Quality]
 
   from = x - @left
   to = from + pixels.size
+  @rows.prefetch_below(y, u32(from), u32(to))
   match @rows.source(y) {
     :received(row, saturation) => {
       pixels.copy_from(row[from..to])

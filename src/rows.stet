@@ -205,6 +205,17 @@ pub fn Rows.source(self, y: Int) -> Source {
   if gap.size() <= @max_gap { :between(gap, above.pixels, below.pixels) } else { :lost }
 }
 
+// Starts to load these detectors' part of a row that's a little below ground row `y`. A tile takes
+// a short part of each row, and would otherwise wait on memory for every one. This is only a hint,
+// so it doesn't matter that lost rows make it look further ahead.
+pub fn Rows.prefetch_below(self, y: Int, from: u32, to: u32) {
+  first = @held.first() else return
+  row = u32.of(y) else return
+  ahead = @held.get(Int(row) + 2 - first.y) else return
+  for at in Int(from)..to by 32 { ahead.pixels.prefetch(at) }
+  ahead.saturation.prefetch(from)
+}
+
 // Returns how many ground rows, from the top, are past being changed by a row that's still to come.
 pub fn Rows.settled(self) -> Size {
   claim result <= @awaited

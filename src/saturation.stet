@@ -60,3 +60,5 @@ pub simd fn Saturation.mark(self, from: u32, edit mask: [Quality]) {
     }
   }
 }
+
+pub fn Saturation.prefetch(self, at: u32) { @words.prefetch(at / 32) }
