@@ -90,6 +90,44 @@ void test_realistic_gains() {
   }
 }
 
+// It finds and marks saturated pixels in vectors too. The tiles here begin in the middle of those.
+void test_saturation(uint16_t level) {
+  constexpr int size = 75, width = 1001, left = 13;
+  std::mt19937 rng(level);
+  std::vector<Detector> detectors;
+  for (int i = 0; i < width; i++) detectors.push_back({float(1 + rng() % 2), 1.0f, i % 50 == 25});
+
+  Settings settings = small_settings();
+  settings.tile_size = size;
+  settings.saturation_level = level;
+  Tiler tiler({{left, {{0, detectors}}}}, settings);
+  const uint16_t choices[] = {0, 1, 4094, 4095, 32767, 32768, 32769, 65534, 65535};
+  std::vector<std::vector<uint16_t>> rows(size, std::vector<uint16_t>(width));
+  for (int y = 0; y < size; y++) {
+    for (uint16_t &sample : rows[y]) sample = choices[rng() % std::size(choices)];
+    CHECK(tiler.push_row(0, 0, settings.first_row + y, rows[y]) == RowStatus::stored);
+  }
+
+  int checked = 0;
+  while (std::optional<Tile> tile = tiler.next_tile()) {
+    for (int at = 0; at < size * size; at++) {
+      int x = at % size, y = at / size, i = tile->left() + x - left;
+      if (i < 0 || i >= width) continue;
+
+      int value = std::clamp((rows[y][i] - 1) * int(detectors[i].gain), 0, 65535);
+      bool is_saturated = (level != 0 && rows[y][i] >= level) || value == 65535;
+      if (detectors[i].is_dead) {
+        CHECK(tile->quality(0, x, y) == Quality::estimated);
+      } else {
+        CHECK(tile->quality(0, x, y) == (is_saturated ? Quality::saturated : Quality::measured));
+        CHECK(tile->pixel(0, x, y) == value);
+      }
+      checked++;
+    }
+  }
+  CHECK(checked == size * width);
+}
+
 void test_refused_rows() {
   Tiler tiler(small_camera(), small_settings());
   std::vector<uint16_t> row(4, 1);
@@ -173,6 +211,7 @@ void test_bad_setups() {
 int main() {
   test_a_damaged_tile();
   test_realistic_gains();
+  for (uint16_t level : {0, 1, 4095, 32768, 65535}) test_saturation(level);
   test_refused_rows();
   test_a_long_outage();
   test_a_counter_that_wraps();
