@@ -9,9 +9,18 @@ for name in tiler_test long_pass_test backlog_test ground_station; do
 done
 
 dist/tiler_test
+
+# The two full-size passes run side by side, to save time. About half of the first is saturated.
+dist/long_pass_test 256 30000 &
+saturated_pass=$!
 dist/long_pass_test
-dist/long_pass_test 256 30000  # About half of the pass is saturated.
+wait "$saturated_pass"
+
 dist/backlog_test
 
 dist/ground_station dist > dist/ground_station.log
 grep -qx '30 tiles, 0 rows refused' dist/ground_station.log
+
+# The mask's picture shows the middle of the cloud as saturated in every band. It has a header of 15
+# bytes, and is 768 pixels wide.
+test "$(od -An -tu1 -j $((15 + 3 * (190 * 768 + 250))) -N 3 dist/mask.ppm | tr -d ' ')" = 220220220

@@ -1,5 +1,5 @@
-// A small ground station. It flies a made-up camera over farmland, sends the rows through a bad
-// radio link, and pastes the tiles into two pictures: the strip, and a map of its masks.
+// A small ground station. It flies a made-up camera over farmland and a cloud, sends the rows
+// through a bad radio link, and pastes the tiles into two pictures: the strip, and its masks.
 #include <algorithm>
 #include <cmath>
 #include <cstdio>
@@ -15,6 +15,8 @@ namespace {
 // ---- The satellite, which a real station wouldn't have ----
 
 constexpr int sensor_width = 280, overlap = 36, pass_length = 600;
+constexpr int full_scale = 4095;  // The detectors have 12 bits.
+constexpr int exposure = 14;      // Counts for each shade, so that no farmland saturates.
 
 // Returns how bright the ground is in red, green or blue, from 0 to 4095.
 double ground(int band, int x, int y) {
@@ -23,14 +25,23 @@ double ground(int band, int x, int y) {
       {80, 125, 55}, {195, 170, 90}, {125, 95, 65}, {50, 95, 50}, {150, 165, 80}};
 
   double river = 330 + 110 * std::sin(y / 90.0) + 25 * std::sin(y / 23.0);
-  if (std::abs(x - river) < 10) return 16 * water[band];
+  if (std::abs(x - river) < 10) return exposure * water[band];
 
   int u = x + y / 5 + 1000, v = y - x / 5 + 1000;
-  if (u % 90 < 2 || v % 70 < 2) return 16 * track[band];
+  if (u % 90 < 2 || v % 70 < 2) return exposure * track[band];
 
   int field = (u / 90 * 37 + v / 70 * 101) % 23;
   bool in_pivot = field % 4 == 0 && std::hypot(u % 90 - 46, v % 70 - 36) < 31;
-  return 16 * crops[in_pivot ? 3 : field % 5][band] * (1 + 0.04 * std::sin(field % 2 ? u : v));
+  double furrows = 1 + 0.04 * std::sin(field % 2 ? u : v);
+  return exposure * crops[in_pivot ? 3 : field % 5][band] * furrows;
+}
+
+// Returns how much light a cloud adds. It lies across the first overlap, and its middle is brighter
+// than any detector can read.
+double cloud(int x, int y) {
+  double distance = std::hypot((x - 250) / 130.0, (y - 190) / 85.0);
+  double billows = 0.08 * std::sin(x / 13.0 + y / 29.0) + 0.06 * std::sin(y / 11.0 - x / 31.0);
+  return 12'000 * std::max(1 - distance + billows, 0.0);
 }
 
 // Three sensors, of which the middle one is mounted behind the others.
@@ -63,8 +74,9 @@ Packet expose(const Camera &camera, int sensor, int band, uint32_t number) {
   Packet packet{sensor, band, number, {}};
   int x = camera[sensor].first_column, y = int(number) - int(line.delay);
   for (const Detector &detector : line.detectors) {
-    double light = ground(band, x++, y);
-    packet.samples.push_back(detector.is_dead ? 0 : light / detector.gain + detector.dark);
+    double reading = (ground(band, x, y) + cloud(x, y)) / detector.gain + detector.dark;
+    packet.samples.push_back(detector.is_dead ? 0 : std::min<double>(reading, full_scale));
+    x++;
   }
   return packet;
 }
@@ -116,6 +128,7 @@ void run(const std::string &folder) {
   settings.max_gap = {3, 2};
   settings.max_lateness = 10;
   settings.max_skip = 100;
+  settings.saturation_level = full_scale;
   Tiler tiler(camera, settings);
 
   std::vector<Tile> tiles;
@@ -138,12 +151,14 @@ void run(const std::string &folder) {
   std::printf("%zu tiles, %d rows refused\n", tiles.size(), refused);
 
   save(folder + "/strip.ppm", tiler, tiles, [](const Tile &tile, int band, int x, int y) {
-    return std::min(tile.pixel(band, x, y) / 16, 255);
+    return std::min(tile.pixel(band, x, y) / exposure, 255);
   });
 
-  // Each band lights its own color: dimly where it's estimated, and fully where it's missing.
+  // Each band lights its own color: dimly where it's estimated, fully where it's missing, and in
+  // slanting stripes where it's saturated.
   save(folder + "/mask.ppm", tiler, tiles, [](const Tile &tile, int band, int x, int y) {
     Quality quality = tile.quality(band, x, y);
+    if (quality == Quality::saturated) return (x + y) % 8 < 4 ? 220 : 160;
     return quality == Quality::measured ? 0 : quality == Quality::estimated ? 110 : 255;
   });
 }
