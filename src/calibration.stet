@@ -62,6 +62,7 @@ pub fn Calibration.new(detectors: [Detector], max_gap: u32) -> Calibration {
   var mask = List.filled(detectors.size, Quality.missing), patches = List<Gap>()
   var last_live: u32? = none
   for at, detector in detectors {
+    invariant every quality in mask { quality != :saturated }
     invariant if last_live is some(live) { live < at and not detectors[live].is_dead }
     invariant every i in 0..at {
       detectors[i].is_dead or (last_live is some(live) and i <= live)
