@@ -2,6 +2,9 @@
 // claims.
 
 import ./src/grid { Cell, Grid }
+import ./src/line { Line }
+import ./src/mosaic { is_best }
+import ./src/pixels { Quality }
 import ./src/recording { Recording, corrected }
 import ./src/rows { Row, Rows }
 
@@ -57,6 +60,42 @@ pub proof fn each_pixel_is_in_one_cell(grid: Grid, x: u32, y: u32, cell: Cell) {
   (left, top) = (grid.corner_of(cell).0, grid.corner_of(cell).1)
   claim (left <= x < left + grid.size and top <= y < top + grid.size)
     == (cell.column == x / grid.size and cell.row == y / grid.size)
+}
+
+// The raw sample that a live detector gave for a ground pixel, and its corrected value.
+spec data Reading { sample: Int, value: Int }
+
+spec fn reading_at(recording: Recording, x: Int, y: Int) -> Reading? {
+  samples = try recording.rows.get(y)
+  detector = try recording.detectors.get(x - recording.left)
+  if detector.is_dead { return none }
+
+  sample = samples.get(x - recording.left) else 0
+  Reading { sample, value: corrected(sample, detector.gain, detector.dark) }
+}
+
+// This checks `is_saturated` from the other side, so it mustn't call it.
+spec fn has_good_reading(recording: Recording, x: Int, y: Int) -> Bool {
+  reading_at(recording, x, y) is some(reading)
+    and reading.value < 65_535
+    and (recording.saturation_level == 0 or reading.sample < recording.saturation_level)
+}
+
+// The tiler's claims say that a pixel is the mean of the lines that have weight for its mark. So a
+// measured pixel owes nothing to a saturated sample, and neither kind owes anything to an estimate.
+// Both are corrected alike, so `gains_are_accurate` covers both.
+pub proof fn only_readings_count_as_readings(recording: Recording, mark: Quality, x: Int, y: Int) {
+  require mark is :measured | :saturated, recording.weight(mark, x, y) > 0
+  claim reading_at(recording, x, y) is some(reading) and recording.pixel(x, y) == reading.value
+  claim (mark == :measured) == has_good_reading(recording, x, y)
+}
+
+// No estimate replaces a reading or passes for one, and no saturated reading replaces a good one.
+pub proof fn marks_follow_the_readings(mark: Quality, lines: [Line], x: Int, y: Int) {
+  require is_best(mark, lines, x, y)
+  claim (mark is :measured | :saturated)
+    == any line in lines { reading_at(line.recording, x, y) is not none }
+  claim (mark == :measured) == any line in lines { has_good_reading(line.recording, x, y) }
 }
 
 // The tiler's 32-bit floats add at most 0.02 to the 0.5 that rounding to a whole number costs.

@@ -40,7 +40,7 @@ spec fn better(a: Quality, b: Quality) -> Quality {
 }
 
 // Whether `quality` is the best that any line has for this ground pixel.
-spec fn is_best(quality: Quality, lines: [Line], x: Int, y: Int) -> Bool {
+pub spec fn is_best(quality: Quality, lines: [Line], x: Int, y: Int) -> Bool {
   opaque
   (every line in lines { rank(line.recording.quality(x, y)) <= rank(quality) })
     and (quality == :missing or any line in lines { line.recording.quality(x, y) == quality })
