@@ -1,5 +1,5 @@
 # Satellite Strip Tiler
-A library for a ground station in C++. Push it the numbered rows of a scanning camera, and it corrects each detector's gain, lines up the colors, blends the overlapping sensors, and patches dead columns and lost rows. It gives back each square tile as soon as every band has covered it, with a mask that says whether each pixel is measured, estimated or missing.
+A library for a ground station in C++. Push it the numbered rows of a scanning camera, and it corrects each detector's gain, lines up the colors, blends the overlapping sensors, and patches dead columns and lost rows. It gives back each square tile as soon as every band has covered it, with a mask that says whether each pixel is measured, saturated, estimated or missing.
 
 ## Build it and try the demo
 ```sh
@@ -7,7 +7,7 @@ stet build tiler.stet --lib c -o dist/c   # To ship it, write `release` in place
 c++ -std=c++17 -O2 -Idist/c hosts/cpp/ground_station.cpp dist/c/libtiler.a -pthread -o dist/ground_station
 dist/ground_station dist
 ```
-The demo flies a made-up camera over farmland, with dead detectors and a bad radio link. It lists the tiles as they come, and writes dist/strip.ppm and dist/mask.ppm. `test/hosts.sh` builds and runs the C++ tests.
+The demo flies a made-up camera over farmland and a bright cloud, with dead detectors and a bad radio link. It lists the tiles as they come, and writes dist/strip.ppm and dist/mask.ppm, where the saturated pixels are striped. `test/hosts.sh` builds and runs the C++ tests.
 
 ## Use it
 Include hosts/cpp/tiler.hpp, which wraps the C interface in dist/c/tiler.h, and link with libtiler.a.
@@ -26,6 +26,7 @@ int main() {
   settings.max_gap = {/*columns*/ 2, /*rows*/ 2};
   settings.max_lateness = 8;
   settings.max_skip = 100;
+  settings.saturation_level = 4095;
   strip::Tiler tiler(camera, settings);
 
   auto take_tiles = [&] {
@@ -58,6 +59,16 @@ A *line* is one band of one sensor. Its row `number` shows ground row `number - 
 | `max_gap.columns`, `max_gap.rows` | The longest runs of dead detectors and of lost rows that are filled in |
 | `max_lateness` | How far a row's number may be behind the highest so far, on any line, before the row counts as lost |
 | `max_skip` | How many numbers may be skipped at once. A row that's further ahead is refused as `too_far_ahead` |
+| `saturation_level` | The raw sample from which a detector is saturated, such as 4095 for 12 bits. 0 means that no level is given |
+
+Where sensors overlap, only those with the best kind of pixel are blended, and the mask gives that kind. From best to worst:
+
+| Mask | Number | What it means |
+|-|-|-|
+| `measured` | 2 | A live detector saw it, and wasn't saturated. A value that's clipped to 0 counts |
+| `saturated` | 3 | A live detector saw it, but its raw sample was at or above `saturation_level`, or its corrected value is 65,535. It keeps that value, though the ground may be brighter |
+| `estimated` | 1 | It was filled in across dead columns or lost rows. The gap's sides may be saturated |
+| `missing` | 0 | Nothing is known, and the value is 0 |
 
 - **Take the tiles as you go.** They may come in any order, and taking them is what frees the rows. The tiler then holds about `tile_size + max_lateness + max_gap.rows` rows of each line, plus the spread of the delays. Running out of memory aborts the process. With tiles under 16 pixels, take them after every push, since that's several times faster than after every few.
 - **To replay a pass from files,** in any order, set `max_lateness` and `max_skip` to its length. The tiler may then hold all of it. Forward and backward are quick, but shuffled rows take time that grows with the square of their number.
@@ -67,7 +78,7 @@ A *line* is one band of one sensor. Its row `number` shows ground row `number - 
 - **Row numbers don't wrap.** If your counter may wrap during a pass, subtract the pass's first number from each, in unsigned 32 bits, and set `first_row` to 0. Drop any row from before that first number: it would come out near 2^32, and a `skip_to` for it would lose the rest of the pass.
 - **One tiler does one strip, on one thread at a time.** `width()` and `height()` say where to crop the last tiles.
 
-On one core of a Xeon, a pass of 3 sensors × 4 bands × 5,120 detectors × 40,000 rows takes about 5 s and 100 MB, in tiles of 256. That's some 450 million samples a second.
+On one core of a Xeon, a pass of 3 sensors × 4 bands × 5,120 detectors × 40,000 rows takes about 6 s and 105 MB, in tiles of 256. That's some 400 million samples a second. With half of it saturated, it takes up to a tenth longer.
 
 ## What's proved
 The claims judge a tile by the camera, the settings and every raw row that was accepted, including those that have since been freed. src/recording.stet says what those make each pixel.
@@ -75,10 +86,10 @@ The claims judge a tile by the camera, the settings and every raw row that was a
 - **Rows.** A row is refused exactly when it's malformed, too late, too far ahead or a repeat of a stored one, and the answer says which. A refused row changes nothing. Any other is stored at the ground row that its own number gives, unless that's before the strip, and it moves no other. `skip_to` makes no row too late.
 - **Tiles.** The strip reaches just to the rightmost detector, and to the last ground row that was stored. Each ground pixel lies in exactly one tile, and no tile is given twice. After `finish`, `next_tile` gives all that are left.
 - **Timing.** `next_tile` gives a tile exactly when there's one left for which no line that sees it is waiting. A line waits only for a row of the tile that isn't too late yet, or one that would close a gap there within the limit. No row that can be accepted after that changes the tile's pixels or masks.
-- **Gaps.** A run of dead detectors or lost rows is filled in exactly when it's within its limit in the settings, and has good data on both sides. Its pixels lie on the straight line between those, rounded with halves going up.
-- **Masks.** A tile's mask says measured exactly where a live detector's row arrived. Otherwise it says estimated exactly where some sensor's gap was filled, and missing elsewhere.
-- **Pixels.** Each pixel of a tile is made from the samples for its own ground column and row, or from its gap's two sides, so a lost row shifts nothing. In an overlap it's the sensors' weighted mean, to the nearest whole number, and an estimate has no part in it if any sensor measured it. A missing pixel is 0.
-- **Accuracy.** A live detector's pixel is within 0.52 of `(sample - dark) * gain`, clipped to 0 to 65,535. So it's the nearest whole number, unless the product is within 0.02 of a half, when it may be the one on the other side.
+- **Gaps.** A run of dead detectors or lost rows is filled in exactly when it's within its limit in the settings, and has a reading on both sides, saturated or not. Its pixels lie on the straight line between those, rounded with halves going up.
+- **Masks.** A tile's mask says measured exactly where a live detector's row arrived and that pixel wasn't saturated. Otherwise it says saturated exactly where a live detector's row arrived, then estimated exactly where some sensor's gap was filled, and missing elsewhere.
+- **Pixels.** Each pixel of a tile is made from the samples for its own ground column and row, or from its gap's two sides, so a lost row shifts nothing. In an overlap it's the weighted mean of the sensors of the best kind, to the nearest whole number. So a saturated sample has no part in a measured pixel, and an estimate has none in a measured or saturated one. A missing pixel is 0.
+- **Accuracy.** A live detector's pixel is within 0.52 of `(sample - dark) * gain`, clipped to 0 to 65,535, whether or not it's saturated. So it's the nearest whole number, unless the product is within 0.02 of a half, when it may be the one on the other side.
 
 ### Where the proofs stop
 - The 0.52 is proved for gains up to a million and dark levels within a million of 0. It's measured from the product in 64-bit floats, of the 32-bit gain and dark level that you pass, and takes it as given that a 32-bit float holds a sample exactly.
@@ -89,9 +100,11 @@ The claims judge a tile by the camera, the settings and every raw row that was a
 ## What's only tested
 - The 0.52 for larger gains and dark levels, on every sample for a few extreme calibrations.
 - That a blend which falls exactly on a half is rounded up.
+- The masks' numbers.
+- That a `max_lateness` above `max_skip` keeps one corrupt number from making in-order rows late.
 - Which fault a bad setup is refused for.
 - That rows are freed. That none is freed too soon is proved.
 - That a pass stays quick when it comes backward or its second half comes first, or when its tiles are left until the end.
 - The C interface and the C++ wrapper.
 
-The tests compare over a thousand random cameras and bad links with a slow model, for every answer, every pixel and the moment when each tile comes. Half have realistic gains and dark levels, and half have them in quarters, where exact halves are common. The C++ tests check every pixel of the full-size pass above, and a million with realistic gains.
+The tests compare over a thousand random cameras and bad links with a slow model, for every answer, every pixel and the moment when each tile comes. Most have a saturation level. Half have realistic gains and dark levels, and half have them in quarters, where exact halves are common. The C++ tests check every pixel of the full-size pass above, with and without saturation, and a million with realistic gains.
