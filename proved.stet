@@ -62,23 +62,40 @@ pub proof fn each_pixel_is_in_one_cell(grid: Grid, x: u32, y: u32, cell: Cell) {
     == (cell.column == x / grid.size and cell.row == y / grid.size)
 }
 
-// The raw sample that a live detector gave for a ground pixel, and its corrected value.
+// Whether detector `at` looks less than a pixel from ground column `x`.
+spec fn is_source(recording: Recording, at: Int, x: Int) -> Bool {
+  -256 < recording.position(at) - 256 * x < 256
+}
+
+// The raw sample that a live detector gave in one row, and its corrected value.
 spec data Reading { sample: Int, value: Int }
 
-spec fn reading_at(recording: Recording, x: Int, y: Int) -> Reading? {
+spec fn reading_at(recording: Recording, at: Int, y: Int) -> Reading? {
   samples = try recording.rows.get(y)
-  detector = try recording.detectors.get(x - recording.left)
+  detector = try recording.detectors.get(at)
   if detector.is_dead { return none }
 
-  sample = samples.get(x - recording.left) else 0
+  sample = samples.get(at) else 0
   Reading { sample, value: corrected(sample, detector.gain, detector.dark) }
 }
 
 // This checks `is_saturated` from the other side, so it mustn't call it.
-spec fn has_good_reading(recording: Recording, x: Int, y: Int) -> Bool {
-  reading_at(recording, x, y) is some(reading)
+spec fn has_good_reading(recording: Recording, at: Int, y: Int) -> Bool {
+  reading_at(recording, at, y) is some(reading)
     and reading.value < 65_535
     and (recording.saturation_level == 0 or reading.sample < recording.saturation_level)
+}
+
+spec fn is_all_readings(recording: Recording, x: Int, y: Int) -> Bool {
+  every at: Int {
+    not is_source(recording, at, x) or reading_at(recording, at, y) is not none
+  }
+}
+
+spec fn is_all_good_readings(recording: Recording, x: Int, y: Int) -> Bool {
+  every at: Int {
+    not is_source(recording, at, x) or has_good_reading(recording, at, y)
+  }
 }
 
 // The tiler's claims say that a pixel is the mean of the lines that have weight for its mark. So a
@@ -86,16 +103,22 @@ spec fn has_good_reading(recording: Recording, x: Int, y: Int) -> Bool {
 // Both are corrected alike, so `gains_are_accurate` covers both.
 pub proof fn only_readings_count_as_readings(recording: Recording, mark: Quality, x: Int, y: Int) {
   require mark is :measured | :saturated, recording.weight(mark, x, y) > 0
-  claim reading_at(recording, x, y) is some(reading) and recording.pixel(x, y) == reading.value
-  claim (mark == :measured) == has_good_reading(recording, x, y)
+  claim every at: Int {
+    if is_source(recording, at, x) {
+      reading_at(recording, at, y) is some(reading)
+        and recording.source_pixel(at, y) == reading.value
+    }
+  }
+
+  claim (mark == :measured) == is_all_good_readings(recording, x, y)
 }
 
 // No estimate replaces a reading or passes for one, and no saturated reading replaces a good one.
 pub proof fn marks_follow_the_readings(mark: Quality, lines: [Line], x: Int, y: Int) {
   require is_best(mark, lines, x, y)
   claim (mark is :measured | :saturated)
-    == any line in lines { reading_at(line.recording, x, y) is not none }
-  claim (mark == :measured) == any line in lines { has_good_reading(line.recording, x, y) }
+    == any line in lines { is_all_readings(line.recording, x, y) }
+  claim (mark == :measured) == any line in lines { is_all_good_readings(line.recording, x, y) }
 }
 
 // The tiler's 32-bit floats add at most 0.02 to the 0.5 that rounding to a whole number costs.

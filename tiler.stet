@@ -209,7 +209,7 @@ fn width_of(bands: [List<Line>]) -> u32 {
   width
 }
 
-// Returns how many ground columns there are, up to the end of the rightmost sensor.
+// Returns how many ground columns there are, up to the rightmost detector's position.
 export fn Tiler.width(self) -> Int {
   claim terminates
   claim every lines in @bands {
@@ -439,11 +439,14 @@ export fn Tiler.next_tile(edit self) -> Tile? {
   }
 }
 
-// Frees the rows that no tile still needs, in the lines that see these ground columns.
+// Frees the rows that no tile still needs, in the lines that see these ground columns. A line that
+// covers nothing has no tiles of its own, so any tile frees its rows.
 fn Tiler.forget_used_rows(edit self, left: Int, right: Int) {
   for edit lines in @bands {
     for edit line in lines {
-      if line.overlaps(left, right) { coverage.forget_used_rows(edit line, @grid) }
+      if line.overlaps(left, right) or line.covers_nothing() {
+        coverage.forget_used_rows(edit line, @grid)
+      }
     }
   }
 }

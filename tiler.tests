@@ -143,6 +143,17 @@ test "every line's rows are freed, with staggered sensors and a link that loses 
   }
 }
 
+test "the rows of a line that covers no column are freed too" {
+  lone = Band { delay: 0, detectors: [Detector {}], column_offset: each(1, 384) }
+  var tiler = Tiler(Camera { sensors: [Sensor { first_column: 0, bands: [lone] }] }, settings)
+  for number in 0..100 {
+    expect tiler.push_row(0, 0, u32(number), [7]) == :stored
+    expect tiler.ready_tiles().all(tile => tile.planes[0].mask == [:missing; 4])
+    expect tiler.push_row(0, 0, u32(number), [7]) fails :duplicate
+    expect tiler.bands[0][0].rows.held.size <= 2
+  }
+}
+
 test "a row may come late, up to the limit" {
   var tiler = narrow_tiler([0], Settings { ..settings, max_lateness: 2 })
   tiler.push_rows(0, [0, 2])

@@ -12,13 +12,15 @@ pub data Detector {
 pub data Band {
   // How many rows later this line sees a spot than a line with no delay would.
   delay: u32,
-  // From left to right, one for each ground column.
+  // From left to right, one ground column apart.
   detectors: List<Detector>,
+  // How far the line is to the right of its sensor's first column, in 256ths of a pixel.
+  column_offset: u16 = 0,
 }
 
 // Every sensor has the same colors, in the same order, and its lines are all equally wide.
 pub data Sensor {
-  // The ground column that the sensor's first detector sees.
+  // The ground column that the sensor's first detector sees, in a line with no `column_offset`.
   first_column: u32,
   bands: List<Band>,
 }
@@ -47,7 +49,7 @@ pub type BadSetup =
 pub spec fn Camera.is_sound(self) -> Bool {
   @sensors.size > 0 and @sensors[0].bands.size > 0 and every sensor in @sensors {
     sensor.bands.size == @sensors[0].bands.size and every line in sensor.bands {
-      1 <= line.detectors.size <= u32.max_value() - sensor.first_column
+      1 <= line.detectors.size <= u32.max_value() - sensor.first_column - line.column_offset / 256
         and line.detectors.size == sensor.bands[0].detectors.size
         and every each in line.detectors {
           each.is_dead
@@ -71,7 +73,8 @@ pub fn Camera.check(self) fails BadSetup {
         fail :wrong_detector_count(LineId { sensor: index, band })
       }
 
-      if line.detectors.size > u32.max_value() - sensor.first_column { fail :too_wide(index) }
+      right = sensor.first_column + line.detectors.size + line.column_offset / 256
+      if right > u32.max_value() { fail :too_wide(index) }
 
       if line.detectors.find_where(each => not each.is_usable()) is some(detector) {
         fail :bad_calibration(DetectorId { sensor: index, band, detector })

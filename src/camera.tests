@@ -47,3 +47,13 @@ test "the swath's width has to fit in 32 bits" {
   camera.sensors[1].first_column += 1
   expect camera.check() fails :too_wide(1)
 }
+
+test "a line's offset counts toward the width, rounded down" {
+  var camera = camera_of([[4, 4], [4, 4]])
+  camera.sensors[1].first_column = 4_294_967_291
+  camera.sensors[1].bands[1].column_offset = 255
+  expect camera.check() succeeds
+
+  camera.sensors[1].bands[1].column_offset = each(256, 65_535)
+  expect camera.check() fails :too_wide(1)
+}

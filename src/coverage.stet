@@ -9,6 +9,7 @@ pub spec fn holds_up(line: Line, size: Int, cell: Cell) -> Bool {
   opaque
   line.left < (cell.column + 1) * size
     and cell.column * size < line.right()
+    and not line.covers_nothing()
     and not line.rows.are_final(cell.row * size, (cell.row + 1) * size)
 }
 
@@ -153,5 +154,9 @@ pub fn forget_used_rows(edit line: Line, grid: Grid) {
     }
   }
 
-  line.forget_before(grid.first_needed_row(line.left, line.right()))
+  if line.covers_nothing() {
+    line.forget_before(line.rows.awaited)
+  } else {
+    line.forget_before(grid.first_needed_row(line.left, line.right()))
+  }
 }

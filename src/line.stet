@@ -6,6 +6,7 @@ import ./pixels { Quality }
 import ./recording { Recording, is_saturated, pixel_in_row }
 import ./rows { Row, Rows }
 import ./saturation { Saturation }
+import ./shift { Shift, Sources }
 
 // The largest gaps that are filled in. A larger one is left missing, all of it.
 pub data GapLimits {
@@ -16,19 +17,23 @@ pub data GapLimits {
 }
 
 pub type Line {
-  // The ground column of the first detector.
+  // The first ground column that isn't to the left of the first detector.
   pub readonly left: u32,
   pub readonly delay: u32,
+  pub readonly shift: Shift,
   calibration: Calibration,
   saturation_level: u16,
   pub readonly rows: Rows,
   pub readonly recording: ProofOnly<Recording>,
 }
   claim @calibration.mask.size == @rows.width
-  claim 1 <= @rows.width <= u32.max_value() - @left
+  claim @rows.width >= 1 and 1 <= @right() <= u32.max_value()
+
+  // It lies where the recording says.
+  claim 256 * @left == @recording.position(0) + @shift.across
 
   // The line works from the recording's detectors and limits.
-  claim @left == @recording.left and identical(@calibration.detectors, @recording.detectors)
+  claim identical(@calibration.detectors, @recording.detectors)
   claim @calibration.max_gap == @recording.max_gap.columns
     and @rows.max_gap == @recording.max_gap.rows
   claim @saturation_level == @recording.saturation_level
@@ -52,39 +57,56 @@ spec fn is_made_from(row: Row, recording: Recording) -> Bool {
 // Whether the line is made from just these, and has been given no row.
 pub spec fn Line.is_new(
   self,
-  left: u32,
+  first_column: u32,
   band: Band,
   max_gap: GapLimits,
   saturation_level: u16,
 ) -> Bool {
   @delay == band.delay
-    and @recording.left == left
+    and @recording.first_column == first_column
+    and @recording.column_offset == band.column_offset
     and identical(@recording.detectors, band.detectors)
     and @recording.max_gap == max_gap
     and @recording.saturation_level == saturation_level
     and @recording.rows.is_empty()
 }
 
-pub fn Line.new(left: u32, band: Band, max_gap: GapLimits, saturation_level: u16) -> Line {
-  proved require 1 <= band.detectors.size <= u32.max_value() - left
-  claim result.is_new(left, band, max_gap, saturation_level)
+pub fn Line.new(first_column: u32, band: Band, max_gap: GapLimits, saturation_level: u16) -> Line {
+  proved require 1
+    <= band.detectors.size
+    <= u32.max_value() - first_column - band.column_offset / 256
+  claim result.is_new(first_column, band, max_gap, saturation_level)
 
+  columns = Int(band.column_offset).ceil_div(256)
   Line {
-    left,
+    left: u32(first_column + columns),
     delay: band.delay,
+    shift: Shift { across: u8(256 * columns - band.column_offset) },
     calibration: Calibration(band.detectors, max_gap.columns),
     saturation_level,
     rows: Rows(band.detectors.size, max_gap.rows),
     recording: proof_only(
-      Recording { left, detectors: band.detectors, max_gap, saturation_level, rows: SpecMap() }
+      Recording {
+        first_column,
+        column_offset: band.column_offset,
+        detectors: band.detectors,
+        max_gap,
+        saturation_level,
+        rows: SpecMap(),
+      }
     ),
   }
 }
 
 // Returns the first ground column past the last detector.
-pub fn Line.right(self) -> Int { @left + @rows.width }
+pub fn Line.right(self) -> Int { @left + @rows.width - @shift.extra_columns() }
 
-pub fn Line.overlaps(self, left: Int, right: Int) -> Bool { @left < right and left < @right() }
+// A lone detector that's between two ground columns covers neither.
+pub fn Line.covers_nothing(self) -> Bool { @left == @right() }
+
+pub fn Line.overlaps(self, left: Int, right: Int) -> Bool {
+  @left < right and left < @right() and not @covers_nothing()
+}
 
 // Whether ground row `y` is made from these samples.
 pub spec fn Line.has_row(self, y: Int, samples: [u16]) -> Bool {
@@ -149,6 +171,34 @@ pub fn Line.read(self, x: Size, y: Int, edit pixels: [u16], edit mask: [Quality]
   claim every at, pixel in pixels { pixel == @recording.pixel(x + at, y) }
 
   from = x - @left
+  if @shift.is_zero() {
+    @read_sources(from, y, edit pixels, edit mask)
+    return
+  }
+
+  count = pixels.size + @shift.extra_columns()
+  @shift.mix(@sources(from, count, y), edit pixels, edit mask)
+}
+
+fn Line.sources(self, from: Size, count: Size, y: Int) -> Sources {
+  require from + count <= @rows.width
+  proved require @keeps(y)
+  claim result.pixels.size == count and result.mask.size == count
+  claim every at, quality in result.mask { quality == @recording.source_quality(from + at, y) }
+  claim every at, pixel in result.pixels { pixel == @recording.source_pixel(from + at, y) }
+
+  var pixels = List.filled(count, u16(0)), mask = List.filled(count, Quality.missing)
+  @read_sources(from, y, edit pixels, edit mask)
+  Sources { pixels, mask }
+}
+
+// Reads a part of the line's own row `y`, starting at detector `from`.
+fn Line.read_sources(self, from: Size, y: Int, edit pixels: [u16], edit mask: [Quality]) {
+  require mask.size == pixels.size, from + pixels.size <= @rows.width
+  proved require @keeps(y)
+  claim every at, quality in mask { quality == @recording.source_quality(from + at, y) }
+  claim every at, pixel in pixels { pixel == @recording.source_pixel(from + at, y) }
+
   to = from + pixels.size
   @rows.prefetch_below(y, u32(from), u32(to))
   match @rows.source(y) {

@@ -7,8 +7,8 @@ import ./pixels { Quality }
 
 // Everything that one line has been told, none of which is ever forgotten.
 pub spec data Recording {
-  // The ground column of the first detector.
-  left: u32,
+  first_column: u32,
+  column_offset: u16,
   detectors: List<Detector>,
   max_gap: GapLimits,
   saturation_level: u16,
@@ -20,24 +20,69 @@ pub spec fn Recording.with_row(self, y: u32, samples: [u16]) -> Recording {
   Recording { ..self, rows: @rows.with_entry(y, samples) }
 }
 
-// A pixel is only measured or saturated if its row arrived and its detector is alive.
+// Returns where detector `at` looks, in 256ths of a ground column.
+pub spec fn Recording.position(self, at: Int) -> Int { 256 * (@first_column + at) + @column_offset }
+
+// The line covers the whole ground columns from its first detector's position to its last one's.
+pub spec fn Recording.first_covered(self) -> Int { @position(0).ceil_div(256) }
+pub spec fn Recording.last_covered(self) -> Int { @position(@detectors.size - 1).floor_div(256) }
+
+// The detectors on either side of a spot, which are the same one if it's right on the spot.
+// `past` is how far the spot is past the first, in 256ths.
+pub spec data Around { before: Int, after: Int, past: Int }
+
+spec fn around(spot: Int) -> Around {
+  Around { before: spot.floor_div(256), after: spot.ceil_div(256), past: spot.floor_mod(256) }
+}
+
+pub spec fn Recording.detectors_around(self, x: Int) -> Around { around(256 * x - @position(0)) }
+
+// A ground pixel's kind is the worst of its sources' kinds.
 pub spec fn Recording.quality(self, x: Int, y: Int) -> Quality {
   opaque
 
-  claim @left <= x < @left + @detectors.size or result == :missing
+  claim @first_covered() <= x <= @last_covered() or result == :missing
 
-  column = quality_in_row(@detectors, @max_gap.columns, x - @left)
-  if column == :measured and @reads_saturated(x, y) { return :saturated }
-  if column == :missing or @rows.has(y) { return column }
-  if neighbors_of(y, @rows.keys(), @max_gap.rows) is none { :missing } else { :estimated }
+  across = @detectors_around(x)
+  worse(@source_quality(across.before, y), @source_quality(across.after, y))
 }
 
 pub spec fn Recording.pixel(self, x: Int, y: Int) -> Int {
   opaque
-  if @rows.has(y) { return @received_pixel(x, y) }
+  if @quality(x, y) == :missing { return 0 }
+
+  across = @detectors_around(x)
+  mean_of(@source_pixel(across.before, y), @source_pixel(across.after, y), across.past)
+}
+
+pub spec fn worse(a: Quality, b: Quality) -> Quality {
+  if rank(a) < rank(b) { a } else { b }
+}
+
+// Weights each source by one minus its distance from the spot, and rounds with halves going up.
+pub spec fn mean_of(left: Int, right: Int, across: Int) -> Int {
+  opaque
+  (left * (256 - across) + right * across + 128) / 256
+}
+
+// A source is only measured or saturated if its row arrived and its detector is alive.
+pub spec fn Recording.source_quality(self, at: Int, y: Int) -> Quality {
+  opaque
+
+  claim 0 <= at < @detectors.size or result == :missing
+
+  column = quality_in_row(@detectors, @max_gap.columns, at)
+  if column == :measured and @reads_saturated(at, y) { return :saturated }
+  if column == :missing or @rows.has(y) { return column }
+  if neighbors_of(y, @rows.keys(), @max_gap.rows) is none { :missing } else { :estimated }
+}
+
+pub spec fn Recording.source_pixel(self, at: Int, y: Int) -> Int {
+  opaque
+  if @rows.has(y) { return @received_pixel(at, y) }
 
   near = neighbors_of(y, @rows.keys(), @max_gap.rows) else return 0
-  (first, last) = (@received_pixel(x, near.before), @received_pixel(x, near.after))
+  (first, last) = (@received_pixel(at, near.before), @received_pixel(at, near.after))
   on_line(near.before, near.after, y, first, last)
 }
 
@@ -63,25 +108,24 @@ pub spec fn rank(quality: Quality) -> Int {
 }
 
 // Returns how much this line counts toward a ground pixel of this quality. A worse pixel counts for
-// nothing, and any other by its detector's distance from the line's nearer end.
+// nothing, and any other by its distance from the nearer end of the columns that the line covers.
 pub spec fn Recording.weight(self, quality: Quality, x: Int, y: Int) -> Int {
   opaque
 
   claim result >= 0
 
-  at = x - @left
   if quality == :missing or @quality(x, y) != quality { return 0 }
-  min(at + 1, @detectors.size - at)
+  min(x - @first_covered(), @last_covered() - x) + 1
 }
 
-spec fn Recording.reads_saturated(self, x: Int, y: Int) -> Bool {
+spec fn Recording.reads_saturated(self, at: Int, y: Int) -> Bool {
   samples = @rows.get(y) else return false
-  is_saturated(samples.get(x - @left) else 0, @received_pixel(x, y), @saturation_level)
+  is_saturated(samples.get(at) else 0, @received_pixel(at, y), @saturation_level)
 }
 
-spec fn Recording.received_pixel(self, x: Int, y: Int) -> Int {
+spec fn Recording.received_pixel(self, at: Int, y: Int) -> Int {
   samples = @rows.get(y) else return 0
-  pixel_in_row(samples, @detectors, @max_gap.columns, x - @left)
+  pixel_in_row(samples, @detectors, @max_gap.columns, at)
 }
 
 // The nearest good columns, or rows, on either side of a bad one.

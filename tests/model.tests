@@ -39,8 +39,21 @@ fn Model.push(edit self, sensor: Int, band: Int, number: Int, samples: [u16]) ->
   :accepted(:stored)
 }
 
+// Returns where a detector looks, in 256ths of a ground column.
+fn position(sensor: Sensor, line: Band, at: Int) -> Int {
+  256 * (sensor.first_column + at) + line.column_offset
+}
+
+fn covers(sensor: Sensor, line: Band, x: Int) -> Bool {
+  position(sensor, line, 0) <= 256 * x <= position(sensor, line, line.detectors.size - 1)
+}
+
 fn Model.width(self) -> Int {
-  @camera.sensors.map(each => each.first_column + each.bands[0].detectors.size).max() else never
+  ends = @camera.sensors.flat_map(sensor => {
+    sensor.bands.map(line => position(sensor, line, line.detectors.size - 1))
+  })
+
+  (ends.max() else never) / 256 + 1
 }
 
 fn Model.height(self) -> Int {
@@ -92,7 +105,7 @@ fn Model.in_row(self, detectors: [Detector], samples: [u16], at: Int) -> (Int, Q
   (mean([(first, right - at), (last, at - left)]), :estimated)
 }
 
-fn Model.in_line(self, sensor: Int, band: Int, at: Int, y: Int) -> (Int, Quality) {
+fn Model.source(self, sensor: Int, band: Int, at: Int, y: Int) -> (Int, Quality) {
   detectors = @camera.sensors[sensor].bands[band].detectors
   number = y + @offset(sensor, band)
   if @received.get((sensor, band, number)) is some(row) { return @in_row(detectors, row, at) }
@@ -105,15 +118,38 @@ fn Model.in_line(self, sensor: Int, band: Int, at: Int, y: Int) -> (Int, Quality
   (mean([(first, below - number), (last, number - above)]), :estimated)
 }
 
+const worst_first = [Quality.missing, :estimated, :saturated, :measured]
+
+// Gives each source that's less than a pixel from the spot a weight of one minus its distance.
+fn Model.in_line(self, index: Int, band: Int, x: Int, y: Int) -> (Int, Quality) {
+  sensor = @camera.sensors[index]
+  line = sensor.bands[band]
+  var parts = List<(Int, Int)>(), kinds = List<Quality>()
+  for at in 0..line.detectors.size {
+    across = 256 - (position(sensor, line, at) - 256 * x).abs()
+    if across <= 0 { continue }
+
+    (value, quality) = @source(index, band, at, y)
+    parts.push((value, across))
+    kinds.push(quality)
+  }
+
+  worst = worst_first.first_where(kind => kinds.has(kind)) else never
+  (if worst == :missing { 0 } else { mean(parts) }, worst)
+}
+
 fn Model.pixel(self, band: Int, x: Int, y: Int) -> (Int, Quality) {
   for wanted in [Quality.measured, :saturated, :estimated] {
     var parts = List<(Int, Int)>()
     for index, sensor in @camera.sensors {
-      (at, width) = (x - sensor.first_column, sensor.bands[band].detectors.size)
-      if not 0 <= at < width { continue }
+      line = sensor.bands[band]
+      if not covers(sensor, line, x) { continue }
 
-      (value, quality) = @in_line(index, band, at, y)
-      if quality == wanted { parts.push((value, min(at + 1, width - at))) }
+      var weight = 1
+      while covers(sensor, line, x - weight) and covers(sensor, line, x + weight) { weight += 1 }
+
+      (value, quality) = @in_line(index, band, x, y)
+      if quality == wanted { parts.push((value, weight)) }
     }
 
     if not parts.is_empty() { return (mean(parts), wanted) }
@@ -138,9 +174,7 @@ fn Model.is_covered(self, left: Int, top: Int) -> Bool {
   size = Int(@settings.tile_size)
   for index, sensor in @camera.sensors {
     for band, line in sensor.bands {
-      if left + size <= sensor.first_column or sensor.first_column + line.detectors.size <= left {
-        continue
-      }
+      if not List.filled_by(size, i => left + i).any(x => covers(sensor, line, x)) { continue }
 
       for y in top..top + size {
         if @may_change(index, band, y + @offset(index, band)) { return false }
@@ -201,6 +235,21 @@ fn random_camera(edit rng: random.Rng, calibrations: Calibrations) -> Camera {
   Camera { sensors }
 }
 
+type Alignment = whole_pixels | shifted
+
+// Halves make exact ties, and the two extremes give a source the least weight that it can have.
+fn random_fraction(edit rng: random.Rng) -> u8 {
+  u8([0, 1, 128, 255, rng.below(256)][rng.below(5)])
+}
+
+fn shift_lines(edit rng: random.Rng, edit camera: Camera) {
+  for edit sensor in camera.sensors {
+    for edit line in sensor.bands {
+      line.column_offset = u16(256 * rng.below(3) + random_fraction(edit rng))
+    }
+  }
+}
+
 fn random_settings(edit rng: random.Rng) -> Settings {
   Settings {
     tile_size: u16(1 + rng.below(4)),
@@ -241,9 +290,10 @@ fn take_tiles(edit tiler: Tiler, model: Model, edit tiles: List<Tile>) {
   expect tiles.map(tile => (tile.left, tile.top)).sorted() == model.covered_corners()
 }
 
-fn check_pass(seed: Int, calibrations: Calibrations) {
+fn check_pass(seed: Int, calibrations: Calibrations, alignment: Alignment) {
   var rng = random.new(seed)
-  camera = random_camera(edit rng, calibrations)
+  var camera = random_camera(edit rng, calibrations)
+  if alignment == :shifted { shift_lines(edit rng, edit camera) }
   settings = random_settings(edit rng)
   var tiler = Tiler(camera, settings), model = Model { camera, settings }, tiles = List<Tile>()
   pushes_per_poll = [1, 1, 7][rng.below(3)]
@@ -289,13 +339,13 @@ fn check_pass(seed: Int, calibrations: Calibrations) {
 }
 
 test "the tiler agrees with the model on a generated pass" (seed: u32) {
-  check_pass(seed, each(Calibrations.all))
+  check_pass(seed, each(Calibrations.all), each(Alignment.all))
 }
 
 test "the tiler agrees with the model on 500 fixed passes of each kind" {
   set_time_limit(120s)
-  calibrations = each(Calibrations.all)
-  for seed in 0..500 { check_pass(seed, calibrations) }
+  (calibrations, alignment) = (each(Calibrations.all), each(Alignment.all))
+  for seed in 0..500 { check_pass(seed, calibrations, alignment) }
 }
 
 fn remaining_tiles(take tiler: Tiler) -> List<Tile> {

@@ -1,0 +1,112 @@
+// Lines that are a fraction of a pixel apart, as a station sees them in its tiles.
+
+import /src/camera { Band, Camera, Detector, Sensor }
+import /src/line { GapLimits }
+import /src/pixels { Quality }
+import /tiler { Settings, Tile, Tiler }
+
+const settings = Settings {
+  tile_size: 4,
+  first_row: 0,
+  max_gap: GapLimits { columns: 2, rows: 2 },
+  max_lateness: 8,
+  max_skip: 100,
+  saturation_level: 4095,
+}
+
+fn sensor_of(width: Size, first_column: u32 = 0, column_offset: u16 = 0) -> Sensor {
+  detectors = List.filled(width, Detector {})
+  Sensor { first_column, bands: [Band { delay: 0, detectors, column_offset }] }
+}
+
+fn ready_tiles(edit tiler: Tiler) -> List<Tile> {
+  var tiles = List<Tile>()
+  while tiler.next_tile() is some(tile) { tiles.push(tile) }
+  tiles
+}
+
+table letter_of(quality: Quality) -> Str {
+  :missing   => "-"
+  :estimated => "E"
+  :measured  => "M"
+  :saturated => "S"
+}
+
+fn pixel_at(tiles: [Tile], band: Int, x: Int, y: Int) -> Text {
+  found =
+    tiles.first_where(each => 0 <= x - each.left < each.size and 0 <= y - each.top < each.size)
+  tile = found else panic("no tile has this pixel")
+  at = (y - tile.top) * tile.size + x - tile.left
+  "{tile.planes[band].pixels[at]} {letter_of(tile.planes[band].mask[at])}"
+}
+
+// Writes out each of a band's ground rows, from these tiles.
+fn rows_of(tiler: Tiler, tiles: [Tile], band: Int = 0) -> List<Text> {
+  List.filled_by(tiler.height(), y => {
+    List.filled_by(tiler.width(), x => pixel_at(tiles, band, x, y)).join(", ")
+  })
+}
+
+fn finished_rows(take tiler: Tiler, band: Int = 0) -> List<Text> {
+  tiler.finish()
+  tiles = ready_tiles(edit tiler)
+  rows_of(tiler, tiles, band)
+}
+
+// Has each sensor push its row 0, and writes out the ground row.
+fn only_row(sensors: [Sensor], rows: [List<u16>], chosen: Settings = settings) -> Text {
+  var tiler = Tiler(Camera { sensors }, chosen)
+  for sensor, samples in rows { _ = tiler.push_row(sensor, 0, 0, samples) }
+  finished_rows(tiler).join("\n")
+}
+
+test "a column offset moves a line right, and nothing is made up beyond its ends" {
+  (column_offset, expected) = each(
+    (u16(64), "0 -, 175 M, 350 M, 702 M"),
+    (u16(512), "0 -, 0 -, 100 M, 200 M, 400 M, 802 M"),
+    (u16(576), "0 -, 0 -, 0 -, 175 M, 350 M, 702 M"),
+  )
+
+  expect only_row([sensor_of(4, 0, column_offset)], [[100, 200, 400, 802]]) == expected
+}
+
+test "an offset that takes the width past 32 bits is refused" {
+  expect Tiler(Camera { sensors: [sensor_of(4, 4_294_967_291, 256)] }, settings) fails :too_wide(0)
+}
+
+test "a shifted pixel has the worst kind of its sources" {
+  var sensor = sensor_of(8, column_offset: 128)
+  for at in [1, 5, 6] { sensor.bands[0].detectors[at].is_dead = true }
+  chosen = Settings { ..settings, max_gap: GapLimits { columns: 1, rows: 2 } }
+  expect only_row([sensor], [[1000, 0, 4095, 3001, 1001, 0, 0, 500]], chosen)
+    == "0 -, 1774 E, 3322 E, 3548 S, 2001 M, 0 -, 0 -, 0 -"
+}
+
+test "a blend's weights count from the ends of the columns that each line covers" {
+  sensors = [sensor_of(5), sensor_of(6, 1, column_offset: 128)]
+  expect only_row(sensors, [[1000; 5], [2000; 6]])
+    == "1000 M, 1000 M, 1250 M, 1500 M, 1750 M, 2000 M, 2000 M"
+  expect only_row(sensors, [[1000; 5], [2000, 4095, 2000, 2000, 2000, 2000]])
+    == "1000 M, 1000 M, 1000 M, 1000 M, 1750 M, 2000 M, 2000 M"
+}
+
+test "a tile only waits for the lines that cover one of its columns" {
+  camera = Camera { sensors: [sensor_of(2), sensor_of(4, 1, column_offset: 64)] }
+  var tiler = Tiler(camera, Settings { ..settings, tile_size: 2 })
+  for number in [u32(0), 1] { _ = tiler.push_row(0, 0, number, [50, 50]) }
+  first = ready_tiles(edit tiler)
+  expect first.map(tile => tile.left) == [0]
+
+  for number in [u32(0), 1] { _ = tiler.push_row(1, 0, number, [100, 200, 300, 400]) }
+  rest = ready_tiles(edit tiler)
+  expect rest.map(tile => tile.left) == [2, 4]
+  expect rows_of(tiler, first + rest) == ["50 M, 50 M, 175 M, 275 M, 375 M"; 2]
+}
+
+test "a lone detector between two columns covers neither, and holds up no tile" {
+  expect only_row([sensor_of(1, column_offset: 384)], [[9]]) == "0 -, 0 -"
+
+  var tiler = Tiler(Camera { sensors: [sensor_of(4), sensor_of(1, column_offset: 384)] }, settings)
+  for number in 0..4 { _ = tiler.push_row(0, 0, u32(number), [5; 4]) }
+  expect ready_tiles(edit tiler).map(tile => tile.planes[0].pixels) == [[5; 16]]
+}
