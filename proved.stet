@@ -25,8 +25,8 @@ pub fn covered_rows_are_final(
   proof_only(rows.source(y) == before.source(y))
 }
 
-// The same, as the station sees it. No row that can still be accepted changes a pixel of a final
-// row, which stays final as the window moves on.
+// The same, as the station sees it. No row that can still be accepted changes a pixel whose rows
+// are final, and they stay final as the window moves on.
 pub proof fn final_rows_never_change(
   recording: Recording,
   cutoff: Int,
@@ -35,14 +35,19 @@ pub proof fn final_rows_never_change(
   late: u32,
   samples: [u16],
 ) {
-  require recording.is_final(y, cutoff)
+  require draws_on_final_rows(recording, y, cutoff)
   require late >= cutoff and not recording.rows.has(late)
 
   after = recording.with_row(late, samples)
   claim after.pixel(x, y) == recording.pixel(x, y)
     and after.quality(x, y) == recording.quality(x, y)
-  claim after.is_final(y, cutoff)
-  claim every later: Int { later < cutoff or recording.is_final(y, later) }
+  claim draws_on_final_rows(after, y, cutoff)
+  claim every later: Int { later < cutoff or draws_on_final_rows(recording, y, later) }
+}
+
+spec fn draws_on_final_rows(recording: Recording, y: Int, cutoff: Int) -> Bool {
+  recording.is_final(y, cutoff)
+    and (recording.delay_fraction == 0 or recording.is_final(y + 1, cutoff))
 }
 
 // Freeing rows changes nothing about the ones that are still needed.
@@ -62,9 +67,11 @@ pub proof fn each_pixel_is_in_one_cell(grid: Grid, x: u32, y: u32, cell: Cell) {
     == (cell.column == x / grid.size and cell.row == y / grid.size)
 }
 
-// Whether detector `at` looks less than a pixel from ground column `x`.
-spec fn is_source(recording: Recording, at: Int, x: Int) -> Bool {
+// Whether detector `at`, in the line's own row `row`, looks less than a pixel from ground pixel
+// (`x`, `y`) in both directions.
+spec fn is_source(recording: Recording, at: Int, row: Int, x: Int, y: Int) -> Bool {
   -256 < recording.position(at) - 256 * x < 256
+    and -256 < 256 * row - recording.delay_fraction - 256 * y < 256
 }
 
 // The raw sample that a live detector gave in one row, and its corrected value.
@@ -88,13 +95,17 @@ spec fn has_good_reading(recording: Recording, at: Int, y: Int) -> Bool {
 
 spec fn is_all_readings(recording: Recording, x: Int, y: Int) -> Bool {
   every at: Int {
-    not is_source(recording, at, x) or reading_at(recording, at, y) is not none
+    every row: Int {
+      if is_source(recording, at, row, x, y) { reading_at(recording, at, row) is not none }
+    }
   }
 }
 
 spec fn is_all_good_readings(recording: Recording, x: Int, y: Int) -> Bool {
   every at: Int {
-    not is_source(recording, at, x) or has_good_reading(recording, at, y)
+    every row: Int {
+      if is_source(recording, at, row, x, y) { has_good_reading(recording, at, row) }
+    }
   }
 }
 
@@ -104,9 +115,11 @@ spec fn is_all_good_readings(recording: Recording, x: Int, y: Int) -> Bool {
 pub proof fn only_readings_count_as_readings(recording: Recording, mark: Quality, x: Int, y: Int) {
   require mark is :measured | :saturated, recording.weight(mark, x, y) > 0
   claim every at: Int {
-    if is_source(recording, at, x) {
-      reading_at(recording, at, y) is some(reading)
-        and recording.source_pixel(at, y) == reading.value
+    every row: Int {
+      if is_source(recording, at, row, x, y) {
+        reading_at(recording, at, row) is some(reading)
+          and recording.source_pixel(at, row) == reading.value
+      }
     }
   }
 

@@ -14,6 +14,8 @@ pub data Band {
   delay: u32,
   // From left to right, one ground column apart.
   detectors: List<Detector>,
+  // Added to the delay, in 256ths of a row.
+  delay_fraction: u8 = 0,
   // How far the line is to the right of its sensor's first column, in 256ths of a pixel.
   column_offset: u16 = 0,
 }

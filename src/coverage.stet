@@ -10,7 +10,7 @@ pub spec fn holds_up(line: Line, size: Int, cell: Cell) -> Bool {
   line.left < (cell.column + 1) * size
     and cell.column * size < line.right()
     and not line.covers_nothing()
-    and not line.rows.are_final(cell.row * size, (cell.row + 1) * size)
+    and not line.rows.are_final(cell.row * size, (cell.row + 1) * size + line.shift.extra_rows())
 }
 
 pub spec fn is_held_up(bands: [List<Line>], size: Int, cell: Cell) -> Bool {
@@ -35,11 +35,13 @@ pub spec fn has_needed_rows(line: Line, grid: Grid) -> Bool {
   }
 }
 
-// Whether the line sees the cell, and a row from `cutoff` on could still change what it sees there.
+// Whether the line sees the cell, and a row from `cutoff` on could still change one of the rows
+// that the cell draws on.
 pub spec fn may_change(line: Line, cutoff: Int, size: Int, cell: Cell) -> Bool {
   opaque
+  last = line.recording.rows_around((cell.row + 1) * size - 1).after
   line.overlaps(cell.column * size, (cell.column + 1) * size)
-    and any y in cell.row * size..(cell.row + 1) * size { not line.recording.is_final(y, cutoff) }
+    and any y in cell.row * size..=last { not line.recording.is_final(y, cutoff) }
 }
 
 pub proof fn only_changes_hold_up(line: Line, cutoff: Int, grid: Grid, cell: Cell) {
@@ -47,7 +49,8 @@ pub proof fn only_changes_hold_up(line: Line, cutoff: Int, grid: Grid, cell: Cel
   claim holds_up(line, grid.size, cell) == may_change(line, cutoff, grid.size, cell)
 
   if line.overlaps(cell.column * grid.size, (cell.column + 1) * grid.size) {
-    covering_is_finality(line, cutoff, Int(cell.row) * grid.size, (Int(cell.row) + 1) * grid.size)
+    top = Int(cell.row) * grid.size
+    covering_is_finality(line, cutoff, top, top + grid.size + line.shift.extra_rows())
   }
 }
 
@@ -58,7 +61,7 @@ pub fn is_covered(bands: [List<Line>], grid: Grid, cell: Cell) -> Bool {
   size = grid.size
   (left, top) = grid.corner_of(cell)
   bands.all(lines => {
-    lines.all(line => not line.overlaps(left, left + size) or line.rows.covers(top, top + size))
+    lines.all(line => not line.overlaps(left, left + size) or line.covers_rows(top, top + size))
   })
 }
 
@@ -77,13 +80,15 @@ pub fn add_row(edit line: Line, y: u32, samples: [u16], size: TileSize, edit sea
     if holds_up(old line, size, cell) { holds_up(line, size, cell) or search.has(cell) }
   }
 
-  settled = line.rows.settled()
+  settled = line.settled()
   line.add(y, samples)
 
-  // A row can settle the rows around it, or complete its own cells.
-  search.add_rows(settled / size, line.rows.settled() / size)
-  row = Int(y) / size
-  if line.rows.covers(row * size, (row + 1) * size) { search.add_rows(row, row + 1) }
+  // A row can settle the rows around it, or complete the cells that draw on it. With a shift, the
+  // first row of one cell is also the last that the cell above needs.
+  search.add_rows(settled / size, line.settled() / size)
+  for row in max(y - line.shift.extra_rows(), 0) / size..=Int(y) / size {
+    if line.covers_rows(row * size, (row + 1) * size) { search.add_rows(row, row + 1) }
+  }
 }
 
 // Gives up on the rows before `cutoff`, which is the ground row for a line with no delay.
@@ -128,9 +133,9 @@ fn give_up_before(edit line: Line, y: Int, size: TileSize, edit search: Search) 
 
   if y <= line.rows.awaited { return }
 
-  settled = line.rows.settled()
+  settled = line.settled()
   line.give_up_before(y)
-  search.add_rows(settled / size, line.rows.settled() / size)
+  search.add_rows(settled / size, line.settled() / size)
 }
 
 // Frees the line's rows that no tile still needs.
@@ -148,7 +153,7 @@ pub fn forget_used_rows(edit line: Line, grid: Grid) {
   claim every cell: Cell {
     if line.overlaps(grid.corner_of(cell).0, grid.corner_of(cell).0 + grid.size)
         and not grid.is_released(cell) {
-      every y in cell.row * grid.size..(cell.row + 1) * grid.size {
+      every y in cell.row * grid.size..(cell.row + 1) * grid.size + line.shift.extra_rows() {
         line.rows.source(y) == (old line).rows.source(y)
       }
     }

@@ -1,4 +1,5 @@
 // One color of one sensor: its calibration and its rows, read together as pixels and a mask.
+// Its rows are kept as if it had no shift, each under the ground row that its whole delay gives.
 
 import ./calibration { Calibration }
 import ./camera { Band }
@@ -31,6 +32,7 @@ pub type Line {
 
   // It lies where the recording says.
   claim 256 * @left == @recording.position(0) + @shift.across
+  claim @shift.down == @recording.delay_fraction
 
   // The line works from the recording's detectors and limits.
   claim identical(@calibration.detectors, @recording.detectors)
@@ -65,6 +67,7 @@ pub spec fn Line.is_new(
   @delay == band.delay
     and @recording.first_column == first_column
     and @recording.column_offset == band.column_offset
+    and @recording.delay_fraction == band.delay_fraction
     and identical(@recording.detectors, band.detectors)
     and @recording.max_gap == max_gap
     and @recording.saturation_level == saturation_level
@@ -81,7 +84,7 @@ pub fn Line.new(first_column: u32, band: Band, max_gap: GapLimits, saturation_le
   Line {
     left: u32(first_column + columns),
     delay: band.delay,
-    shift: Shift { across: u8(256 * columns - band.column_offset) },
+    shift: Shift { across: u8(256 * columns - band.column_offset), down: band.delay_fraction },
     calibration: Calibration(band.detectors, max_gap.columns),
     saturation_level,
     rows: Rows(band.detectors.size, max_gap.rows),
@@ -89,6 +92,7 @@ pub fn Line.new(first_column: u32, band: Band, max_gap: GapLimits, saturation_le
       Recording {
         first_column,
         column_offset: band.column_offset,
+        delay_fraction: band.delay_fraction,
         detectors: band.detectors,
         max_gap,
         saturation_level,
@@ -141,6 +145,17 @@ pub fn Line.add(edit self, y: u32, samples: [u16]) {
   @recording = proof_only(@recording.with_row(y, samples))
 }
 
+// Whether each row that the ground rows from `top` to `bottom` draw on is past changing.
+pub fn Line.covers_rows(self, top: Size, bottom: Size) -> Bool {
+  require top <= bottom <= 1 << 50
+  claim result == @rows.are_final(top, bottom + @shift.extra_rows())
+
+  @rows.covers(top, bottom + @shift.extra_rows())
+}
+
+// Returns how many ground rows, from the top, draw only on rows that are settled.
+pub fn Line.settled(self) -> Size { max(@rows.settled() - @shift.extra_rows(), 0) }
+
 pub fn Line.give_up_before(edit self, y: Size) { @rows.give_up_before(y) }
 
 pub fn Line.forget_before(edit self, y: Int) { @rows.forget_before(y) }
@@ -164,7 +179,7 @@ pub proof fn covering_is_finality(line: Line, cutoff: Int, top: Size, bottom: In
 }
 
 // Reads a part of ground row `y`, starting at ground column `x`.
-pub fn Line.read(self, x: Size, y: Int, edit pixels: [u16], edit mask: [Quality]) {
+pub fn Line.read(self, x: Size, y: Size, edit pixels: [u16], edit mask: [Quality]) {
   require mask.size == pixels.size, @left <= x, x + pixels.size <= @right()
   proved require @keeps(y)
   claim every at, quality in mask { quality == @recording.quality(x + at, y) }
@@ -177,7 +192,12 @@ pub fn Line.read(self, x: Size, y: Int, edit pixels: [u16], edit mask: [Quality]
   }
 
   count = pixels.size + @shift.extra_columns()
-  @shift.mix(@sources(from, count, y), edit pixels, edit mask)
+  above = @sources(from, count, y)
+  if @shift.down == 0 {
+    @shift.mix(above, above, edit pixels, edit mask)
+  } else {
+    @shift.mix(above, @sources(from, count, y + 1), edit pixels, edit mask)
+  }
 }
 
 fn Line.sources(self, from: Size, count: Size, y: Int) -> Sources {

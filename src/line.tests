@@ -9,7 +9,7 @@ fn damaged_line() -> Line {
   line
 }
 
-fn read_from(line: Line, y: Int, from: Size) -> (List<u16>, List<Quality>) {
+fn read_from(line: Line, y: Size, from: Size) -> (List<u16>, List<Quality>) {
   var pixels = List.filled(4 - from, u16(1)), mask = List.filled(4 - from, Quality.measured)
   line.read(100 + from, y, edit pixels, edit mask)
   (pixels, mask)

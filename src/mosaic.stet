@@ -166,7 +166,7 @@ fn read_row(
   lines: [Line],
   spans: [Span],
   left: Size,
-  y: Int,
+  y: Size,
   edit pixels: [u16],
   edit mask: [Quality],
 ) {
@@ -194,7 +194,7 @@ fn read_row(
   }
 }
 
-fn read_span(lines: [Line], span: Span, y: Int, edit pixels: [u16], edit mask: [Quality]) {
+fn read_span(lines: [Line], span: Span, y: Size, edit pixels: [u16], edit mask: [Quality]) {
   proved require span.fits(lines)
     and pixels.size == span.right - span.left
     and mask.size == pixels.size

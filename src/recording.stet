@@ -9,10 +9,12 @@ import ./pixels { Quality }
 pub spec data Recording {
   first_column: u32,
   column_offset: u16,
+  delay_fraction: u8,
   detectors: List<Detector>,
   max_gap: GapLimits,
   saturation_level: u16,
-  // The samples that were accepted for each ground row.
+  // The samples that were accepted for each of the line's own rows, which count from the strip's
+  // top.
   rows: SpecMap<Int, List<u16>>,
 }
 
@@ -27,7 +29,7 @@ pub spec fn Recording.position(self, at: Int) -> Int { 256 * (@first_column + at
 pub spec fn Recording.first_covered(self) -> Int { @position(0).ceil_div(256) }
 pub spec fn Recording.last_covered(self) -> Int { @position(@detectors.size - 1).floor_div(256) }
 
-// The detectors on either side of a spot, which are the same one if it's right on the spot.
+// The detectors or rows on either side of a spot, which are the same one if it's right on the spot.
 // `past` is how far the spot is past the first, in 256ths.
 pub spec data Around { before: Int, after: Int, past: Int }
 
@@ -37,32 +39,57 @@ spec fn around(spot: Int) -> Around {
 
 pub spec fn Recording.detectors_around(self, x: Int) -> Around { around(256 * x - @position(0)) }
 
+// The line's own row `y` looks `delay_fraction` before ground row `y`.
+pub spec fn Recording.rows_around(self, y: Int) -> Around { around(256 * y + @delay_fraction) }
+
 // A ground pixel's kind is the worst of its sources' kinds.
 pub spec fn Recording.quality(self, x: Int, y: Int) -> Quality {
   opaque
 
   claim @first_covered() <= x <= @last_covered() or result == :missing
 
-  across = @detectors_around(x)
-  worse(@source_quality(across.before, y), @source_quality(across.after, y))
+  (across, down) = (@detectors_around(x), @rows_around(y))
+  worse(
+    worse(@source_quality(across.before, down.before), @source_quality(across.after, down.before)),
+    worse(@source_quality(across.before, down.after), @source_quality(across.after, down.after)),
+  )
 }
 
 pub spec fn Recording.pixel(self, x: Int, y: Int) -> Int {
   opaque
   if @quality(x, y) == :missing { return 0 }
 
-  across = @detectors_around(x)
-  mean_of(@source_pixel(across.before, y), @source_pixel(across.after, y), across.past)
+  (across, down) = (@detectors_around(x), @rows_around(y))
+  mean_of(
+    @source_pixel(across.before, down.before),
+    @source_pixel(across.after, down.before),
+    @source_pixel(across.before, down.after),
+    @source_pixel(across.after, down.after),
+    across.past,
+    down.past,
+  )
 }
 
 pub spec fn worse(a: Quality, b: Quality) -> Quality {
   if rank(a) < rank(b) { a } else { b }
 }
 
-// Weights each source by one minus its distance from the spot, and rounds with halves going up.
-pub spec fn mean_of(left: Int, right: Int, across: Int) -> Int {
+// Weights each source by one minus its distance from the spot, in both directions, and rounds the
+// sum with halves going up.
+pub spec fn mean_of(
+  top_left: Int,
+  top_right: Int,
+  bottom_left: Int,
+  bottom_right: Int,
+  across: Int,
+  down: Int,
+) -> Int {
   opaque
-  (left * (256 - across) + right * across + 128) / 256
+  total = top_left * (256 - across) * (256 - down)
+    + top_right * across * (256 - down)
+    + bottom_left * (256 - across) * down
+    + bottom_right * across * down
+  (total + 32_768) / 65_536
 }
 
 // A source is only measured or saturated if its row arrived and its detector is alive.
@@ -86,8 +113,8 @@ pub spec fn Recording.source_pixel(self, at: Int, y: Int) -> Int {
   on_line(near.before, near.after, y, first, last)
 }
 
-// Whether ground row `y` is past changing, when only rows from `cutoff` on can still be accepted.
-// A lost row isn't while its gap is still open, and would be filled if the next row came.
+// Whether the line's row `y` is past changing, when only rows from `cutoff` on can still be
+// accepted. A lost row isn't while its gap is still open, and would be filled if the next row came.
 pub spec fn Recording.is_final(self, y: Int, cutoff: Int) -> Bool {
   opaque
   if @rows.has(y) { return true }

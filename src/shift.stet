@@ -7,33 +7,66 @@ import ./recording { mean_of, worse }
 pub data Sources { pixels: List<u16>, mask: List<Quality> }
 
 // How far each ground pixel lies past its first source, in 256ths of a pixel.
-pub data Shift { across: u8 }
+pub data Shift { across: u8, down: u8 }
 
 // A spot that lies between two sources draws on one more than a spot that's right on one.
 pub fn Shift.extra_columns(self) -> Size {
   if @across > 0 { 1 } else { 0 }
 }
 
-pub fn Shift.is_zero(self) -> Bool { @across == 0 }
+pub fn Shift.extra_rows(self) -> Size {
+  if @down > 0 { 1 } else { 0 }
+}
 
-// Makes a part of a ground row from the sources around it.
-pub simd fn Shift.mix(self, row: Sources, edit pixels: [u16], edit mask: [Quality]) {
+pub fn Shift.is_zero(self) -> Bool { @across == 0 and @down == 0 }
+
+// Makes a part of a ground row from the sources above and below it. If it's right on a row, pass
+// that row as both.
+pub simd fn Shift.mix(
+  self,
+  above: Sources,
+  below: Sources,
+  edit pixels: [u16],
+  edit mask: [Quality],
+) {
   require mask.size == pixels.size
-  require row.pixels.size == pixels.size + @extra_columns(), row.mask.size == row.pixels.size
+  require above.pixels.size == pixels.size + @extra_columns(), above.mask.size == above.pixels.size
+  require below.pixels.size == above.pixels.size, below.mask.size == above.pixels.size
 
   spec next = @extra_columns()
 
-  claim every at, quality in mask { quality == worse(row.mask[at], row.mask[at + next]) }
+  claim every at, quality in mask {
+    quality == worse(
+      worse(above.mask[at], above.mask[at + next]),
+      worse(below.mask[at], below.mask[at + next]),
+    )
+  }
+
   claim every at, pixel in pixels {
-    mean = mean_of(row.pixels[at], row.pixels[at + next], @across)
+    mean = mean_of(
+      above.pixels[at],
+      above.pixels[at + next],
+      below.pixels[at],
+      below.pixels[at + next],
+      @across,
+      @down,
+    )
     pixel == if mask[at] == :missing { 0 } else { mean }
   }
 
   step = @extra_columns()
   for at in 0..pixels.size {
-    mask[at] = worst_of(row.mask[at], row.mask[at + step])
-    total = weigh(row.pixels[at], row.pixels[at + step], @across)
-    pixels[at] = if mask[at] == :missing { 0 } else { u16((total + 128) >> 8) }
+    mask[at] = worst_of(
+      worst_of(above.mask[at], above.mask[at + step]),
+      worst_of(below.mask[at], below.mask[at + step]),
+    )
+    top = weigh(above.pixels[at], above.pixels[at + step], @across)
+    bottom = weigh(below.pixels[at], below.pixels[at + step], @across)
+    pixels[at] = if mask[at] == :missing {
+      0
+    } else {
+      u16((weigh(top, bottom, @down) + 32_768) >> 16)
+    }
   }
 }
 

@@ -14,9 +14,14 @@ const settings = Settings {
   saturation_level: 4095,
 }
 
-fn sensor_of(width: Size, first_column: u32 = 0, column_offset: u16 = 0) -> Sensor {
+fn sensor_of(
+  width: Size,
+  first_column: u32 = 0,
+  column_offset: u16 = 0,
+  delay_fraction: u8 = 0,
+) -> Sensor {
   detectors = List.filled(width, Detector {})
-  Sensor { first_column, bands: [Band { delay: 0, detectors, column_offset }] }
+  Sensor { first_column, bands: [Band { delay: 0, detectors, delay_fraction, column_offset }] }
 }
 
 fn ready_tiles(edit tiler: Tiler) -> List<Tile> {
@@ -109,4 +114,85 @@ test "a lone detector between two columns covers neither, and holds up no tile" 
   var tiler = Tiler(Camera { sensors: [sensor_of(4), sensor_of(1, column_offset: 384)] }, settings)
   for number in 0..4 { _ = tiler.push_row(0, 0, u32(number), [5; 4]) }
   expect ready_tiles(edit tiler).map(tile => tile.planes[0].pixels) == [[5; 16]]
+}
+
+test "a delay's fraction lines a band up, and changes no status and no height" {
+  detectors = [Detector {}]
+  bands = [Band { delay: 0, detectors }, Band { delay: 2, detectors, delay_fraction: 64 }]
+  var tiler = Tiler(Camera { sensors: [Sensor { first_column: 0, bands }] }, settings)
+  for number in 0..6 {
+    expect tiler.push_row(0, 0, u32(number), [u16(1000 + 100 * number)]) == :stored
+    expect tiler.push_row(0, 1, u32(number), [u16(775 + 100 * number)])
+      == if number < 2 { :before_strip } else { :stored }
+  }
+
+  expect finished_rows(tiler, band: 0)
+    == ["1000 M", "1100 M", "1200 M", "1300 M", "1400 M", "1500 M"]
+  expect finished_rows(tiler, band: 1) == ["1000 M", "1100 M", "1200 M", "0 -", "0 -", "0 -"]
+}
+
+test "a pixel with four sources is rounded once, with halves going up" {
+  sensor = sensor_of(2, column_offset: 128, delay_fraction: 128)
+  var tiler = Tiler(Camera { sensors: [sensor] }, settings)
+  last: u16 = each(10, 11)
+  _ = tiler.push_row(0, 0, 0, [10, 11])
+  _ = tiler.push_row(0, 0, 1, [10, last])
+  expect finished_rows(tiler) == ["0 -, {last} M", "0 -, 0 -"]
+}
+
+test "lost rows are filled within the limit first, and then shifted" {
+  chosen = Settings { ..settings, max_gap: GapLimits { columns: 2, rows: 1 } }
+  var tiler = Tiler(Camera { sensors: [sensor_of(1, delay_fraction: 128)] }, chosen)
+  for number in [0, 1, 3, 4, 7, 8] {
+    _ = tiler.push_row(0, 0, u32(number), [u16(100 + 100 * number)])
+  }
+
+  expect finished_rows(tiler)
+    == ["150 M", "250 E", "350 E", "450 M", "0 -", "0 -", "0 -", "850 M", "0 -"]
+}
+
+// Pushes these rows of a line that's a quarter of a row late, and says when each tile came.
+fn timeline(numbers: [u32], max_lateness: u32 = 0) -> List<Text> {
+  camera = Camera { sensors: [sensor_of(2, delay_fraction: 64)] }
+  var tiler = Tiler(camera, Settings { ..settings, tile_size: 2, max_lateness })
+  var events = List<Text>()
+  for number in numbers {
+    _ = tiler.push_row(0, 0, number, [u16(100 + 100 * number); 2])
+    for tile in ready_tiles(edit tiler) { events.push("row {number}: {describe(tile)}") }
+  }
+
+  tiler.finish()
+  for tile in ready_tiles(edit tiler) { events.push("finish: {describe(tile)}") }
+  events
+}
+
+fn describe(tile: Tile) -> Text {
+  pixels = List.filled_by(4, at => pixel_at([tile], 0, at % 2, tile.top + at / 2))
+  "at {tile.top}, {pixels.join(", ")}"
+}
+
+test "with a delay's fraction, a tile waits for one row more" {
+  expect timeline([0, 1, 2, 3, 4]) == [
+    "row 2: at 0, 125 M, 125 M, 225 M, 225 M",
+    "row 4: at 2, 325 M, 325 M, 425 M, 425 M",
+    "finish: at 4, 0 -, 0 -, 0 -, 0 -",
+  ]
+
+  expect timeline([0, 1, 3, 4])[0] == "row 3: at 0, 125 M, 125 M, 225 E, 225 E"
+}
+
+test "one late row can complete two tiles, while an earlier row is still awaited" {
+  expect timeline([2, 3, 5, 6, 4], max_lateness: 8)[..2]
+    == ["row 4: at 2, 325 M, 325 M, 425 M, 425 M", "row 4: at 4, 525 M, 525 M, 625 M, 625 M"]
+}
+
+test "a tile waits for the extra row even if the row before it is missing" {
+  camera = Camera { sensors: [sensor_of(1, delay_fraction: 1)] }
+  var tiler = Tiler(camera, Settings { ..settings, max_gap: GapLimits { columns: 0, rows: 0 } })
+  _ = tiler.push_row(0, 0, 0, [1])
+  tiler.give_up_before(4)
+  expect tiler.next_tile() is none
+
+  tiler.give_up_before(5)
+  expect tiler.next_tile()?.top == 0
 }

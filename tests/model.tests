@@ -118,6 +118,13 @@ fn Model.source(self, sensor: Int, band: Int, at: Int, y: Int) -> (Int, Quality)
   (mean([(first, below - number), (last, number - above)]), :estimated)
 }
 
+// Returns the line's own rows that are less than a pixel from ground row `y`, with their weights.
+fn rows_around(line: Band, y: Int) -> List<(Int, Int)> {
+  [y - 1, y, y + 1]
+    .map(row => (row, 256 - (256 * row - line.delay_fraction - 256 * y).abs()))
+    .filter(each => each.1 > 0)
+}
+
 const worst_first = [Quality.missing, :estimated, :saturated, :measured]
 
 // Gives each source that's less than a pixel from the spot a weight of one minus its distance.
@@ -129,9 +136,11 @@ fn Model.in_line(self, index: Int, band: Int, x: Int, y: Int) -> (Int, Quality) 
     across = 256 - (position(sensor, line, at) - 256 * x).abs()
     if across <= 0 { continue }
 
-    (value, quality) = @source(index, band, at, y)
-    parts.push((value, across))
-    kinds.push(quality)
+    for (row, down) in rows_around(line, y) {
+      (value, quality) = @source(index, band, at, row)
+      parts.push((value, across * down))
+      kinds.push(quality)
+    }
   }
 
   worst = worst_first.first_where(kind => kinds.has(kind)) else never
@@ -177,7 +186,9 @@ fn Model.is_covered(self, left: Int, top: Int) -> Bool {
       if not List.filled_by(size, i => left + i).any(x => covers(sensor, line, x)) { continue }
 
       for y in top..top + size {
-        if @may_change(index, band, y + @offset(index, band)) { return false }
+        for (row, _) in rows_around(line, y) {
+          if @may_change(index, band, row + @offset(index, band)) { return false }
+        }
       }
     }
   }
@@ -245,6 +256,7 @@ fn random_fraction(edit rng: random.Rng) -> u8 {
 fn shift_lines(edit rng: random.Rng, edit camera: Camera) {
   for edit sensor in camera.sensors {
     for edit line in sensor.bands {
+      line.delay_fraction = random_fraction(edit rng)
       line.column_offset = u16(256 * rng.below(3) + random_fraction(edit rng))
     }
   }

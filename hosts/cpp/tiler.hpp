@@ -23,6 +23,8 @@ using Settings = tiler_Settings;
 struct Band {
   uint32_t delay;
   std::vector<Detector> detectors;
+  // Both are in 256ths of a pixel.
+  uint8_t delay_fraction = 0;
   uint16_t column_offset = 0;
 };
 
@@ -94,7 +96,8 @@ class Tiler {
     for (size_t i = 0; i < camera.size(); i++) {
       for (const Band &band : camera[i].bands) {
         auto *detectors = const_cast<Detector *>(band.detectors.data());
-        bands[i].push_back({band.delay, {detectors, band.detectors.size(), 0}, band.column_offset});
+        bands[i].push_back({band.delay, {detectors, band.detectors.size(), 0}, band.delay_fraction,
+                            band.column_offset});
       }
       sensors.push_back({camera[i].first_column, {bands[i].data(), bands[i].size(), 0}});
     }
