@@ -367,6 +367,40 @@ fn remaining_tiles(take tiler: Tiler) -> List<Tile> {
   tiles.sorted_by(tile => (tile.left, tile.top))
 }
 
+// Returns every band's pixels and marks over the whole strip, with the tiles taken as they come.
+fn strip_from(seed: Int, tile_size: u16) -> Map<(Int, Int, Int), (u16, Quality)> {
+  var rng = random.new(seed)
+  var camera = random_camera(edit rng, :in_quarters)
+  shift_lines(edit rng, edit camera)
+  var tiler = Tiler(camera, Settings { ..random_settings(edit rng), tile_size })
+  var tiles = List<Tile>()
+  for (sensor, band, number) in random_arrivals(edit rng, camera) {
+    detectors = camera.sensors[sensor].bands[band].detectors
+    samples = detectors.map(detector => random_sample(edit rng, detector, :in_quarters))
+    _ = answer_to(edit tiler, sensor, band, number, samples)
+    while tiler.next_tile() is some(tile) { tiles.push(tile) }
+  }
+
+  (width, height) = (tiler.width(), tiler.height())
+  var strip = Map<(Int, Int, Int), (u16, Quality)>()
+  for tile in tiles + remaining_tiles(tiler) {
+    for band, plane in tile.planes {
+      for at, pixel in plane.pixels {
+        (x, y) = (tile.left + at % tile.size, tile.top + at / tile.size)
+        if x < width and y < height { strip[(band, x, y)] = (pixel, plane.mask[at]) }
+      }
+    }
+  }
+
+  strip
+}
+
+// The largest size holds the whole strip, so it has no borders at all.
+test "a ground pixel's value and mask are the same for every tile size" (seed: u32) {
+  whole = strip_from(seed, 32)
+  for tile_size in [u16(1), 2, 3, 5, 8] { expect strip_from(seed, tile_size) == whole }
+}
+
 // One tiler has no limit on skipping. The other's station does as the README says at each outage.
 test "an outage that's longer than max_skip costs no more rows than a shorter one" (seed: u32) {
   var rng = random.new(seed)
