@@ -10,11 +10,14 @@ done
 
 dist/tiler_test
 
-# The two full-size passes run side by side, to save time. About half of the first is saturated.
+# The full-size passes run side by side, to save time. About half of the first two is saturated.
+dist/long_pass_test 256 30000 shifted &
+shifted_pass=$!
 dist/long_pass_test 256 30000 &
 saturated_pass=$!
 dist/long_pass_test
 wait "$saturated_pass"
+wait "$shifted_pass"
 
 dist/backlog_test
 

@@ -1,7 +1,9 @@
 // Tiles a pass of a real camera's size, checks every pixel, and prints the time and memory it took.
-// The first argument sets the tile size, and the second the saturation level.
+// The first argument sets the tile size, and the second the saturation level. If the third is
+// "shifted", every line has both a delay_fraction and a column_offset.
 #include <sys/resource.h>
 
+#include <algorithm>
 #include <chrono>
 #include <set>
 
@@ -21,6 +23,10 @@ int delay(int sensor, int band) { return sensor % 2 * 600 + band * 90; }
 bool is_dead(int detector) { return detector % 1000 == 500; }
 bool is_lost(int sensor, int band, int y) { return y % 101 == 20 + sensor * band_count + band; }
 
+// A shifted line looks as far right as it looks back, so on this slope it reads the same samples.
+bool is_shifted = false;
+uint8_t fraction(int sensor, int band) { return is_shifted ? 10 + 80 * sensor + 20 * band : 0; }
+
 // The ground is a slope, so even an estimate has to be exact, and a shift of one pixel shows.
 int ground(int band, int x, int y) { return x + y + 1000 * band; }
 
@@ -35,21 +41,28 @@ Camera make_camera() {
     for (int band = 0; band < band_count; band++) {
       std::vector<Detector> detectors;
       for (int i = 0; i < sensor_width; i++) detectors.push_back({1.0f, float(i % 64), is_dead(i)});
-      camera[sensor].bands.push_back({uint32_t(delay(sensor, band)), detectors});
+      uint8_t shift = fraction(sensor, band);
+      camera[sensor].bands.push_back({uint32_t(delay(sensor, band)), detectors, shift, shift});
     }
   }
   return camera;
 }
 
 Quality expected_quality(int band, int x, int y, int level) {
-  if (x >= width || y >= height) return Quality::missing;
+  int extra = is_shifted;
+  if (x < extra || x >= width || y + extra >= height) return Quality::missing;
   Quality best = Quality::estimated;
   for (int sensor = 0; sensor < sensor_count; sensor++) {
-    int i = x - first_column(sensor);
-    if (0 <= i && i < sensor_width && !is_dead(i) && !is_lost(sensor, band, y)) {
-      if (level == 0 || sample(sensor, band, i, y) < level) return Quality::measured;
-      best = Quality::saturated;
-    }
+    int last = x - first_column(sensor), first = last - extra;
+    if (first < 0 || last >= sensor_width || is_dead(first) || is_dead(last)) continue;
+    if (is_lost(sensor, band, y) || is_lost(sensor, band, y + extra)) continue;
+    if (level == 0) return Quality::measured;
+
+    // The later row is the brighter one.
+    int row = y + extra;
+    int brightest = std::max(sample(sensor, band, first, row), sample(sensor, band, last, row));
+    if (brightest < level) return Quality::measured;
+    best = Quality::saturated;
   }
   return best;
 }
@@ -85,6 +98,7 @@ int main(int argc, char **argv) {
   settings.max_lateness = 16;
   settings.max_skip = 100;
   settings.saturation_level = argc > 2 ? std::stoi(argv[2]) : 0;
+  is_shifted = argc > 3 && std::string(argv[3]) == "shifted";
 
   Tiler tiler(make_camera(), settings);
   std::set<std::pair<int64_t, int64_t>> corners;

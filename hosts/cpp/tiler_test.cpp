@@ -128,6 +128,60 @@ void test_saturation(uint16_t level) {
   CHECK(checked == size * width);
 }
 
+// It mixes a shifted line's sources in vectors as well, with no room to spare in 32 bits.
+void test_shifted_line(uint8_t delay_fraction, uint16_t column_offset) {
+  constexpr int size = 75, width = 1001, left = 13, level = 65'000;
+  std::mt19937 rng(column_offset);
+  std::vector<Detector> detectors(width, {1.0f, 0.0f, false});
+  for (int i = 25; i < width; i += 50) detectors[i].is_dead = true;
+  for (int i = 26; i < width; i += 100) detectors[i].is_dead = true;  // Too wide to patch.
+
+  Settings settings = small_settings();
+  settings.tile_size = size;
+  settings.saturation_level = level;
+  Tiler shifted({{left, {{0, detectors, delay_fraction, column_offset}}}}, settings);
+  settings.tile_size = width;
+  Tiler plain({{0, {{0, detectors}}}}, settings);
+  for (int y = 0; y <= size; y++) {
+    std::vector<uint16_t> row(width);
+    for (uint16_t &sample : row) sample = rng() % 4 == 0 ? 65'535 : uint16_t(rng());
+    if (y == 40) continue;
+    CHECK(shifted.push_row(0, 0, settings.first_row + y, row) == RowStatus::stored);
+    CHECK(plain.push_row(0, 0, settings.first_row + y, row) == RowStatus::stored);
+  }
+
+  plain.finish();
+  std::optional<Tile> sources = plain.next_tile();
+  const Quality worst_first[] = {Quality::missing, Quality::estimated, Quality::saturated,
+                                 Quality::measured};
+  int checked = 0;
+  while (std::optional<Tile> tile = shifted.next_tile()) {
+    for (int at = 0; tile->top() == 0 && at < size * size; at++) {
+      int x = at % size, y = at / size, spot = 256 * (tile->left() + x - left) - column_offset;
+      if (spot < 0 || spot > 256 * (width - 1)) {
+        CHECK(tile->quality(0, x, y) == Quality::missing && tile->pixel(0, x, y) == 0);
+        continue;
+      }
+
+      double sum = 0;
+      const Quality *worst = &worst_first[3];
+      for (int i : {spot / 256, spot / 256 + 1}) {
+        for (int row : {y, y + 1}) {
+          double weight = (1 - std::abs(i - spot / 256.0)) *
+                          (1 - std::abs(row - y - delay_fraction / 256.0));
+          if (weight == 0) continue;
+          sum += weight * sources->pixel(0, i, row);
+          worst = std::find(worst_first, worst, sources->quality(0, i, row));
+        }
+      }
+      CHECK(tile->quality(0, x, y) == *worst);
+      CHECK(tile->pixel(0, x, y) == (*worst == Quality::missing ? 0 : std::floor(sum + 0.5)));
+      checked++;
+    }
+  }
+  CHECK(checked == size * (column_offset % 256 == 0 ? width : width - 1));
+}
+
 void test_refused_rows() {
   Tiler tiler(small_camera(), small_settings());
   std::vector<uint16_t> row(4, 1);
@@ -212,6 +266,9 @@ int main() {
   test_a_damaged_tile();
   test_realistic_gains();
   for (uint16_t level : {0, 1, 4095, 32768, 65535}) test_saturation(level);
+  for (uint8_t delay_fraction : {0, 1, 102, 128, 255}) {
+    for (uint16_t offset : {0, 1, 77, 128, 512, 65535}) test_shifted_line(delay_fraction, offset);
+  }
   test_refused_rows();
   test_a_long_outage();
   test_a_counter_that_wraps();
