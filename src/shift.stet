@@ -54,24 +54,27 @@ pub simd fn Shift.mix(
     pixel == if mask[at] == :missing { 0 } else { mean }
   }
 
+  // Masks and pixels have a loop each, so that a vector holds as many of either as it can.
   step = @extra_columns()
+  for at in 0..mask.size {
+    mask[at] =
+      worst_of(above.mask[at], above.mask[at + step], below.mask[at], below.mask[at + step])
+  }
+
   for at in 0..pixels.size {
-    mask[at] = worst_of(
-      worst_of(above.mask[at], above.mask[at + step]),
-      worst_of(below.mask[at], below.mask[at + step]),
-    )
     top = weigh(above.pixels[at], above.pixels[at + step], @across)
     bottom = weigh(below.pixels[at], below.pixels[at + step], @across)
-    pixels[at] = if mask[at] == :missing {
-      0
-    } else {
-      u16((weigh(top, bottom, @down) + 32_768) >> 16)
-    }
+    mean = u16((weigh(top, bottom, @down) + 32_768) >> 16)
+    pixels[at] = if mask[at] == :missing { 0 } else { mean }
   }
 }
 
-inline fn worst_of(a: Quality, b: Quality) -> Quality {
-  if a.priority() < b.priority() { a } else { b }
+// Comparing priorities would look each one up in a table, which isn't vectorized.
+inline fn worst_of(a: Quality, b: Quality, c: Quality, d: Quality) -> Quality {
+  if a == :missing or b == :missing or c == :missing or d == :missing { return :missing }
+  if a == :estimated or b == :estimated or c == :estimated or d == :estimated { return :estimated }
+  if a == :saturated or b == :saturated or c == :saturated or d == :saturated { return :saturated }
+  :measured
 }
 
 // Returns 256 times the value that's `past` 256ths of the way from `first` to `last`.
