@@ -43,6 +43,28 @@ pub proof fn final_rows_never_change(
     and after.quality(x, y) == recording.quality(x, y)
   claim draws_on_final_rows(after, y, cutoff)
   claim every later: Int { later < cutoff or draws_on_final_rows(recording, y, later) }
+
+  (across, down) = (recording.detectors_around(x), recording.rows_around(y))
+  final_sources_never_change(recording, cutoff, across.before, down.before, late, samples)
+  final_sources_never_change(recording, cutoff, across.after, down.before, late, samples)
+  final_sources_never_change(recording, cutoff, across.before, down.after, late, samples)
+  final_sources_never_change(recording, cutoff, across.after, down.after, late, samples)
+}
+
+proof fn final_sources_never_change(
+  recording: Recording,
+  cutoff: Int,
+  at: Int,
+  row: Int,
+  late: u32,
+  samples: [u16],
+) {
+  require recording.is_final(row, cutoff)
+  require late >= cutoff and not recording.rows.has(late)
+
+  after = recording.with_row(late, samples)
+  claim after.source_pixel(at, row) == recording.source_pixel(at, row)
+    and after.source_quality(at, row) == recording.source_quality(at, row)
 }
 
 spec fn draws_on_final_rows(recording: Recording, y: Int, cutoff: Int) -> Bool {
@@ -67,11 +89,27 @@ pub proof fn each_pixel_is_in_one_cell(grid: Grid, x: u32, y: u32, cell: Cell) {
     == (cell.column == x / grid.size and cell.row == y / grid.size)
 }
 
-// Whether detector `at`, in the line's own row `row`, looks less than a pixel from ground pixel
-// (`x`, `y`) in both directions.
-spec fn is_source(recording: Recording, at: Int, row: Int, x: Int, y: Int) -> Bool {
-  -256 < recording.position(at) - 256 * x < 256
-    and -256 < 256 * row - recording.delay_fraction - 256 * y < 256
+// One detector, in one of its line's own rows.
+spec data Spot { at: Int, row: Int }
+
+// Whether that detector and row look less than a pixel from this ground pixel, in both directions.
+spec fn is_source(recording: Recording, spot: Spot, x: Int, y: Int) -> Bool {
+  -256 < recording.position(spot.at) - 256 * x < 256
+    and -256 < 256 * spot.row - recording.delay_fraction - 256 * y < 256
+}
+
+proof fn sources_are_the_corners(recording: Recording, x: Int, y: Int) {
+  (across, down) = (recording.detectors_around(x), recording.rows_around(y))
+  claim every spot: Spot {
+    is_source(recording, spot, x, y)
+      == ((spot.at == across.before or spot.at == across.after)
+        and (spot.row == down.before or spot.row == down.after))
+  }
+
+  claim is_source(recording, Spot { at: across.before, row: down.before }, x, y)
+    and is_source(recording, Spot { at: across.after, row: down.before }, x, y)
+    and is_source(recording, Spot { at: across.before, row: down.after }, x, y)
+    and is_source(recording, Spot { at: across.after, row: down.after }, x, y)
 }
 
 // The raw sample that a live detector gave in one row, and its corrected value.
@@ -94,18 +132,26 @@ spec fn has_good_reading(recording: Recording, at: Int, y: Int) -> Bool {
 }
 
 spec fn is_all_readings(recording: Recording, x: Int, y: Int) -> Bool {
-  every at: Int {
-    every row: Int {
-      if is_source(recording, at, row, x, y) { reading_at(recording, at, row) is not none }
-    }
+  every spot: Spot {
+    if is_source(recording, spot, x, y) { reading_at(recording, spot.at, spot.row) is not none }
   }
 }
 
 spec fn is_all_good_readings(recording: Recording, x: Int, y: Int) -> Bool {
-  every at: Int {
-    every row: Int {
-      if is_source(recording, at, row, x, y) { has_good_reading(recording, at, row) }
-    }
+  every spot: Spot {
+    if is_source(recording, spot, x, y) { has_good_reading(recording, spot.at, spot.row) }
+  }
+}
+
+proof fn marks_follow_one_line(recording: Recording, x: Int, y: Int) {
+  claim (recording.quality(x, y) is :measured | :saturated) == is_all_readings(recording, x, y)
+  claim (recording.quality(x, y) == :measured) == is_all_good_readings(recording, x, y)
+
+  sources_are_the_corners(recording, x, y)
+  prove every spot: Spot {
+    kind = recording.source_quality(spot.at, spot.row)
+    (kind is :measured | :saturated) == (reading_at(recording, spot.at, spot.row) is not none)
+      and (kind == :measured) == has_good_reading(recording, spot.at, spot.row)
   }
 }
 
@@ -114,16 +160,16 @@ spec fn is_all_good_readings(recording: Recording, x: Int, y: Int) -> Bool {
 // Both are corrected alike, so `gains_are_accurate` covers both.
 pub proof fn only_readings_count_as_readings(recording: Recording, mark: Quality, x: Int, y: Int) {
   require mark is :measured | :saturated, recording.weight(mark, x, y) > 0
-  claim every at: Int {
-    every row: Int {
-      if is_source(recording, at, row, x, y) {
-        reading_at(recording, at, row) is some(reading)
-          and recording.source_pixel(at, row) == reading.value
-      }
+  claim every spot: Spot {
+    if is_source(recording, spot, x, y) {
+      reading_at(recording, spot.at, spot.row) is some(reading)
+        and recording.source_pixel(spot.at, spot.row) == reading.value
     }
   }
 
   claim (mark == :measured) == is_all_good_readings(recording, x, y)
+
+  marks_follow_one_line(recording, x, y)
 }
 
 // No estimate replaces a reading or passes for one, and no saturated reading replaces a good one.
@@ -132,6 +178,14 @@ pub proof fn marks_follow_the_readings(mark: Quality, lines: [Line], x: Int, y: 
   claim (mark is :measured | :saturated)
     == any line in lines { is_all_readings(line.recording, x, y) }
   claim (mark == :measured) == any line in lines { is_all_good_readings(line.recording, x, y) }
+
+  prove every line in lines {
+    kind = line.recording.quality(x, y)
+    (kind is :measured | :saturated) == is_all_readings(line.recording, x, y)
+      and (kind == :measured) == is_all_good_readings(line.recording, x, y)
+  } by {
+    marks_follow_one_line(line.recording, x, y)
+  }
 }
 
 // The tiler's 32-bit floats add at most 0.02 to the 0.5 that rounding to a whole number costs.

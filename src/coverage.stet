@@ -83,11 +83,34 @@ pub fn add_row(edit line: Line, y: u32, samples: [u16], size: TileSize, edit sea
   settled = line.settled()
   line.add(y, samples)
 
-  // A row can settle the rows around it, or complete the cells that draw on it. With a shift, the
-  // first row of one cell is also the last that the cell above needs.
+  // A row can settle the rows around it, or complete the cells that draw on it.
   search.add_rows(settled / size, line.settled() / size)
-  for row in max(y - line.shift.extra_rows(), 0) / size..=Int(y) / size {
-    if line.covers_rows(row * size, (row + 1) * size) { search.add_rows(row, row + 1) }
+  add_completed_cells(line, y, size, edit search)
+
+  prove every cell: Cell {
+    if holds_up(old line, size, cell) and not holds_up(line, size, cell) {
+      settled / size <= cell.row < line.settled() / size or completes(line, y, size, cell)
+    }
+  }
+}
+
+// Whether the cell draws on the line's row `y`, and the line has covered it.
+spec fn completes(line: Line, y: Int, size: Int, cell: Cell) -> Bool {
+  bottom = (cell.row + 1) * size + line.shift.extra_rows()
+  cell.row * size <= y < bottom and line.rows.are_final(cell.row * size, bottom)
+}
+
+// With a shift, the first row of one cell is also the last that the cell above draws on.
+fn add_completed_cells(line: Line, y: u32, size: TileSize, edit search: Search) {
+  claim every cell: Cell {
+    if completes(line, y, size, cell) or (old search).has(cell) { search.has(cell) }
+  }
+
+  row = Int(y) / size
+  top = row * size
+  if line.covers_rows(top, top + size) { search.add_rows(row, row + 1) }
+  if row > 0 and y < top + line.shift.extra_rows() and line.covers_rows(top - size, top) {
+    search.add_rows(row - 1, row)
   }
 }
 

@@ -138,6 +138,8 @@ pub spec fn Line.has_given_up(self, before: Line, y: Int) -> Bool {
 pub fn Line.add(edit self, y: u32, samples: [u16]) {
   proved require samples.size == @rows.width and @rows.is_awaiting(y)
   claim identical(@recording, (old @recording).with_row(y, samples))
+  claim @rows.awaited >= old @rows.awaited
+  claim every passed in old @rows.awaited..@rows.awaited { @recording.rows.has(passed) }
 
   pixels = @calibration.correct(samples)
   saturation = Saturation(samples, pixels, @saturation_level)
