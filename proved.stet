@@ -5,7 +5,7 @@ import ./src/grid { Cell, Grid }
 import ./src/line { Line }
 import ./src/mosaic { is_best }
 import ./src/pixels { Quality }
-import ./src/recording { Recording, corrected }
+import ./src/recording { Recording, corrected, mean_of, rank }
 import ./src/rows { Row, Rows }
 
 // Nothing that arrives later changes a row that's covered, so no tile is released too early.
@@ -110,6 +110,104 @@ proof fn sources_are_the_corners(recording: Recording, x: Int, y: Int) {
     and is_source(recording, Spot { at: across.after, row: down.before }, x, y)
     and is_source(recording, Spot { at: across.before, row: down.after }, x, y)
     and is_source(recording, Spot { at: across.after, row: down.after }, x, y)
+}
+
+// A shift makes up no brightness. A missing source is 0, so this holds of a missing pixel too.
+pub proof fn pixels_lie_among_their_sources(
+  recording: Recording,
+  x: Int,
+  y: Int,
+  least: Int,
+  greatest: Int,
+) {
+  require every spot: Spot {
+    if is_source(recording, spot, x, y) {
+      least <= recording.source_pixel(spot.at, spot.row) <= greatest
+    }
+  }
+
+  claim least <= recording.pixel(x, y) <= greatest
+
+  sources_are_the_corners(recording, x, y)
+  (across, down) = (recording.detectors_around(x), recording.rows_around(y))
+  means_lie_between(
+    recording.source_pixel(across.before, down.before),
+    recording.source_pixel(across.after, down.before),
+    recording.source_pixel(across.before, down.after),
+    recording.source_pixel(across.after, down.after),
+    across.past,
+    down.past,
+    least,
+    greatest,
+  )
+}
+
+proof fn means_lie_between(
+  a: Int,
+  b: Int,
+  c: Int,
+  d: Int,
+  across: Int,
+  down: Int,
+  least: Int,
+  greatest: Int,
+) {
+  require 0 <= across < 256, 0 <= down < 256
+  require max(least, 0) <= min(min(a, b), min(c, d)), max(max(a, b), max(c, d)) <= greatest
+  claim least <= mean_of(a, b, c, d, across, down) <= greatest
+
+  (top, bottom) = (a * (256 - across) + b * across, c * (256 - across) + d * across)
+  weighing_lies_between(a, b, across, least, greatest)
+  weighing_lies_between(c, d, across, least, greatest)
+  weighing_lies_between(top, bottom, down, 256 * least, 256 * greatest)
+}
+
+proof fn weighing_lies_between(first: Int, last: Int, past: Int, least: Int, greatest: Int) {
+  require 0 <= past < 256, least <= first <= greatest, least <= last <= greatest
+  claim 256 * least <= first * (256 - past) + last * past <= 256 * greatest
+}
+
+// A pixel is never marked better than one of its sources, nor worse than all of them.
+pub proof fn marks_are_the_worst_of_their_sources(recording: Recording, x: Int, y: Int) {
+  mark = recording.quality(x, y)
+  claim every spot: Spot {
+    if is_source(recording, spot, x, y) {
+      rank(mark) <= rank(recording.source_quality(spot.at, spot.row))
+    }
+  }
+
+  claim any spot: Spot {
+    is_source(recording, spot, x, y) and recording.source_quality(spot.at, spot.row) == mark
+  }
+
+  sources_are_the_corners(recording, x, y)
+}
+
+// With both numbers 0, each pixel is its own source, weighted by its detector's place in the line.
+pub proof fn unshifted_lines_are_untouched(recording: Recording, x: Int, y: Int) {
+  require recording.delay_fraction == 0, recording.column_offset == 0
+
+  (at, mark) = (x - recording.first_column, recording.quality(x, y))
+  claim mark == recording.source_quality(at, y)
+  claim recording.pixel(x, y) == recording.source_pixel(at, y)
+  claim mark == :missing
+    or recording.weight(mark, x, y) == min(at + 1, recording.detectors.size - at)
+}
+
+// The tiler's claims on the strip's width use `right`, and those on timing use `overlaps`. This
+// ties both to where the detectors look.
+pub proof fn lines_cover_just_their_columns(line: Line, left: Size, right: Size) {
+  require left < right
+
+  claim line.right() == line.recording.position(line.recording.detectors.size - 1) / 256 + 1
+  claim line.overlaps(left, right) == any x in left..right { covers(line.recording, x) }
+
+  prove if line.overlaps(left, right) { covers(line.recording, max(left, line.left)) }
+}
+
+spec fn covers(recording: Recording, x: Int) -> Bool {
+  opaque
+  recording.position(0) <= 256 * x <= recording.position(recording.detectors.size - 1)
 }
 
 // The raw sample that a live detector gave in one row, and its corrected value.

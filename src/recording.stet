@@ -106,6 +106,10 @@ pub spec fn Recording.source_quality(self, at: Int, y: Int) -> Quality {
 
 pub spec fn Recording.source_pixel(self, at: Int, y: Int) -> Int {
   opaque
+
+  claim result >= 0
+  claim result == 0 or @source_quality(at, y) != :missing
+
   if @rows.has(y) { return @received_pixel(at, y) }
 
   near = neighbors_of(y, @rows.keys(), @max_gap.rows) else return 0
