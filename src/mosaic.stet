@@ -79,6 +79,25 @@ spec fn is_mean(pixel: Int, quality: Quality, lines: [Line], x: Int, y: Int) -> 
     or (weight > 0 and 2 * (pixel * weight - weighted_sum(lines, quality, x, y)).abs() <= weight)
 }
 
+// Tile borders leave no seam. Neither rule above depends on the tile, and they allow just one mark
+// and one value, unless a blend is exactly on a half, or too heavy to be exact.
+pub proof fn pixels_have_one_answer(
+  lines: [Line],
+  x: Int,
+  y: Int,
+  first: (Int, Quality),
+  second: (Int, Quality),
+) {
+  require is_best(first.1, lines, x, y), is_mean(first.0, first.1, lines, x, y)
+  require is_best(second.1, lines, x, y), is_mean(second.0, second.1, lines, x, y)
+
+  (total, weight) = (weighted_sum(lines, first.1, x, y), total_weight(lines, first.1, x, y))
+  claim first.1 == second.1
+  claim first.0 == second.0
+    or weight > max_exact_weight
+    or 2 * (first.0 * weight - total).abs() == weight
+}
+
 pub spec fn Plane.has_true_pixels(self, lines: [Line], left: Int, top: Int, size: Int) -> Bool {
   every row in 0..size {
     every column in 0..size {
