@@ -19,7 +19,7 @@ constexpr int full_scale = 4095;  // The detectors have 12 bits.
 constexpr int exposure = 14;      // Counts for each shade, so that no farmland saturates.
 
 // Returns how bright the ground is in red, green or blue, from 0 to 4095.
-double ground(int band, int x, int y) {
+double ground(int band, double x, double y) {
   static const int water[3] = {50, 85, 120}, track[3] = {215, 205, 180};
   static const int crops[5][3] = {
       {80, 125, 55}, {195, 170, 90}, {125, 95, 65}, {50, 95, 50}, {150, 165, 80}};
@@ -27,7 +27,7 @@ double ground(int band, int x, int y) {
   double river = 330 + 110 * std::sin(y / 90.0) + 25 * std::sin(y / 23.0);
   if (std::abs(x - river) < 10) return exposure * water[band];
 
-  int u = x + y / 5 + 1000, v = y - x / 5 + 1000;
+  int u = int(x + y / 5 + 1000), v = int(y - x / 5 + 1000);
   if (u % 90 < 2 || v % 70 < 2) return exposure * track[band];
 
   int field = (u / 90 * 37 + v / 70 * 101) % 23;
@@ -38,14 +38,19 @@ double ground(int band, int x, int y) {
 
 // Returns how much light a cloud adds. It lies across the first overlap, and its middle is brighter
 // than any detector can read.
-double cloud(int x, int y) {
+double cloud(double x, double y) {
   double distance = std::hypot((x - 250) / 130.0, (y - 190) / 85.0);
   double billows = 0.08 * std::sin(x / 13.0 + y / 29.0) + 0.06 * std::sin(y / 11.0 - x / 31.0);
   return 12'000 * std::max(1 - distance + billows, 0.0);
 }
 
-// Three sensors, of which the middle one is mounted behind the others.
+// Three sensors, of which the middle one is mounted behind the others and 1.25 columns off. Red is
+// 12.4 rows behind blue and 0.3 of a column to its right, and green 6.2 rows and 0.6 of a column.
 Camera make_camera(std::mt19937 &random) {
+  const uint32_t delays[3] = {12, 6, 0};
+  const uint8_t delay_fractions[3] = {102, 51, 0};
+  const uint16_t column_offsets[3] = {77, 154, 0};
+
   Camera camera;
   for (uint32_t sensor = 0; sensor < 3; sensor++) {
     camera.push_back({sensor * (sensor_width - overlap), {}});
@@ -54,7 +59,9 @@ Camera make_camera(std::mt19937 &random) {
       for (Detector &detector : detectors) {
         detector = {0.8f + random() % 400 / 1000.0f, float(random() % 100), random() % 200 == 0};
       }
-      camera[sensor].bands.push_back({sensor % 2 * 60 + band * 12, detectors});
+      uint32_t delay = sensor % 2 * 60 + delays[band];
+      uint16_t column_offset = sensor % 2 * 320 + column_offsets[band];
+      camera[sensor].bands.push_back({delay, detectors, delay_fractions[band], column_offset});
     }
   }
 
@@ -72,7 +79,8 @@ struct Packet {
 Packet expose(const Camera &camera, int sensor, int band, uint32_t number) {
   const Band &line = camera[sensor].bands[band];
   Packet packet{sensor, band, number, {}};
-  int x = camera[sensor].first_column, y = int(number) - int(line.delay);
+  double x = camera[sensor].first_column + line.column_offset / 256.0;
+  double y = double(number) - line.delay - line.delay_fraction / 256.0;
   for (const Detector &detector : line.detectors) {
     double reading = (ground(band, x, y) + cloud(x, y)) / detector.gain + detector.dark;
     packet.samples.push_back(detector.is_dead ? 0 : std::min<double>(reading, full_scale));
