@@ -1,5 +1,5 @@
 # Satellite Strip Tiler
-A library for a ground station in C++. Push it the numbered rows of a scanning camera, and it corrects each detector's gain, lines up the colors, blends the overlapping sensors, and patches dead columns and lost rows. It gives back each square tile as soon as every band has covered it, with a mask that says whether each pixel is measured, saturated, estimated or missing.
+A library for a ground station in C++. Push it the numbered rows of a scanning camera, and it corrects each detector's gain, lines up the colors to a fraction of a pixel, blends the overlapping sensors, and patches dead columns and lost rows. It gives back each square tile as soon as every band has covered it, with a mask that says whether each pixel is measured, saturated, estimated or missing.
 
 ## Build it and try the demo
 ```sh
@@ -7,7 +7,7 @@ stet build tiler.stet --lib c -o dist/c   # To ship it, write `release` in place
 c++ -std=c++17 -O2 -Idist/c hosts/cpp/ground_station.cpp dist/c/libtiler.a -pthread -o dist/ground_station
 dist/ground_station dist
 ```
-The demo flies a made-up camera over farmland and a bright cloud, with dead detectors and a bad radio link. It lists the tiles as they come, and writes dist/strip.ppm and dist/mask.ppm, where the saturated pixels are striped. `test/hosts.sh` builds and runs the C++ tests.
+The demo flies a made-up camera over farmland and a bright cloud, with bands that are fractions of a pixel apart, dead detectors and a bad radio link. It lists the tiles as they come, and writes dist/strip.ppm and dist/mask.ppm, where the saturated pixels are striped. `test/hosts.sh` builds and runs the C++ tests.
 
 ## Use it
 Include hosts/cpp/tiler.hpp, which wraps the C interface in dist/c/tiler.h, and link with libtiler.a.
@@ -50,7 +50,7 @@ int main() {
   take_tiles();  // Prints "row 4: 120?".
 }
 ```
-A *line* is one band of one sensor. Its row `number` shows ground row `number - first_row - delay`, and its detector `i` ground column `first_column + i`. A pixel is `(sample - dark) * gain`, in 16 bits.
+A *line* is one band of one sensor. Its row `number` shows ground row `number - first_row - delay - delay_fraction/256`, and its detector `i` ground column `first_column + i + column_offset/256`. A detector's pixel is `(sample - dark) * gain`, in 16 bits.
 
 | Setting | What it means |
 |-|-|
@@ -70,7 +70,7 @@ Where sensors overlap, only those with the best kind of pixel are blended, and t
 | `estimated` | 1 | It was filled in across dead columns or lost rows. The gap's sides may be saturated |
 | `missing` | 0 | Nothing is known, and the value is 0 |
 
-- **Take the tiles as you go.** They may come in any order, and taking them is what frees the rows. The tiler then holds about `tile_size + max_lateness + max_gap.rows` rows of each line, plus the spread of the delays. Running out of memory aborts the process. With tiles under 16 pixels, take them after every push, since that's several times faster than after every few.
+- **Take the tiles as you go.** They may come in any order, and taking them is what frees the rows. The tiler then holds about `tile_size + max_lateness + max_gap.rows` rows of each line, plus the spread of the delays, and one more with a `delay_fraction`. Running out of memory aborts the process. With tiles under 16 pixels, take them after every push, since that's several times faster than after every few.
 - **To replay a pass from files,** in any order, set `max_lateness` and `max_skip` to its length. The tiler may then hold all of it. Forward and backward are quick, but shuffled rows take time that grows with the square of their number.
 - **If the radio goes quiet,** `give_up_before(number)` counts the rows before that as lost.
 - **After an outage that's longer than `max_skip`,** every row is refused as `too_far_ahead`. Call `skip_to` with the first new row's number, and push that row again. The rows just before it may still come, within `max_lateness`.
@@ -78,33 +78,51 @@ Where sensors overlap, only those with the best kind of pixel are blended, and t
 - **Row numbers don't wrap.** If your counter may wrap during a pass, subtract the pass's first number from each, in unsigned 32 bits, and set `first_row` to 0. Drop any row from before that first number: it would come out near 2^32, and a `skip_to` for it would lose the rest of the pass.
 - **One tiler does one strip, on one thread at a time.** `width()` and `height()` say where to crop the last tiles.
 
-On one core of a Xeon, a pass of 3 sensors × 4 bands × 5,120 detectors × 40,000 rows takes about 6 s and 105 MB, in tiles of 256. That's some 400 million samples a second. With half of it saturated, it takes up to a tenth longer.
+On one core of a Xeon, a pass of 3 sensors × 4 bands × 5,120 detectors × 40,000 rows takes about 6 s and 105 MB, in tiles of 256. That's some 400 million samples a second. With half of it saturated, it takes up to a tenth longer. With a `delay_fraction` and a `column_offset` on every line, it takes about 1.7 times as long, in the same memory.
+
+## Line up the colors to a fraction of a pixel
+Each band has a `delay_fraction`, from 0 to 255, and a `column_offset`, from 0 to 65,535. Both are in 256ths of a pixel, and 0 unless you set them. If red is 12.4 rows behind blue, and 0.3 of a column to its right:
+```cpp
+strip::Band blue{/*delay*/ 0, blue_detectors};
+strip::Band red{/*delay*/ 12, red_detectors};
+red.delay_fraction = 102;  // 0.4 * 256, rounded. If that gives 256, add 1 to the delay instead.
+red.column_offset = 77;    // 0.3 * 256, rounded.
+```
+An offset only moves a line right, so count each sensor's offsets from its leftmost band.
+
+A line is first corrected and its gaps are filled, in its own detectors and rows. Those pixels are its *sources*. Each ground pixel is then the mean of the one, two or four sources around it, weighted by how near they are, and takes the worst of their marks.
+- **This softens the band a little, and widens its marks by a pixel** in each direction that has a fraction. One dead detector then gives two estimated columns. The softening is greatest at half a pixel.
+- **Nothing is made up beyond a line's ends.** It covers the whole ground columns from its first detector's position to its last one's, so with a fraction of a column it covers one fewer than it has detectors. Sensors that only just touch then leave a missing column between them.
+- **With a `delay_fraction`, tiles wait for one more row** of that line, and it's missing from the strip's last row.
 
 ## What's proved
 The claims judge a tile by the camera, the settings and every raw row that was accepted, including those that have since been freed. src/recording.stet says what those make each pixel.
 - **Calls.** No call panics, and each one ends, whatever the rows and settings. A tiler is made exactly when its camera and tile size make sense, and it uses them and the other settings as they were given.
 - **Rows.** A row is refused exactly when it's malformed, too late, too far ahead or a repeat of a stored one, and the answer says which. A refused row changes nothing. Any other is stored at the ground row that its own number gives, unless that's before the strip, and it moves no other. `skip_to` makes no row too late.
-- **Tiles.** The strip reaches just to the rightmost detector, and to the last ground row that was stored. Each ground pixel lies in exactly one tile, and no tile is given twice. After `finish`, `next_tile` gives all that are left.
-- **Timing.** `next_tile` gives a tile exactly when there's one left for which no line that sees it is waiting. A line waits only for a row of the tile that isn't too late yet, or one that would close a gap there within the limit. No row that can be accepted after that changes the tile's pixels or masks.
-- **Gaps.** A run of dead detectors or lost rows is filled in exactly when it's within its limit in the settings, and has a reading on both sides, saturated or not. Its pixels lie on the straight line between those, rounded with halves going up.
-- **Masks.** A tile's mask says measured exactly where a live detector's row arrived and that pixel wasn't saturated. Otherwise it says saturated exactly where a live detector's row arrived, then estimated exactly where some sensor's gap was filled, and missing elsewhere.
-- **Pixels.** Each pixel of a tile is made from the samples for its own ground column and row, or from its gap's two sides, so a lost row shifts nothing. In an overlap it's the weighted mean of the sensors of the best kind, to the nearest whole number. So a saturated sample has no part in a measured pixel, and an estimate has none in a measured or saturated one. A missing pixel is 0.
-- **Accuracy.** A live detector's pixel is within 0.52 of `(sample - dark) * gain`, clipped to 0 to 65,535, whether or not it's saturated. So it's the nearest whole number, unless the product is within 0.02 of a half, when it may be the one on the other side.
+- **Tiles.** The strip reaches just to the rightmost detector's position, rounded down, and to the last ground row that was stored. Each ground pixel lies in exactly one tile, and no tile is given twice. After `finish`, `next_tile` gives all that are left.
+- **Timing.** `next_tile` gives a tile exactly when there's one left for which no line that covers one of its columns is waiting. A line waits only for a row that the tile draws on and that isn't too late yet, or one that would close a gap there within the limit. No row that can be accepted after that changes the tile's pixels or masks.
+- **Gaps.** A run of dead detectors or lost rows is filled in exactly when it's within its limit in the settings, and has a reading on both sides, saturated or not. Its sources lie on the straight line between those, rounded with halves going up.
+- **Shifts.** A line's pixel is the weighted mean of the sources that are less than a pixel away in both directions, rounded once with halves going up, or 0 if one of them is missing. It lies between the least and the greatest of them, and has the worst of their marks. With both numbers 0, it's just its own source.
+- **Masks.** A tile's mask says measured exactly where all of some line's sources came from live detectors in rows that arrived, and none was saturated. Otherwise it says saturated exactly where they all came from those, then estimated exactly where some line has no missing source, and missing elsewhere.
+- **Pixels.** Each source is made from the sample for its own detector and row, or from its gap's two sides, so a lost row shifts nothing. In an overlap, a tile's pixel is the weighted mean of the lines of the best kind, to the nearest whole number. So a saturated sample has no part in a measured pixel, and an estimate has none in a measured or saturated one. A missing pixel is 0.
+- **Seams.** The same rows give a ground pixel the same mask for every tile size, and the same value unless it's a blend that falls exactly on a half.
+- **Accuracy.** A live detector's source is within 0.52 of `(sample - dark) * gain`, clipped to 0 to 65,535, whether or not it's saturated. So it's the nearest whole number, unless the product is within 0.02 of a half, when it may be the one on the other side.
 
 ### Where the proofs stop
 - The 0.52 is proved for gains up to a million and dark levels within a million of 0. It's measured from the product in 64-bit floats, of the 32-bit gain and dark level that you pass, and takes it as given that a 32-bit float holds a sample exactly.
-- The 0.52 is for one detector. Estimates and blends are made from those rounded pixels, and round again.
+- The 0.52 is for one detector. Estimates, shifts and blends are made from those rounded pixels, and round again.
 - A blend's value is proved while its weights add up to at most 2^32. To pass that, the sensors that overlap would need 8 billion detectors between them.
 - Nothing is proved about time or memory, and the proofs end at the Stet functions that the C interface calls.
 
 ## What's only tested
 - The 0.52 for larger gains and dark levels, on every sample for a few extreme calibrations.
-- That a blend which falls exactly on a half is rounded up.
+- That a blend which falls exactly on a half is rounded up, and so leaves no seam either.
 - The masks' numbers.
 - That a `max_lateness` above `max_skip` keeps one corrupt number from making in-order rows late.
 - Which fault a bad setup is refused for.
+- That a camera with no shifts gives the same statuses and tiles, at the same moments, as before there were shifts.
 - That rows are freed. That none is freed too soon is proved.
 - That a pass stays quick when it comes backward or its second half comes first, or when its tiles are left until the end.
 - The C interface and the C++ wrapper.
 
-The tests compare over a thousand random cameras and bad links with a slow model, for every answer, every pixel and the moment when each tile comes. Most have a saturation level. Half have realistic gains and dark levels, and half have them in quarters, where exact halves are common. The C++ tests check every pixel of the full-size pass above, with and without saturation, and a million with realistic gains.
+The tests compare over two thousand random cameras and bad links with a slow model, for every answer, every pixel and the moment when each tile comes. Most have a saturation level, and half have shifted lines. Half have realistic gains and dark levels, and half have them in quarters, where exact halves are common. The C++ tests check every pixel of the full-size pass above, plain, saturated, and both saturated and shifted. They also check a million pixels with realistic gains, and two million with random samples and various shifts.
