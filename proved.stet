@@ -128,7 +128,6 @@ pub proof fn pixels_lie_among_their_sources(
 
   claim least <= recording.pixel(x, y) <= greatest
 
-  sources_are_the_corners(recording, x, y)
   (across, down) = (recording.detectors_around(x), recording.rows_around(y))
   means_lie_between(
     recording.source_pixel(across.before, down.before),
@@ -156,6 +155,7 @@ proof fn means_lie_between(
   require max(least, 0) <= min(min(a, b), min(c, d)), max(max(a, b), max(c, d)) <= greatest
   claim least <= mean_of(a, b, c, d, across, down) <= greatest
 
+  // Each row's two sources are weighed across, and then the two rows are weighed down.
   (top, bottom) = (a * (256 - across) + b * across, c * (256 - across) + d * across)
   weighing_lies_between(a, b, across, least, greatest)
   weighing_lies_between(c, d, across, least, greatest)
@@ -179,8 +179,6 @@ pub proof fn marks_are_the_worst_of_their_sources(recording: Recording, x: Int, 
   claim any spot: Spot {
     is_source(recording, spot, x, y) and recording.source_quality(spot.at, spot.row) == mark
   }
-
-  sources_are_the_corners(recording, x, y)
 }
 
 // With both numbers 0, each pixel is its own source, weighted by its detector's place in the line.
@@ -246,11 +244,6 @@ proof fn marks_follow_one_line(recording: Recording, x: Int, y: Int) {
   claim (recording.quality(x, y) == :measured) == is_all_good_readings(recording, x, y)
 
   sources_are_the_corners(recording, x, y)
-  prove every spot: Spot {
-    kind = recording.source_quality(spot.at, spot.row)
-    (kind is :measured | :saturated) == (reading_at(recording, spot.at, spot.row) is not none)
-      and (kind == :measured) == has_good_reading(recording, spot.at, spot.row)
-  }
 }
 
 // The tiler's claims say that a pixel is the mean of the lines that have weight for its mark. So a
@@ -266,8 +259,6 @@ pub proof fn only_readings_count_as_readings(recording: Recording, mark: Quality
   }
 
   claim (mark == :measured) == is_all_good_readings(recording, x, y)
-
-  marks_follow_one_line(recording, x, y)
 }
 
 // No estimate replaces a reading or passes for one, and no saturated reading replaces a good one.

@@ -297,10 +297,7 @@ export fn Tiler.push_row(
   }
 
   @window.accept(number)
-  spec stored = @bands[band][sensor]
-  prove if ground_row is some(y) { stored.has_row(y, samples) }
   coverage.give_up_late_rows(edit @bands, @window.cutoff - @first_row, @grid.size, edit @search)
-  prove @bands[band][sensor].has_given_up(stored, @window.cutoff - @first_row - stored.delay)
   if ground_row is none { :before_strip } else { :stored }
 }
 

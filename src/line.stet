@@ -75,9 +75,8 @@ pub spec fn Line.is_new(
 }
 
 pub fn Line.new(first_column: u32, band: Band, max_gap: GapLimits, saturation_level: u16) -> Line {
-  proved require 1
-    <= band.detectors.size
-    <= u32.max_value() - first_column - band.column_offset / 256
+  proved require band.detectors.size >= 1
+  proved require first_column + band.detectors.size + band.column_offset / 256 <= u32.max_value()
   claim result.is_new(first_column, band, max_gap, saturation_level)
 
   columns = Int(band.column_offset).ceil_div(256)

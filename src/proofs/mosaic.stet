@@ -129,6 +129,7 @@ proof fn only_line_is_the_mean(lines: [Line], only: Int, x: Int, y: Int) {
   (pixel, quality) = (lines[only].recording.pixel(x, y), lines[only].recording.quality(x, y))
   claim is_mean(pixel, quality, lines, x, y)
 
+  // The lines on both sides of it add nothing.
   other_qualities_add_nothing(lines[..only], quality, x, y)
   other_qualities_add_nothing(lines[only + 1..], quality, x, y)
   one_more_line(lines, only, quality, x, y)
