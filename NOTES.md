@@ -1,7 +1,7 @@
 # Notes
 
 ## Open questions about the spec
-None.
+- **With `cut_overlaps` on, should an estimate ever win over another sensor's real reading?** The ticket that added the setting passes over only missing and saturated pixels, so a patched column or a filled row would win wherever its line has the greater weight. Rule 6 forbids that, and the ticket doesn't name it, so the rule is kept: an estimate is passed over too, if another line has a measured or saturated pixel there. Otherwise a boat that one sensor saw could be replaced by sea that the other made up. None of the ticket's cases is affected.
 
 ## Rules that must always hold
 1. Every ground pixel belongs to exactly one tile, and no tile comes out twice.
@@ -14,11 +14,13 @@ None.
 8. A live detector's source (its pixel before the line is shifted) is within 0.52 of `(sample - dark) * gain`, once that's clipped to 0 to 65,535, whether or not it's saturated.
 9. Going on after a long outage costs no row that comes within `max_lateness`.
 10. No pixel that's marked measured owes any of its value to a saturated sample.
-11. A pass with no saturated pixel gives exactly the tiles that it gave before saturation was marked.
+11. With `cut_overlaps` off, a pass with no saturated pixel gives exactly the tiles that it gave before saturation was marked.
 12. In a mask, missing is 0, estimated 1, measured 2 and saturated 3, since stations write masks to files.
 13. A line's pixel lies between the least and the greatest of its sources, and is never marked better than the worst of them.
 14. Tile borders leave no seam: a ground pixel's value and mask are the same for every tile size.
-15. With `delay_fraction` and `column_offset` 0 on every line, all statuses and tiles, and when the tiles come, are as they were before those two were added.
+15. With `cut_overlaps` off, and `delay_fraction` and `column_offset` 0 on every line, all statuses and tiles, and when the tiles come, are as they were before those two were added.
+16. With `cut_overlaps` on, each pixel that isn't missing has exactly the value and the mark that one line has there.
+17. With `cut_overlaps` off, every status and tile is as it was before that setting was added.
 
 ## Other rules
 - A line is first corrected, and its gaps filled, with the limits counted in its own detectors and rows. Those pixels are its sources.
@@ -36,8 +38,9 @@ None.
 - A gap at a sensor's edge, or at the strip's start or end, stays missing, whatever lies beyond it.
 - A gap that's over its limit is left missing as a whole.
 - Dead columns are patched first, so a pixel where one crosses a filled row is estimated too.
-- In an overlap, measured beats saturated, saturated beats estimated, and estimated beats missing. Only the sensors of the best kind at a pixel are blended, and the mask gives that kind.
-- In a blend, a line's weight is the ground column's distance from the nearer end of the columns that the line covers, counting from 1.
+- In an overlap, measured beats saturated, saturated beats estimated, and estimated beats missing. Only the lines of the best kind at a pixel count, and the mask gives that kind.
+- Those lines are blended by weight, unless `cut_overlaps` is set, which is fixed for the strip. Then the one with the greatest weight is used alone, and of equal weights, the one whose sensor is listed first. It's chosen afresh for each pixel of each band, after the lines are corrected, filled and shifted.
+- In a blend or a cut, a line's weight is the ground column's distance from the nearer end of the columns that the line covers, counting from 1.
 - Values are rounded to the nearest, with halves going up. But gains are applied in 32-bit floats, so a product that's within 0.02 of a half may go either way. A missing pixel is 0.
 - Tiles are always whole squares, on a grid that starts at ground column 0 and row 0. What hangs over the strip, or lies between sensors, is missing.
 - The strip ends at the last ground row that any line has seen, so the delayed bands are missing from its last rows.
@@ -46,4 +49,5 @@ None.
 - A corrupt row number within `max_skip` is believed, since checksums are the station's job.
 - Row numbers have 32 bits and don't wrap. Delays and positions are in 256ths of a pixel, and fixed for the strip.
 - With both numbers above 0 on every line, the full-size pass may take about twice as long as without, in about the same memory.
+- The full-size pass is about as quick with `cut_overlaps` on as off.
 - A wholly shuffled pass, and very small tiles, may be as slow as README.md says.
