@@ -2,8 +2,8 @@
 
 import /src/camera { Band, Camera, Detector, Sensor }
 import /src/line { GapLimits }
-import /src/pixels { Quality }
 import /tiler { Settings, Tile, Tiler }
+import ./ground { finished_rows, only_row, pixel_at, ready_tiles, rows_of }
 
 const settings = Settings {
   tile_size: 4,
@@ -24,47 +24,6 @@ fn sensor_of(
   Sensor { first_column, bands: [Band { delay: 0, detectors, delay_fraction, column_offset }] }
 }
 
-fn ready_tiles(edit tiler: Tiler) -> List<Tile> {
-  var tiles = List<Tile>()
-  while tiler.next_tile() is some(tile) { tiles.push(tile) }
-  tiles
-}
-
-table letter_of(quality: Quality) -> Str {
-  :missing   => "-"
-  :estimated => "E"
-  :measured  => "M"
-  :saturated => "S"
-}
-
-fn pixel_at(tiles: [Tile], band: Int, x: Int, y: Int) -> Text {
-  found =
-    tiles.first_where(each => 0 <= x - each.left < each.size and 0 <= y - each.top < each.size)
-  tile = found else panic("no tile has this pixel")
-  at = (y - tile.top) * tile.size + x - tile.left
-  "{tile.planes[band].pixels[at]} {letter_of(tile.planes[band].mask[at])}"
-}
-
-// Writes out each of a band's ground rows, from these tiles.
-fn rows_of(tiler: Tiler, tiles: [Tile], band: Int = 0) -> List<Text> {
-  List.filled_by(tiler.height(), y => {
-    List.filled_by(tiler.width(), x => pixel_at(tiles, band, x, y)).join(", ")
-  })
-}
-
-fn finished_rows(take tiler: Tiler, band: Int = 0) -> List<Text> {
-  tiler.finish()
-  tiles = ready_tiles(edit tiler)
-  rows_of(tiler, tiles, band)
-}
-
-// Has each sensor push its row 0, and writes out the ground row.
-fn only_row(sensors: [Sensor], rows: [List<u16>], chosen: Settings = settings) -> Text {
-  var tiler = Tiler(Camera { sensors }, chosen)
-  for sensor, samples in rows { _ = tiler.push_row(sensor, 0, 0, samples) }
-  finished_rows(tiler).join("\n")
-}
-
 test "a column offset moves a line right, and nothing is made up beyond its ends" {
   (column_offset, expected) = each(
     (u16(64), "0 -, 175 M, 350 M, 702 M"),
@@ -72,7 +31,7 @@ test "a column offset moves a line right, and nothing is made up beyond its ends
     (u16(576), "0 -, 0 -, 0 -, 175 M, 350 M, 702 M"),
   )
 
-  expect only_row([sensor_of(4, 0, column_offset)], [[100, 200, 400, 802]]) == expected
+  expect only_row([sensor_of(4, 0, column_offset)], [[100, 200, 400, 802]], settings) == expected
 }
 
 test "an offset that takes the width past 32 bits is refused" {
@@ -89,9 +48,9 @@ test "a shifted pixel has the worst kind of its sources" {
 
 test "a blend's weights count from the ends of the columns that each line covers" {
   sensors = [sensor_of(5), sensor_of(6, 1, column_offset: 128)]
-  expect only_row(sensors, [[1000; 5], [2000; 6]])
+  expect only_row(sensors, [[1000; 5], [2000; 6]], settings)
     == "1000 M, 1000 M, 1250 M, 1500 M, 1750 M, 2000 M, 2000 M"
-  expect only_row(sensors, [[1000; 5], [2000, 4095, 2000, 2000, 2000, 2000]])
+  expect only_row(sensors, [[1000; 5], [2000, 4095, 2000, 2000, 2000, 2000]], settings)
     == "1000 M, 1000 M, 1000 M, 1000 M, 1750 M, 2000 M, 2000 M"
 }
 
@@ -109,7 +68,7 @@ test "a tile only waits for the lines that cover one of its columns" {
 }
 
 test "a lone detector between two columns covers neither, and holds up no tile" {
-  expect only_row([sensor_of(1, column_offset: 384)], [[9]]) == "0 -, 0 -"
+  expect only_row([sensor_of(1, column_offset: 384)], [[9]], settings) == "0 -, 0 -"
 
   var tiler = Tiler(Camera { sensors: [sensor_of(4), sensor_of(1, column_offset: 384)] }, settings)
   for number in 0..4 { _ = tiler.push_row(0, 0, u32(number), [5; 4]) }
