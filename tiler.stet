@@ -26,6 +26,8 @@ pub data Settings {
   // A live detector's pixel is saturated if its raw sample is at or above this. 0 means that no
   // level is given. Whatever the level, a pixel whose corrected value is 65,535 is saturated too.
   saturation_level: u16,
+  // Where sensors overlap, takes each pixel from one of them alone, instead of blending them.
+  cut_overlaps: Bool = false,
 }
 
 // A square of ground. Whatever part of it hangs over the strip's edge or end is marked as missing.
@@ -75,6 +77,7 @@ pub type Tiler {
   grid: Grid,
   window: Window,
   first_row: u32,
+  cut_overlaps: Bool,
   width: u32,
   height: Height = 0,
   // Whatever makes a tile ready has to add its cell to this.
@@ -191,7 +194,14 @@ export fn Tiler.new(camera: Camera, settings: Settings) -> Tiler fails BadSetup 
   prove bands[0][0].right() > 0
   width = width_of(bands)
   window = Window(settings.first_row, settings.max_lateness, settings.max_skip)
-  Tiler { bands, grid: Grid(tile_size, width), window, first_row: settings.first_row, width }
+  Tiler {
+    bands,
+    grid: Grid(tile_size, width),
+    window,
+    first_row: settings.first_row,
+    cut_overlaps: settings.cut_overlaps,
+    width,
+  }
 }
 
 fn width_of(bands: [List<Line>]) -> u32 {
@@ -428,7 +438,7 @@ export fn Tiler.next_tile(edit self) -> Tile? {
 
     size = @grid.size
     (left, top) = @grid.corner_of(cell)
-    planes = @bands.map(lines => paint(lines, left, top, size))
+    planes = @bands.map(lines => paint(lines, left, top, size, @cut_overlaps))
 
     @grid.release(cell)
     @forget_used_rows(left, left + size)

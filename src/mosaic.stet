@@ -28,6 +28,16 @@ fn Blend.pixel(self) -> u16 {
   if @quality == :missing { 0 } else { u16((@total / @weight + 0.5).to_int_clamped(0, 65_535)) }
 }
 
+// The pixel that wins one spot when overlaps are cut. As in a blend, only the best quality counts,
+// so an estimate never replaces a reading. Of those, it's the first with the greatest weight.
+data Pick { pixel: u16 = 0, quality: Quality = :missing, weight: u32 = 0 }
+
+fn Pick.offer(edit self, pixel: u16, quality: Quality, weight: u32) {
+  if quality.priority() > @quality.priority() or (quality == @quality and weight > @weight) {
+    self = Pick { pixel, quality, weight }
+  }
+}
+
 // A line counts for less toward its ends, so that one sensor fades into the next with no seam.
 fn weight_at(line: Line, x: Int) -> u32 {
   require line.left <= x < line.right()
@@ -114,7 +124,7 @@ spec fn all_keep(lines: [Line], left: Int, right: Int, y: Int) -> Bool {
 }
 
 // Returns the square of ground whose top left pixel is at (`left`, `top`).
-pub fn paint(lines: [Line], left: Size, top: Size, size: u16) -> Plane {
+pub fn paint(lines: [Line], left: Size, top: Size, size: u16, cut_overlaps: Bool) -> Plane {
   require left <= 1 << 48, top <= 1 << 48
   proved require all_keep(lines, left, left + size, top)
   claim result.has_true_mask(lines, left, top, size)
@@ -125,7 +135,15 @@ pub fn paint(lines: [Line], left: Size, top: Size, size: u16) -> Plane {
   var pixels = List.filled(area, u16(0)), mask = List.filled(area, Quality.missing)
   for row in 0..Int(size) {
     (from, to) = (row * size, row * size + size)
-    read_row(lines, spans, left, top + row, edit pixels[from..to], edit mask[from..to])
+    read_row(
+      lines,
+      spans,
+      left,
+      top + row,
+      cut_overlaps,
+      edit pixels[from..to],
+      edit mask[from..to],
+    )
   }
 
   Plane { pixels, mask }
@@ -186,6 +204,7 @@ fn read_row(
   spans: [Span],
   left: Size,
   y: Size,
+  cut_overlaps: Bool,
   edit pixels: [u16],
   edit mask: [Quality],
 ) {
@@ -205,7 +224,7 @@ fn read_row(
     }
 
     (from, to) = (span.left - left, span.right - left)
-    read_span(lines, span, y, edit pixels[from..to], edit mask[from..to])
+    read_span(lines, span, y, cut_overlaps, edit pixels[from..to], edit mask[from..to])
   }
 
   prove every at in 0..mask.size {
@@ -213,7 +232,14 @@ fn read_row(
   }
 }
 
-fn read_span(lines: [Line], span: Span, y: Size, edit pixels: [u16], edit mask: [Quality]) {
+fn read_span(
+  lines: [Line],
+  span: Span,
+  y: Size,
+  cut_overlaps: Bool,
+  edit pixels: [u16],
+  edit mask: [Quality],
+) {
   proved require span.fits(lines)
     and pixels.size == span.right - span.left
     and mask.size == pixels.size
@@ -228,6 +254,11 @@ fn read_span(lines: [Line], span: Span, y: Size, edit pixels: [u16], edit mask: 
       only_line_is_the_mean(lines, only, span.left + at, y)
     }
 
+    return
+  }
+
+  if cut_overlaps {
+    cut_span(lines, span, y, edit pixels, edit mask)
     return
   }
 
@@ -277,4 +308,22 @@ fn add_line(edit blends: [Blend], line: Line, left: Size, pixels: [u16], mask: [
   for at in 0..blends.size {
     blends[at].add(pixels[at], mask[at], weight_at(line, left + at))
   }
+}
+
+// Takes each pixel from just one of the lines that see the span.
+fn cut_span(lines: [Line], span: Span, y: Size, edit pixels: [u16], edit mask: [Quality]) {
+  proved require span.fits(lines)
+    and pixels.size == span.right - span.left
+    and mask.size == pixels.size
+  proved require span.left < span.right and all_keep(lines, span.left, span.right, y)
+
+  var picks = List.filled(pixels.size, Pick {})
+  for index in span.seen_by {
+    lines[index].read(span.left, y, edit pixels, edit mask)
+    for at in 0..picks.size {
+      picks[at].offer(pixels[at], mask[at], weight_at(lines[index], span.left + at))
+    }
+  }
+
+  for at, pick in picks { (pixels[at], mask[at]) = (pick.pixel, pick.quality) }
 }
