@@ -147,24 +147,55 @@ fn Model.in_line(self, index: Int, band: Int, x: Int, y: Int) -> (Int, Quality) 
   (if worst == :missing { 0 } else { mean(parts) }, worst)
 }
 
-fn Model.pixel(self, band: Int, x: Int, y: Int) -> (Int, Quality) {
+// What one line has for a ground pixel.
+data View { value: Int, quality: Quality, weight: Int }
+
+// Returns the view of each line that covers the column, in the camera's order.
+fn Model.views(self, band: Int, x: Int, y: Int) -> List<View> {
+  var views = List<View>()
+  for index, sensor in @camera.sensors {
+    line = sensor.bands[band]
+    if not covers(sensor, line, x) { continue }
+
+    var weight = 1
+    while covers(sensor, line, x - weight) and covers(sensor, line, x + weight) { weight += 1 }
+
+    (value, quality) = @in_line(index, band, x, y)
+    views.push(View { value, quality, weight })
+  }
+
+  views
+}
+
+fn blend(views: [View]) -> (Int, Quality) {
   for wanted in [Quality.measured, :saturated, :estimated] {
-    var parts = List<(Int, Int)>()
-    for index, sensor in @camera.sensors {
-      line = sensor.bands[band]
-      if not covers(sensor, line, x) { continue }
-
-      var weight = 1
-      while covers(sensor, line, x - weight) and covers(sensor, line, x + weight) { weight += 1 }
-
-      (value, quality) = @in_line(index, band, x, y)
-      if quality == wanted { parts.push((value, weight)) }
-    }
-
+    parts = views.filter(view => view.quality == wanted).map(view => (view.value, view.weight))
     if not parts.is_empty() { return (mean(parts), wanted) }
   }
 
   (0, :missing)
+}
+
+fn is_passed_over(view: View, views: [View]) -> Bool {
+  match view.quality {
+    :missing => true
+    :saturated => views.any(other => other.quality == :measured)
+    // This is rule 6 in NOTES.md.
+    :estimated => views.any(other => other.quality is :measured | :saturated)
+    :measured => false
+  }
+}
+
+fn cut(views: [View]) -> (Int, Quality) {
+  left = views.filter(view => not is_passed_over(view, views))
+  greatest = left.map(view => view.weight).max() else return (0, :missing)
+  winner = left.first_where(view => view.weight == greatest) else never
+  (winner.value, winner.quality)
+}
+
+fn Model.pixel(self, band: Int, x: Int, y: Int) -> (Int, Quality) {
+  views = @views(band, x, y)
+  if @settings.cut_overlaps { cut(views) } else { blend(views) }
 }
 
 // Whether the row could still come, or be estimated from a different pair of rows than it is now.
@@ -302,11 +333,11 @@ fn take_tiles(edit tiler: Tiler, model: Model, edit tiles: List<Tile>) {
   expect tiles.map(tile => (tile.left, tile.top)).sorted() == model.covered_corners()
 }
 
-fn check_pass(seed: Int, calibrations: Calibrations, alignment: Alignment) {
+fn check_pass(seed: Int, calibrations: Calibrations, alignment: Alignment, cut_overlaps: Bool) {
   var rng = random.new(seed)
   var camera = random_camera(edit rng, calibrations)
   if alignment == :shifted { shift_lines(edit rng, edit camera) }
-  settings = random_settings(edit rng)
+  settings = Settings { ..random_settings(edit rng), cut_overlaps }
   var tiler = Tiler(camera, settings), model = Model { camera, settings }, tiles = List<Tile>()
   pushes_per_poll = [1, 1, 7][rng.below(3)]
 
@@ -351,13 +382,14 @@ fn check_pass(seed: Int, calibrations: Calibrations, alignment: Alignment) {
 }
 
 test "the tiler agrees with the model on a generated pass" (seed: u32) {
-  check_pass(seed, each(Calibrations.all), each(Alignment.all))
+  check_pass(seed, each(Calibrations.all), each(Alignment.all), cut_overlaps: each(false, true))
 }
 
 test "the tiler agrees with the model on 500 fixed passes of each kind" {
   set_time_limit(120s)
   (calibrations, alignment) = (each(Calibrations.all), each(Alignment.all))
-  for seed in 0..500 { check_pass(seed, calibrations, alignment) }
+  cut_overlaps = each(false, true)
+  for seed in 0..500 { check_pass(seed, calibrations, alignment, cut_overlaps) }
 }
 
 fn remaining_tiles(take tiler: Tiler) -> List<Tile> {
@@ -368,11 +400,15 @@ fn remaining_tiles(take tiler: Tiler) -> List<Tile> {
 }
 
 // Returns every band's pixels and marks over the whole strip, with the tiles taken as they come.
-fn strip_from(seed: Int, tile_size: u16) -> Map<(Int, Int, Int), (u16, Quality)> {
+fn strip_from(
+  seed: Int,
+  tile_size: u16,
+  cut_overlaps: Bool,
+) -> Map<(Int, Int, Int), (u16, Quality)> {
   var rng = random.new(seed)
   var camera = random_camera(edit rng, :in_quarters)
   shift_lines(edit rng, edit camera)
-  var tiler = Tiler(camera, Settings { ..random_settings(edit rng), tile_size })
+  var tiler = Tiler(camera, Settings { ..random_settings(edit rng), tile_size, cut_overlaps })
   var tiles = List<Tile>()
   for (sensor, band, number) in random_arrivals(edit rng, camera) {
     detectors = camera.sensors[sensor].bands[band].detectors
@@ -397,8 +433,11 @@ fn strip_from(seed: Int, tile_size: u16) -> Map<(Int, Int, Int), (u16, Quality)>
 
 // The largest size holds the whole strip, so it has no borders at all.
 test "a ground pixel's value and mask are the same for every tile size" (seed: u32) {
-  whole = strip_from(seed, 32)
-  for tile_size in [u16(1), 2, 3, 5, 8] { expect strip_from(seed, tile_size) == whole }
+  cut_overlaps = each(false, true)
+  whole = strip_from(seed, 32, cut_overlaps)
+  for tile_size in [u16(1), 2, 3, 5, 8] {
+    expect strip_from(seed, tile_size, cut_overlaps) == whole
+  }
 }
 
 // One tiler has no limit on skipping. The other's station does as the README says at each outage.
