@@ -1,6 +1,7 @@
 // Tiles a pass of a real camera's size, checks every pixel, and prints the time and memory it took.
-// The first argument sets the tile size, and the second the saturation level. If the third is
-// "shifted", every line has both a delay_fraction and a column_offset.
+// The first argument sets the tile size, and the second the saturation level. If a later one is
+// "shifted", every line has both a delay_fraction and a column_offset, and if one is "cut", the
+// overlaps are cut.
 #include <sys/resource.h>
 
 #include <algorithm>
@@ -30,8 +31,12 @@ uint8_t fraction(int sensor, int band) { return is_shifted ? 10 + 80 * sensor + 
 // The ground is a slope, so even an estimate has to be exact, and a shift of one pixel shows.
 int ground(int band, int x, int y) { return x + y + 1000 * band; }
 
+// When the overlaps are cut, each sensor is a little brighter than the last, to show which one won.
+bool is_cut = false;
+int glow(int sensor) { return is_cut ? 7 * sensor : 0; }
+
 int sample(int sensor, int band, int i, int y) {
-  return is_dead(i) ? 0 : ground(band, first_column(sensor) + i, y) + i % 64;
+  return is_dead(i) ? 0 : ground(band, first_column(sensor) + i, y) + glow(sensor) + i % 64;
 }
 
 Camera make_camera() {
@@ -48,32 +53,42 @@ Camera make_camera() {
   return camera;
 }
 
-Quality expected_quality(int band, int x, int y, int level) {
-  int extra = is_shifted;
-  if (x < extra || x >= width || y + extra >= height) return Quality::missing;
-  Quality best = Quality::estimated;
-  for (int sensor = 0; sensor < sensor_count; sensor++) {
-    int last = x - first_column(sensor), first = last - extra;
-    if (first < 0 || last >= sensor_width || is_dead(first) || is_dead(last)) continue;
-    if (is_lost(sensor, band, y) || is_lost(sensor, band, y + extra)) continue;
-    if (level == 0) return Quality::measured;
+// `last` is the sensor's rightmost detector that the pixel draws on.
+Quality line_quality(int sensor, int band, int last, int y, int level) {
+  int first = last - is_shifted, row = y + is_shifted;
+  if (is_dead(first) || is_dead(last)) return Quality::estimated;
+  if (is_lost(sensor, band, y) || is_lost(sensor, band, row)) return Quality::estimated;
+  if (level == 0) return Quality::measured;
 
-    // The later row is the brighter one.
-    int row = y + extra;
-    int brightest = std::max(sample(sensor, band, first, row), sample(sensor, band, last, row));
-    if (brightest < level) return Quality::measured;
-    best = Quality::saturated;
+  // The later row is the brighter one.
+  int brightest = std::max(sample(sensor, band, first, row), sample(sensor, band, last, row));
+  return brightest < level ? Quality::measured : Quality::saturated;
+}
+
+std::pair<int, Quality> expected_pixel(int band, int x, int y, int level) {
+  std::pair<int, Quality> expected{0, Quality::missing};
+  if (y + is_shifted >= height) return expected;
+
+  std::pair<int, int> best{0, 0};
+  for (int sensor = 0; sensor < sensor_count; sensor++) {
+    int last = x - first_column(sensor), first = last - is_shifted;
+    if (first < 0 || last >= sensor_width) continue;
+
+    Quality quality = line_quality(sensor, band, last, y, level);
+    int rank = quality == Quality::measured ? 3 : quality == Quality::saturated ? 2 : 1;
+    std::pair<int, int> standing{rank, std::min(first + 1, sensor_width - last)};
+    if (standing <= best) continue;
+    best = standing;
+    expected = {ground(band, x, y) + glow(sensor), quality};
   }
-  return best;
+  return expected;
 }
 
 void check_tile(const Tile &tile, int level) {
   for (int band = 0; band < band_count; band++) {
     for (int row = 0; row < tile.size(); row++) {
       for (int column = 0; column < tile.size(); column++) {
-        int x = tile.left() + column, y = tile.top() + row;
-        Quality quality = expected_quality(band, x, y, level);
-        int pixel = quality == Quality::missing ? 0 : ground(band, x, y);
+        auto [pixel, quality] = expected_pixel(band, tile.left() + column, tile.top() + row, level);
         CHECK(tile.quality(band, column, row) == quality && tile.pixel(band, column, row) == pixel);
       }
     }
@@ -98,7 +113,9 @@ int main(int argc, char **argv) {
   settings.max_lateness = 16;
   settings.max_skip = 100;
   settings.saturation_level = argc > 2 ? std::stoi(argv[2]) : 0;
-  is_shifted = argc > 3 && std::string(argv[3]) == "shifted";
+  std::set<std::string> words(argv + std::min(argc, 3), argv + argc);
+  is_shifted = words.count("shifted");
+  settings.cut_overlaps = is_cut = words.count("cut");
 
   Tiler tiler(make_camera(), settings);
   std::set<std::pair<int64_t, int64_t>> corners;

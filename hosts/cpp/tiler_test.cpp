@@ -182,6 +182,31 @@ void test_shifted_line(uint8_t delay_fraction, uint16_t column_offset) {
   CHECK(checked == size * (column_offset % 256 == 0 ? width : width - 1));
 }
 
+// The boat has moved by a column between the two sensors.
+std::vector<uint16_t> sea_with_a_boat(Settings settings) {
+  settings.tile_size = 8;
+  std::vector<Detector> detectors(6, {1.0f, 0.0f, false});
+  Tiler tiler({{0, {{0, detectors}}}, {2, {{0, detectors}}}}, settings);
+  CHECK(tiler.push_row(0, 0, 100, {100, 100, 900, 100, 100, 100}) == RowStatus::stored);
+  CHECK(tiler.push_row(1, 0, 100, {100, 900, 100, 100, 100, 100}) == RowStatus::stored);
+
+  tiler.finish();
+  std::optional<Tile> tile = tiler.next_tile();
+  CHECK(tile);
+  for (int x = 0; x < 8; x++) CHECK(tile->quality(0, x, 0) == Quality::measured);
+  return {tile->pixels(0), tile->pixels(0) + 8};
+}
+
+void test_cut_overlaps() {
+  const std::vector<uint16_t> blended{100, 100, 700, 420, 100, 100, 100, 100};
+  const std::vector<uint16_t> cut{100, 100, 900, 100, 100, 100, 100, 100};
+  Settings settings = small_settings();
+  CHECK(sea_with_a_boat(settings) == blended);
+
+  settings.cut_overlaps = true;
+  CHECK(sea_with_a_boat(settings) == cut);
+}
+
 void test_refused_rows() {
   Tiler tiler(small_camera(), small_settings());
   std::vector<uint16_t> row(4, 1);
@@ -269,6 +294,7 @@ int main() {
   for (uint8_t delay_fraction : {0, 1, 102, 128, 255}) {
     for (uint16_t offset : {0, 1, 77, 128, 512, 65535}) test_shifted_line(delay_fraction, offset);
   }
+  test_cut_overlaps();
   test_refused_rows();
   test_a_long_outage();
   test_a_counter_that_wraps();
