@@ -141,6 +141,7 @@ spec fn has_seen(bands: [List<Line>], y: Int) -> Bool {
 spec fn Tiler.has_same_setup(self, other: Tiler) -> Bool {
   @grid.size == other.grid.size
     and @first_row == other.first_row
+    and @cut_overlaps == other.cut_overlaps
     and @window.max_lateness == other.window.max_lateness
     and @window.max_skip == other.window.max_skip
     and @bands.size == other.bands.size
@@ -158,6 +159,7 @@ export fn Tiler.new(camera: Camera, settings: Settings) -> Tiler fails BadSetup 
   claim if succeeds {
     result.grid.size == settings.tile_size
       and result.first_row == settings.first_row
+      and result.cut_overlaps == settings.cut_overlaps
       and result.window.max_lateness == settings.max_lateness
       and result.window.max_skip == settings.max_skip
       and result.window.expected == settings.first_row
@@ -423,10 +425,11 @@ export fn Tiler.next_tile(edit self) -> Tile? {
     }
   }
 
-  // Each pixel is the blend of the recordings that have that quality, or 0 if it's missing.
+  // Each pixel is the blend or the cut of the recordings that have that quality, or 0 if it's
+  // missing.
   claim if result is some(tile) {
     every band, plane in tile.planes {
-      plane.has_true_pixels((old @bands)[band], tile.left, tile.top, tile.size)
+      plane.has_true_pixels((old @bands)[band], tile.left, tile.top, tile.size, @cut_overlaps)
     }
   }
 

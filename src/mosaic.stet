@@ -89,6 +89,42 @@ spec fn is_mean(pixel: Int, quality: Quality, lines: [Line], x: Int, y: Int) -> 
     or (weight > 0 and 2 * (pixel * weight - weighted_sum(lines, quality, x, y)).abs() <= weight)
 }
 
+// Whether no line with this quality has a greater weight than line `index`, and none that's listed
+// before it has as great a one.
+spec fn wins(index: Int, quality: Quality, lines: [Line], x: Int, y: Int) -> Bool {
+  lines.get(index) is some(winner)
+    and winner.recording.quality(x, y) == quality
+    and every i, line in lines {
+      lead = winner.recording.weight(quality, x, y) - line.recording.weight(quality, x, y)
+      lead > 0 or (lead == 0 and index <= i)
+    }
+}
+
+// Whether `pixel` is exactly that of the line that wins, among those that have this quality there.
+pub spec fn is_cut(pixel: Int, quality: Quality, lines: [Line], x: Int, y: Int) -> Bool {
+  opaque
+  if quality == :missing { return pixel == 0 }
+
+  any index, line in lines {
+    wins(index, quality, lines, x, y) and line.recording.pixel(x, y) == pixel
+  }
+}
+
+spec fn is_true_pixel(
+  pixel: Int,
+  quality: Quality,
+  lines: [Line],
+  x: Int,
+  y: Int,
+  cut_overlaps: Bool,
+) -> Bool {
+  if cut_overlaps {
+    is_cut(pixel, quality, lines, x, y)
+  } else {
+    is_mean(pixel, quality, lines, x, y)
+  }
+}
+
 // Tile borders leave no seam. Neither rule above depends on the tile, and they allow just one mark
 // and one value, unless a blend is exactly on a half, or too heavy to be exact.
 pub proof fn pixels_have_one_answer(
@@ -108,12 +144,19 @@ pub proof fn pixels_have_one_answer(
     or 2 * (first.0 * weight - total).abs() == weight
 }
 
-pub spec fn Plane.has_true_pixels(self, lines: [Line], left: Int, top: Int, size: Int) -> Bool {
+pub spec fn Plane.has_true_pixels(
+  self,
+  lines: [Line],
+  left: Int,
+  top: Int,
+  size: Int,
+  cut_overlaps: Bool,
+) -> Bool {
   every row in 0..size {
     every column in 0..size {
       @pixels.get(row * size + column) is some(pixel)
         and @mask.get(row * size + column) is some(quality)
-        and is_mean(pixel, quality, lines, left + column, top + row)
+        and is_true_pixel(pixel, quality, lines, left + column, top + row, cut_overlaps)
     }
   }
 }
@@ -128,7 +171,7 @@ pub fn paint(lines: [Line], left: Size, top: Size, size: u16, cut_overlaps: Bool
   require left <= 1 << 48, top <= 1 << 48
   proved require all_keep(lines, left, left + size, top)
   claim result.has_true_mask(lines, left, top, size)
-  claim result.has_true_pixels(lines, left, top, size)
+  claim result.has_true_pixels(lines, left, top, size, cut_overlaps)
 
   spans = split_at_edges(lines, left, left + size)
   area = Int(size) * size
@@ -211,14 +254,16 @@ fn read_row(
   proved require make_up(spans, lines, left, left + pixels.size) and mask.size == pixels.size
   proved require all_keep(lines, left, left + pixels.size, y)
   claim every at, quality in mask { is_best(quality, lines, left + at, y) }
-  claim every at, pixel in pixels { is_mean(pixel, mask[at], lines, left + at, y) }
+  claim every at, pixel in pixels {
+    is_true_pixel(pixel, mask[at], lines, left + at, y, cut_overlaps)
+  }
 
   for done, span in spans {
     invariant every i in 0..done {
       every at in 0..mask.size {
         if spans[i].left <= left + at < spans[i].right {
           is_best(mask[at], lines, left + at, y)
-            and is_mean(pixels[at], mask[at], lines, left + at, y)
+            and is_true_pixel(pixels[at], mask[at], lines, left + at, y, cut_overlaps)
         }
       }
     }
@@ -245,13 +290,19 @@ fn read_span(
     and mask.size == pixels.size
   proved require span.left < span.right and all_keep(lines, span.left, span.right, y)
   claim every at, quality in mask { is_best(quality, lines, span.left + at, y) }
-  claim every at, pixel in pixels { is_mean(pixel, mask[at], lines, span.left + at, y) }
+  claim every at, pixel in pixels {
+    is_true_pixel(pixel, mask[at], lines, span.left + at, y, cut_overlaps)
+  }
 
   // Most of the ground is seen by just one line, and is copied from it.
   if span.seen_by is [only] {
     lines[only].read(span.left, y, edit pixels, edit mask)
     prove every at, pixel in pixels { is_mean(pixel, mask[at], lines, span.left + at, y) } by {
       only_line_is_the_mean(lines, only, span.left + at, y)
+    }
+
+    prove every at, pixel in pixels { is_cut(pixel, mask[at], lines, span.left + at, y) } by {
+      only_line_wins(lines, only, span.left + at, y)
     }
 
     return
@@ -316,13 +367,46 @@ fn cut_span(lines: [Line], span: Span, y: Size, edit pixels: [u16], edit mask: [
     and pixels.size == span.right - span.left
     and mask.size == pixels.size
   proved require span.left < span.right and all_keep(lines, span.left, span.right, y)
+  claim every at, quality in mask { is_best(quality, lines, span.left + at, y) }
+  claim every at, pixel in pixels { is_cut(pixel, mask[at], lines, span.left + at, y) }
 
   var picks = List.filled(pixels.size, Pick {})
-  for index in span.seen_by {
-    lines[index].read(span.left, y, edit pixels, edit mask)
-    for at in 0..picks.size {
-      picks[at].offer(pixels[at], mask[at], weight_at(lines[index], span.left + at))
+  for done, index in span.seen_by {
+    invariant every at, pick in picks {
+      pick.leads(lines, span.lines_passed(done), span.left + at, y)
     }
+
+    lines[index].read(span.left, y, edit pixels, edit mask)
+    spec before = picks
+    for at in 0..picks.size {
+      invariant every i in 0..picks.size {
+        if i < at {
+          picks[i].leads(lines, index + 1, span.left + i, y)
+        } else {
+          picks[i] == before[i]
+        }
+      }
+
+      proof unseen_lines_win_nothing(
+        picks[at],
+        lines,
+        span.lines_passed(done),
+        index,
+        span.left + at,
+        y,
+      )
+      picks[at].offer(pixels[at], mask[at], weight_at(lines[index], span.left + at))
+      proof offering_keeps_the_lead(before[at], picks[at], lines, index, span.left + at, y)
+    }
+  }
+
+  prove every at, pick in picks {
+    is_best(pick.quality, lines, span.left + at, y)
+      and is_cut(pick.pixel, pick.quality, lines, span.left + at, y)
+  } by {
+    passed = span.lines_passed(span.seen_by.size)
+    unseen_lines_win_nothing(pick, lines, passed, lines.size, span.left + at, y)
+    pick_is_the_cut(pick, lines, span.left + at, y)
   }
 
   for at, pick in picks { (pixels[at], mask[at]) = (pick.pixel, pick.quality) }
