@@ -3,7 +3,7 @@
 
 import ./src/grid { Cell, Grid }
 import ./src/line { Line }
-import ./src/mosaic { is_best }
+import ./src/mosaic { is_best, is_cut }
 import ./src/pixels { Quality }
 import ./src/recording { Recording, corrected, mean_of, rank }
 import ./src/rows { Row, Rows }
@@ -246,7 +246,7 @@ proof fn marks_follow_one_line(recording: Recording, x: Int, y: Int) {
   sources_are_the_corners(recording, x, y)
 }
 
-// The tiler's claims say that a pixel is the mean of the lines that have weight for its mark. So a
+// The tiler's claims say that a blend is the mean of the lines that have weight for its mark. So a
 // measured pixel owes nothing to a saturated sample, and neither kind owes anything to an estimate.
 // Both are corrected alike, so `gains_are_accurate` covers both.
 pub proof fn only_readings_count_as_readings(recording: Recording, mark: Quality, x: Int, y: Int) {
@@ -267,6 +267,30 @@ pub proof fn marks_follow_the_readings(mark: Quality, lines: [Line], x: Int, y: 
   claim (mark is :measured | :saturated)
     == any line in lines { is_all_readings(line.recording, x, y) }
   claim (mark == :measured) == any line in lines { is_all_good_readings(line.recording, x, y) }
+
+  prove every line in lines {
+    kind = line.recording.quality(x, y)
+    (kind is :measured | :saturated) == is_all_readings(line.recording, x, y)
+      and (kind == :measured) == is_all_good_readings(line.recording, x, y)
+  } by {
+    marks_follow_one_line(line.recording, x, y)
+  }
+}
+
+// A cut makes nothing up and loses nothing. The pixel is one line's own, and that line has real
+// readings there if any line has, and unsaturated ones if any line has those.
+pub proof fn cuts_keep_one_lines_pixel(pixel: Int, mark: Quality, lines: [Line], x: Int, y: Int) {
+  require is_best(mark, lines, x, y), is_cut(pixel, mark, lines, x, y)
+  claim (mark == :missing) == every line in lines { line.recording.quality(x, y) == :missing }
+  claim mark == :missing or any chosen in lines {
+    chosen.recording.pixel(x, y) == pixel
+      and chosen.recording.quality(x, y) == mark
+      and every other in lines {
+        (is_all_readings(chosen.recording, x, y) or not is_all_readings(other.recording, x, y))
+          and (is_all_good_readings(chosen.recording, x, y)
+            or not is_all_good_readings(other.recording, x, y))
+      }
+  }
 
   prove every line in lines {
     kind = line.recording.quality(x, y)

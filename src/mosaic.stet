@@ -125,8 +125,8 @@ spec fn is_true_pixel(
   }
 }
 
-// Tile borders leave no seam. Neither rule above depends on the tile, and they allow just one mark
-// and one value, unless a blend is exactly on a half, or too heavy to be exact.
+// Tile borders leave no seam. No rule above depends on the tile, and with a blend they allow just
+// one mark and one value, unless it's exactly on a half, or too heavy to be exact.
 pub proof fn pixels_have_one_answer(
   lines: [Line],
   x: Int,
@@ -142,6 +142,19 @@ pub proof fn pixels_have_one_answer(
   claim first.0 == second.0
     or weight > max_exact_weight
     or 2 * (first.0 * weight - total).abs() == weight
+}
+
+// With a cut, they allow just one with no exception.
+pub proof fn cut_pixels_have_one_answer(
+  lines: [Line],
+  x: Int,
+  y: Int,
+  first: (Int, Quality),
+  second: (Int, Quality),
+) {
+  require is_best(first.1, lines, x, y), is_cut(first.0, first.1, lines, x, y)
+  require is_best(second.1, lines, x, y), is_cut(second.0, second.1, lines, x, y)
+  claim first == second
 }
 
 pub spec fn Plane.has_true_pixels(
