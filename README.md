@@ -1,5 +1,5 @@
 # Satellite Strip Tiler
-A library for a ground station in C++. Push it the numbered rows of a scanning camera, and it corrects each detector's gain, lines up the colors to a fraction of a pixel, blends the overlapping sensors, and patches dead columns and lost rows. It gives back each square tile as soon as every band has covered it, with a mask that says whether each pixel is measured, saturated, estimated or missing.
+A library for a ground station in C++. Push it the numbered rows of a scanning camera, and it corrects each detector's gain, lines up the colors to a fraction of a pixel, blends or cuts the overlapping sensors, and patches dead columns and lost rows. It gives back each square tile as soon as every band has covered it, with a mask that says whether each pixel is measured, saturated, estimated or missing.
 
 ## Build it and try the demo
 ```sh
@@ -7,7 +7,7 @@ stet build tiler.stet --lib c -o dist/c   # To ship it, write `release` in place
 c++ -std=c++17 -O2 -Idist/c hosts/cpp/ground_station.cpp dist/c/libtiler.a -pthread -o dist/ground_station
 dist/ground_station dist
 ```
-The demo flies a made-up camera over farmland and a bright cloud, with bands that are fractions of a pixel apart, dead detectors and a bad radio link. It lists the tiles as they come, and writes dist/strip.ppm and dist/mask.ppm, where the saturated pixels are striped. `test/hosts.sh` builds and runs the C++ tests.
+The demo flies a made-up camera over farmland and a bright cloud, with bands that are fractions of a pixel apart, dead detectors and a bad radio link. It lists the tiles as they come, and writes dist/strip.ppm and dist/mask.ppm, where the saturated pixels are striped. `test/hosts.sh` and `test/cut_pass.sh` build and run the C++ tests.
 
 ## Use it
 Include hosts/cpp/tiler.hpp, which wraps the C interface in dist/c/tiler.h, and link with libtiler.a.
@@ -60,8 +60,9 @@ A *line* is one band of one sensor. Its row `number` shows ground row `number - 
 | `max_lateness` | How far a row's number may be behind the highest so far, on any line, before the row counts as lost |
 | `max_skip` | How many numbers may be skipped at once. A row that's further ahead is refused as `too_far_ahead` |
 | `saturation_level` | The raw sample from which a detector is saturated, such as 4095 for 12 bits. 0 means that no level is given |
+| `cut_overlaps` | Whether each pixel of an overlap comes from one sensor alone, instead of a blend. It's off unless you set it |
 
-Where sensors overlap, only those with the best kind of pixel are blended, and the mask gives that kind. From best to worst:
+Where sensors overlap, only those with the best kind of pixel count, in a blend or a cut, and the mask gives that kind. From best to worst:
 
 | Mask | Number | What it means |
 |-|-|-|
@@ -78,7 +79,7 @@ Where sensors overlap, only those with the best kind of pixel are blended, and t
 - **Row numbers don't wrap.** If your counter may wrap during a pass, subtract the pass's first number from each, in unsigned 32 bits, and set `first_row` to 0. Drop any row from before that first number: it would come out near 2^32, and a `skip_to` for it would lose the rest of the pass.
 - **One tiler does one strip, on one thread at a time.** `width()` and `height()` say where to crop the last tiles.
 
-On one core of a Xeon, a pass of 3 sensors × 4 bands × 5,120 detectors × 40,000 rows takes about 6 s and 105 MB, in tiles of 256. That's some 400 million samples a second. With half of it saturated, it takes up to a tenth longer. With a `delay_fraction` and a `column_offset` on every line, it takes about 1.7 times as long, in the same memory.
+On one core of a Xeon, a pass of 3 sensors × 4 bands × 5,120 detectors × 40,000 rows takes about 6 s and 105 MB, in tiles of 256. That's some 400 million samples a second. With half of it saturated, it takes up to a tenth longer. With a `delay_fraction` and a `column_offset` on every line, it takes about 1.7 times as long, in the same memory. `cut_overlaps` makes it no slower.
 
 ## Line up the colors to a fraction of a pixel
 Each band has a `delay_fraction`, from 0 to 255, and a `column_offset`, from 0 to 65,535. Both are in 256ths of a pixel, and 0 unless you set them. If red is 12.4 rows behind blue, and 0.3 of a column to its right:
@@ -95,6 +96,16 @@ A line is first corrected and its gaps are filled, in its own detectors and rows
 - **Nothing is made up beyond a line's ends.** It covers the whole ground columns from its first detector's position to its last one's, so with a fraction of a column it covers one fewer than it has detectors. Sensors that only just touch then leave a missing column between them.
 - **With a `delay_fraction`, tiles wait for one more row** of that line, and it's missing from the strip's last row.
 
+## Cut the overlaps instead of blending them
+Neighboring sensors pass over the same ground a moment apart, so a blend shows a moving boat twice, and dimly. To have each pixel from one sensor alone, set this before you make the tiler:
+```cpp
+settings.cut_overlaps = true;
+```
+Of the lines with the best kind of pixel at a spot, the one with the greatest weight then gives its value and its mark. A line's weight is the column's distance from the nearer end of the columns that it covers, counting from 1. If weights are equal, the sensor that's listed first in the camera wins. The choice is made for each pixel of each band, after the lines are corrected, filled and shifted. Statuses, the strip's size and when each tile comes are the same either way.
+- **A difference in brightness between two sensors shows as a step,** where a blend would fade from one to the other.
+- **Something that moves across the cut may still appear twice, or not at all.**
+- **The cut isn't always a straight line.** A line's missing pixel is passed over. So is a saturated one if another line measured that spot, and an estimated one if another line has a real reading there, saturated or not.
+
 ## What's proved
 The claims judge a tile by the camera, the settings and every raw row that was accepted, including those that have since been freed. src/recording.stet says what those make each pixel.
 - **Calls.** No call panics, and each one ends, whatever the rows and settings. A tiler is made exactly when its camera and tile size make sense, and it uses them and the other settings as they were given.
@@ -104,7 +115,8 @@ The claims judge a tile by the camera, the settings and every raw row that was a
 - **Gaps.** A run of dead detectors or lost rows is filled in exactly when it's within its limit in the settings, and has a reading on both sides, saturated or not. Its sources lie on the straight line between those, rounded with halves going up.
 - **Shifts.** A line's pixel is the weighted mean of the sources that are less than a pixel away in both directions, rounded once with halves going up, or 0 if one of them is missing. It lies between the least and the greatest of them, and has the worst of their marks. With both numbers 0, it's just its own source.
 - **Masks.** A tile's mask says measured exactly where all of some line's sources came from live detectors in rows that arrived, and none was saturated. Otherwise it says saturated exactly where they all came from those, then estimated exactly where some line has no missing source, and missing elsewhere.
-- **Pixels.** Each source is made from the sample for its own detector and row, or from its gap's two sides, so a lost row shifts nothing. In an overlap, a tile's pixel is the weighted mean of the lines of the best kind, to the nearest whole number. So a saturated sample has no part in a measured pixel, and an estimate has none in a measured or saturated one. A missing pixel is 0.
+- **Pixels.** Each source is made from the sample for its own detector and row, or from its gap's two sides, so a lost row shifts nothing. In an overlap that's blended, a tile's pixel is the weighted mean of the lines of the best kind, to the nearest whole number. So a saturated sample has no part in a measured pixel, and an estimate has none in a measured or saturated one. A missing pixel is 0.
+- **Cuts.** With `cut_overlaps`, a pixel that isn't missing has exactly one line's value and mark. Of the lines of the best kind, that's the one with the greatest weight, and the first listed if several have it. So no estimate replaces a real reading, and no saturated pixel replaces a measured one. All that's said here of rows, tiles, timing and masks holds with the setting on or off.
 - **Seams.** The same rows give a ground pixel the same mask for every tile size, and the same value unless it's a blend that falls exactly on a half.
 - **Accuracy.** A live detector's source is within 0.52 of `(sample - dark) * gain`, clipped to 0 to 65,535, whether or not it's saturated. So it's the nearest whole number, unless the product is within 0.02 of a half, when it may be the one on the other side.
 
@@ -121,8 +133,9 @@ The claims judge a tile by the camera, the settings and every raw row that was a
 - That a `max_lateness` above `max_skip` keeps one corrupt number from making in-order rows late.
 - Which fault a bad setup is refused for.
 - That a camera with no shifts gives the same statuses and tiles, at the same moments, as before there were shifts.
+- That with `cut_overlaps` off, they're the same as before there was that setting.
 - That rows are freed. That none is freed too soon is proved.
 - That a pass stays quick when it comes backward or its second half comes first, or when its tiles are left until the end.
 - The C interface and the C++ wrapper.
 
-The tests compare over two thousand random cameras and bad links with a slow model, for every answer, every pixel and the moment when each tile comes. Most have a saturation level, and half have shifted lines. Half have realistic gains and dark levels, and half have them in quarters, where exact halves are common. The C++ tests check every pixel of the full-size pass above, plain, saturated, and both saturated and shifted. They also check a million pixels with realistic gains, and two million with random samples and various shifts.
+The tests compare over two thousand random cameras and bad links with a slow model, for every answer, every pixel and the moment when each tile comes. Each is run with its overlaps blended, and again with them cut. Most have a saturation level, and half have shifted lines. Half have realistic gains and dark levels, and half have them in quarters, where exact halves are common. The C++ tests check every pixel of the full-size pass above, plain, saturated, saturated and shifted, and saturated and cut. They also check a million pixels with realistic gains, and two million with random samples and various shifts.
