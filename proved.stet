@@ -155,10 +155,14 @@ proof fn means_lie_between(
   require max(least, 0) <= min(min(a, b), min(c, d)), max(max(a, b), max(c, d)) <= greatest
   claim least <= mean_of(a, b, c, d, across, down) <= greatest
 
-  // Each row's two sources are weighed across, and then the two rows are weighed down.
-  (top, bottom) = (a * (256 - across) + b * across, c * (256 - across) + d * across)
+  // The top row's two sources are weighed across.
   weighing_lies_between(a, b, across, least, greatest)
+
+  // So are the bottom row's.
   weighing_lies_between(c, d, across, least, greatest)
+
+  // Then the two rows are weighed down.
+  (top, bottom) = (a * (256 - across) + b * across, c * (256 - across) + d * across)
   weighing_lies_between(top, bottom, down, 256 * least, 256 * greatest)
 }
 
