@@ -107,24 +107,27 @@ Of the lines with the best kind of pixel at a spot, the one with the greatest we
 - **The cut isn't always a straight line.** A line's missing pixel is passed over. So is a saturated one if another line measured that spot, and an estimated one if another line has a real reading there, saturated or not.
 
 ## What's proved
-The claims judge a tile by the camera, the settings and every raw row that was accepted, including those that have since been freed. src/recording.stet says what those make each pixel.
-- **Calls.** No call panics, and each one ends, whatever the rows and settings. A tiler is made exactly when its camera and tile size make sense, and it uses them and the other settings as they were given.
-- **Rows.** A row is refused exactly when it's malformed, too late, too far ahead or a repeat of a stored one, and the answer says which. A refused row changes nothing. Any other is stored at the ground row that its own number gives, unless that's before the strip, and it moves no other. `skip_to` makes no row too late.
+These hold for every camera, every setting and every order of calls. Each tile is judged against all the raw rows that were accepted, by the rules in src/recording.stet. A *source* is a line's own pixel, once it's corrected or filled in, and before it's shifted.
+- **Calls.** Every call ends, and none panics, unless memory runs out.
+- **Setup.** A tiler is made exactly when its tile size isn't 0 and its camera has none of the faults that tiler.h lists under `BadSetup`. It uses the camera and the settings as you gave them.
+- **Rows.** A row is refused exactly when it's malformed, too late, too far ahead or a repeat of a stored one, and the answer says which. A refused row changes nothing. Any other is stored at the ground row that its own number gives, unless that's before the strip. So a lost row shifts nothing. `skip_to` makes no row too late.
 - **Tiles.** The strip reaches just to the rightmost detector's position, rounded down, and to the last ground row that was stored. Each ground pixel lies in exactly one tile, and no tile is given twice. After `finish`, `next_tile` gives all that are left.
-- **Timing.** `next_tile` gives a tile exactly when there's one left for which no line that covers one of its columns is waiting. A line waits only for a row that the tile draws on and that isn't too late yet, or one that would close a gap there within the limit. No row that can be accepted after that changes the tile's pixels or masks.
-- **Gaps.** A run of dead detectors or lost rows is filled in exactly when it's within its limit in the settings, and has a reading on both sides, saturated or not. Its sources lie on the straight line between those, rounded with halves going up.
-- **Shifts.** A line's pixel is the weighted mean of the sources that are less than a pixel away in both directions, rounded once with halves going up, or 0 if one of them is missing. It lies between the least and the greatest of them, and has the worst of their marks. With both numbers 0, it's just its own source.
-- **Masks.** A tile's mask says measured exactly where all of some line's sources came from live detectors in rows that arrived, and none was saturated. Otherwise it says saturated exactly where they all came from those, then estimated exactly where some line has no missing source, and missing elsewhere.
-- **Pixels.** Each source is made from the sample for its own detector and row, or from its gap's two sides, so a lost row shifts nothing. In an overlap that's blended, a tile's pixel is the weighted mean of the lines of the best kind, to the nearest whole number. So a saturated sample has no part in a measured pixel, and an estimate has none in a measured or saturated one. A missing pixel is 0.
-- **Cuts.** With `cut_overlaps`, a pixel that isn't missing has exactly one line's value and mark. Of the lines of the best kind, that's the one with the greatest weight, and the first listed if several have it. So no estimate replaces a real reading, and no saturated pixel replaces a measured one. All that's said here of rows, tiles, timing and masks holds with the setting on or off.
+- **Timing.** A tile is ready as soon as none of the lines that cover its columns is waiting for a row, and `next_tile` gives a tile whenever one is ready. A line waits only for a row that isn't too late yet, and that would be part of the tile or let a gap in it be filled. No row that's accepted afterward would have changed the tile.
+- **Accuracy.** A live detector's source is within 0.52 of `(sample - dark) * gain`, clipped to 0 to 65,535, whether or not it's saturated. So it's the nearest whole number, unless the product is within 0.02 of a half, when it may round either way.
+- **Gaps.** A run of dead detectors is filled in exactly when it's within its limit and has a live detector on both sides. So is a run of lost rows, between two stored rows. The estimates lie on the straight line between the two sides, saturated or not, rounded with halves going up.
+- **Shifts.** A line's pixel is the weighted mean of the one, two or four sources around it, rounded once with halves going up. It lies between the least and the greatest of them, and has the worst of their marks. With no `delay_fraction` or `column_offset`, it's just its own source.
+- **Masks.** A source is measured or saturated exactly when a live detector gave it, in a row that was stored. It's estimated if it was filled in, and otherwise missing. A tile's mask gives the best mark that any line has at that pixel, and a missing pixel is 0.
+- **Overlaps.** Only the lines with that best mark count toward the pixel. So a saturated sample has no part in a measured pixel, and an estimate has none in a measured or saturated one.
+- **Blends.** Without `cut_overlaps`, the pixel is the weighted mean of those lines, to the nearest whole number. The weights are the same as for a cut.
+- **Cuts.** With `cut_overlaps`, a pixel that isn't missing has exactly one line's value and mark. Of the lines that count, that's the one with the greatest weight, or the first listed if several tie.
 - **Seams.** The same rows give a ground pixel the same mask for every tile size, and the same value unless it's a blend that falls exactly on a half.
-- **Accuracy.** A live detector's source is within 0.52 of `(sample - dark) * gain`, clipped to 0 to 65,535, whether or not it's saturated. So it's the nearest whole number, unless the product is within 0.02 of a half, when it may be the one on the other side.
 
 ### Where the proofs stop
-- The 0.52 is proved for gains up to a million and dark levels within a million of 0. It's measured from the product in 64-bit floats, of the 32-bit gain and dark level that you pass, and takes it as given that a 32-bit float holds a sample exactly.
+- They take each row's number as true, and know nothing of what's on the ground. So "measured" doesn't rule out a corrupt row number. And a bright thing that moves can vanish anywhere in an overlap, cut or blended, since each sensor's saturated pixel gives way to the background that the other measured.
+- The 0.52 is proved for gains up to a million and dark levels within a million of 0. It's the distance from the product worked out in 64-bit floats, from the 32-bit gain and dark level that you pass. The proof assumes that a 32-bit float holds a sample exactly.
 - The 0.52 is for one detector. Estimates, shifts and blends are made from those rounded pixels, and round again.
 - A blend's value is proved while its weights add up to at most 2^32. To pass that, the sensors that overlap would need 8 billion detectors between them.
-- Nothing is proved about time or memory, and the proofs end at the Stet functions that the C interface calls.
+- Nothing is proved about time or memory, or about the C interface and the C++ wrapper.
 
 ## What's only tested
 - The 0.52 for larger gains and dark levels, on every sample for a few extreme calibrations.
