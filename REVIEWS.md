@@ -35,3 +35,38 @@ Each of these follows README.md or NOTES.md, and I saw each one happen.
 - Extreme gains and dark levels, a tile of 65,535, README.md's example and the demo.
 - Tiles made on one thread and freed on another, and four tilers at once. Memory stayed flat.
 - Times for the full-size pass, changing one thing at a time: its order (backward, line by line, two halves at once, shuffled), a silent or lagging sensor, long delays, 40 sensors, 200 bands, full overlap, and tile sizes from 1 to 4,096 (on a shorter pass below 8). Only the bug above stood out.
+
+## 2027-01-07, of e60435e
+A second review of the same code, which looked where the first didn't. One more bug, which also costs time. I found no wrong status, pixel or mark, and no panic. The bug above still has no fix, and I didn't run it again.
+
+### Bug: a long pass that's replayed from two or three files, in the wrong order, takes minutes
+**Input.** 3 sensors side by side × 4 bands × 1,024 detectors × 120,000 rows, which is fewer samples than the full-size pass. There are no delays, tiles are 256, and both gap limits are 2. `max_lateness` and `max_skip` are 120,000, as README.md says for a replay. The pass is in two files of 60,000 rows, each in order, and the second is pushed first. Row 10 was lost on every line. The tiles are taken after every push.
+
+**Right answer.** About 10 s, which is what it takes with the files in order, or with no row lost. README.md lists as tested that a pass stays quick when "its second half comes first". NOTES.md lets only a wholly shuffled pass be slow, and here the row number goes back just once.
+
+**What it did.** It took 207 s. The pixels that I sampled, one in each row of each tile's bands, were right. These are processor times from the release build:
+
+| Detectors × rows | Order of the files | Row 10 | Time |
+|-|-|-|-|
+| 1,024 × 120,000 | 2, 1 | lost | **207 s** |
+| 1,024 × 120,000 | 2, 1 | there | 9 s |
+| 1,024 × 120,000 | 1, 2 | lost | 10 s |
+| 1,024 × 120,000 | 3, 2, 1 | there | **91 s** |
+| 1,024 × 210,000 | 1, 3, 2 | lost | **552 s** |
+| 1,024 × 210,000 | 1, 2, 3 | lost | 13 s |
+| 5,120 × 40,000 | 2, 1 | lost | 22 s |
+| 5,120 × 40,000 | 1, 2 | lost | 10 s |
+
+**To see it with one more line,** add `run_pass(delay_first(forward, height / 2), Taking::at_the_end, 500);` to backlog_test.cpp's `main`. That loses no row, and only combines two things that the test tries apart. It takes 107 s, against 0.1 s for the forward pass.
+
+### For the owner to decide
+I saw each of these happen. None breaks a stated rule.
+1. **README.md's advice for outages lets one corrupt row number lose the rest of the pass.** It says to call `skip_to` with the refused row's number, and only tiler.h adds "if that outage was real". With README.md's settings and 1,000 rows, row 10 arrived with bit 20 set. A station that calls `skip_to` on each `too_far_ahead` had the other 989 rows refused as too late, and got 262,147 tiles in place of 250. One that doesn't lost just that row. README.md gives the cost of a corrupt number only within `max_skip`.
+2. **For a replay, "its length" has to include the delays,** which README.md doesn't say. It calls the full-size pass 40,000 rows, but the numbers run to 40,869. With `max_lateness` and `max_skip` at 40,000, pushing it line by line had 2,936 rows refused as too late, and left 14.7 million pixels missing. Backward, 4,010 were refused as too far ahead. Line by line at 40,870, none was.
+3. **Empty ground to the left of the camera is tiled too, and each empty tile costs about as much as a full one.** With the first sensor at column 500,000, as on a map's grid, the full-size pass took 213 s in place of 7, and gave 316,041 tiles in place of 9,263. NOTES.md says that the grid starts at column 0, but README.md doesn't tell a station to count from its leftmost sensor.
+4. **`cut_overlaps` is only off by default if the station zeroes its settings.** `strip::Settings` has no defaults, so an older station that sets each field of an uninitialized one gets whatever was in memory. Over bytes of 1 or 0xAA, the ticket's case 1 came out cut. README.md's example writes `settings{}`, but doesn't say that it matters.
+
+### What I tried
+- 30,000 random passes on the release build, against a model of my own, for every pixel and mark. Their rows had up to 700 detectors, with dead runs of up to 80, to reach the vector code. They ran on the code for three kinds of x86-64 processor, and with the caller flushing subnormals, rounding up or toward zero, or trapping floating-point faults. Samples lay at odd addresses and against unreadable pages, and were overwritten after each push. 60 more ran under valgrind.
+- The wrapper: empty and bad cameras, negative and huge indexes, a null row, a moved tiler, tiles pushed back in as rows, C++20 and 23, and a shared object. The demo with a missing folder and a full disk.
+- Times and memory, for a sensor of 40,000 detectors, a million rows, half of the rows lost or the detectors dead, every row sent twice, lost rows resent at the end, even rows before odd ones, files in alphabetical or random order, a line that dies with no limit on gaps, one tile taken for each push, and `give_up_before` at each row number. Only files in the wrong order took minutes.
