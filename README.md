@@ -74,12 +74,25 @@ Where sensors overlap, only those with the best kind of pixel count, in a blend 
 - **Take the tiles as you go.** They may come in any order, and taking them is what frees the rows. The tiler then holds about `tile_size + max_lateness + max_gap.rows` rows of each line, plus the spread of the delays, and one more with a `delay_fraction`. Running out of memory aborts the process. With tiles under 16 pixels, take them after every push, since that's several times faster than after every few.
 - **To replay a pass from files,** in any order, set `max_lateness` and `max_skip` to its length. The tiler may then hold all of it. Forward and backward are quick, but shuffled rows take time that grows with the square of their number.
 - **If the radio goes quiet,** `give_up_before(number)` counts the rows before that as lost.
-- **After an outage that's longer than `max_skip`,** every row is refused as `too_far_ahead`. Call `skip_to` with the first new row's number, and push that row again. The rows just before it may still come, within `max_lateness`.
 - **Check your packets' checksums.** A corrupt row number that's within `max_skip` is believed. Its pixels show at the wrong ground row as if they were real, and the real row of that number is refused as `duplicate`. It also makes every row that's more than `max_lateness` behind it `too_late`, on every line: with a `max_lateness` of 8, row 1 arriving as 65 costs the rows up to 56. A `max_lateness` above `max_skip` keeps one such number from making in-order rows late.
 - **Row numbers don't wrap.** If your counter may wrap during a pass, subtract the pass's first number from each, in unsigned 32 bits, and set `first_row` to 0. Drop any row from before that first number: it would come out near 2^32, and a `skip_to` for it would lose the rest of the pass.
 - **One tiler does one strip, on one thread at a time.** `width()` and `height()` say where to crop the last tiles.
 
 On one core of a Xeon, a pass of 3 sensors × 4 bands × 5,120 detectors × 40,000 rows takes about 6 s and 105 MB, in tiles of 256. That's some 400 million samples a second. With half of it saturated, it takes up to a tenth longer. With a `delay_fraction` and a `column_offset` on every line, it takes about 1.7 times as long, in the same memory. `cut_overlaps` makes it no slower.
+
+## Go on after a long outage
+After an outage that's longer than `max_skip`, every row is refused as `too_far_ahead`. Call `skip_to` with the first new row's number, and push that row again. The rows just before it may still come, within `max_lateness`. Give each row to `receive`:
+```cpp
+struct Row { int sensor, band; uint32_t number; std::vector<uint16_t> samples; };
+auto push = [&](const Row &r) { return tiler.push_row(r.sensor, r.band, r.number, r.samples); };
+
+auto receive = [&](const Row &row) {
+  if (push(row) == strip::RowStatus::too_far_ahead) {
+    tiler.skip_to(row.number);
+    (void)push(row);
+  }
+};
+```
 
 ## Line up the colors to a fraction of a pixel
 Each band has a `delay_fraction`, from 0 to 255, and a `column_offset`, from 0 to 65,535. Both are in 256ths of a pixel, and 0 unless you set them. If red is 12.4 rows behind blue, and 0.3 of a column to its right:

@@ -1,0 +1,115 @@
+// Tests a station that follows README.md. test/advice.sh copies the .inc files out of that page.
+#include <map>
+
+#include "check.hpp"
+#include "tiler.hpp"
+
+using namespace strip;
+
+namespace {
+
+// One row on the radio, of a line with four detectors. Its number may be corrupt.
+struct Packet {
+  int band;
+  uint32_t number;
+  uint16_t sample;
+};
+
+using Pixel = std::pair<uint16_t, Quality>;
+
+// What became of a pass.
+struct Outcome {
+  int stored = 0, tiles = 0;
+  std::vector<uint32_t> too_far_ahead, skips;
+  // The first pixel of each band and ground row.
+  std::map<std::pair<int, int64_t>, Pixel> ground;
+
+  Pixel row(int64_t y) const { return ground.at({0, y}); }
+};
+
+// Stands in for the tiler in README.md's code, and notes what that does with it.
+struct WatchedTiler {
+  Tiler tiler;
+  Outcome outcome{};
+
+  RowStatus push_row(int sensor, int band, uint32_t number, const std::vector<uint16_t> &samples) {
+    RowStatus status = tiler.push_row(sensor, band, number, samples);
+    if (status == RowStatus::stored) outcome.stored++;
+    if (status == RowStatus::too_far_ahead) outcome.too_far_ahead.push_back(number);
+    return status;
+  }
+
+  void skip_to(uint32_t number) {
+    outcome.skips.push_back(number);
+    tiler.skip_to(number);
+  }
+
+  Outcome finish() {
+    tiler.finish();
+    while (std::optional<Tile> tile = tiler.next_tile()) {
+      CHECK(++outcome.tiles < 10'000);  // A bad skip may have made a billion.
+      for (size_t band = 0; band < tile->band_count(); band++) {
+        for (int y = 0; y < tile->size(); y++) {
+          Pixel pixel{tile->pixel(band, 0, y), tile->quality(band, 0, y)};
+          outcome.ground[{band, tile->top() + y}] = pixel;
+        }
+      }
+    }
+    return outcome;
+  }
+};
+
+Settings usual_settings() {
+  Settings settings{};
+  settings.tile_size = 4;
+  settings.max_gap = {2, 2};
+  settings.max_lateness = 8;
+  settings.max_skip = 100;
+  return settings;
+}
+
+Outcome receive_pass(const std::vector<Packet> &packets, Settings settings = usual_settings(),
+                     int band_count = 1) {
+  Band band{0, std::vector<Detector>(4, {1.0f, 0.0f, false})};
+  WatchedTiler tiler{Tiler({{0, std::vector<Band>(band_count, band)}}, settings)};
+#include "outage.inc"
+  for (Packet packet : packets) {
+    receive({0, packet.band, packet.number, std::vector<uint16_t>(4, packet.sample)});
+  }
+  return tiler.finish();
+}
+
+// Returns rows 0 to 999 in order, but with a corrupt number on row 10.
+std::vector<Packet> pass_with_a_corrupt_number() {
+  std::vector<Packet> packets;
+  for (uint16_t y = 0; y < 1000; y++) packets.push_back({0, y == 10 ? 1'048'586u : y, y});
+  return packets;
+}
+
+void test_a_corrupt_number_costs_one_row() {
+  Outcome outcome = receive_pass(pass_with_a_corrupt_number());
+  CHECK(outcome.skips.empty() && outcome.stored == 999 && outcome.tiles == 250);
+  for (int y = 0; y < 1000; y++) {
+    CHECK(outcome.row(y) == Pixel(y, y == 10 ? Quality::estimated : Quality::measured));
+  }
+}
+
+void test_a_real_outage_is_skipped() {
+  std::vector<Packet> packets = pass_with_a_corrupt_number();
+  packets.erase(packets.begin() + 300, packets.begin() + 600);
+
+  Outcome outcome = receive_pass(packets);
+  CHECK(outcome.too_far_ahead == std::vector<uint32_t>({1'048'586, 600, 601}));
+  CHECK(outcome.skips == std::vector<uint32_t>{600});
+  CHECK(outcome.stored == 699 && outcome.tiles == 250);
+  for (int y = 300; y < 600; y++) CHECK(outcome.row(y) == Pixel(0, Quality::missing));
+  for (int y = 600; y < 1000; y++) CHECK(outcome.row(y) == Pixel(y, Quality::measured));
+}
+
+}  // namespace
+
+int main() {
+  test_a_corrupt_number_costs_one_row();
+  test_a_real_outage_is_skipped();
+  std::puts("advice_test: passed");
+}
