@@ -1,5 +1,6 @@
 // Tests a station that follows README.md. test/advice.sh copies the .inc files out of that page.
 #include <map>
+#include <random>
 
 #include "check.hpp"
 #include "tiler.hpp"
@@ -106,9 +107,55 @@ void test_a_real_outage_is_skipped() {
   for (int y = 600; y < 1000; y++) CHECK(outcome.row(y) == Pixel(y, Quality::measured));
 }
 
+// Sends stretches of rows, with outages between them and lone corrupt numbers within them. The
+// station has to skip at just the outages, and get the same ground as one that has no limit on
+// skipping and never hears the corrupt rows.
+void test_a_drawn_pass(int seed) {
+  std::mt19937 rng(seed);
+  auto below = [&](uint32_t limit) { return uint32_t(rng() % limit); };
+
+  Settings settings = usual_settings();
+  settings.first_row = below(2) * below(1 << 30);
+  settings.max_lateness = below(2) * below(300);
+  settings.max_skip = 1 + below(150);
+  int band_count = 1 + below(3);
+
+  std::vector<Packet> heard, good;
+  std::vector<uint32_t> outage_ends;
+  uint32_t number = settings.first_row;
+  for (int stretches = 1 + below(4); stretches > 0; stretches--) {
+    if (below(2) == 0) {
+      number += settings.max_skip + 1 + below(2) * below(300);
+      outage_ends.push_back(number);
+    }
+
+    // At an outage's very edge, a corrupt number can't always be told from a real one.
+    int count = band_count * (5 + below(20)), corrupt = 2 + below(count - 3);
+    for (int at = 0; at < count; at++) {
+      Packet packet{at % band_count, number + at / band_count, uint16_t(below(4000))};
+      if (at == corrupt) {
+        uint32_t least = heard.back().number + settings.max_skip + 2;
+        uint32_t choices[] = {least, least + below(300), least + (1 << below(31)), UINT32_MAX};
+        packet.number = choices[below(4)];
+      } else {
+        good.push_back(packet);
+      }
+      heard.push_back(packet);
+    }
+    number += count / band_count;
+  }
+
+  Outcome outcome = receive_pass(heard, settings, band_count);
+  CHECK(outcome.skips == outage_ends && outcome.stored == int(good.size()));
+
+  settings.max_skip = UINT32_MAX;
+  CHECK(outcome.ground == receive_pass(good, settings, band_count).ground);
+}
+
 }  // namespace
 
 int main() {
+  for (int seed = 0; seed < 2000; seed++) test_a_drawn_pass(seed);
   test_a_corrupt_number_costs_one_row();
   test_a_real_outage_is_skipped();
   std::puts("advice_test: passed");
