@@ -2,6 +2,7 @@
 
 ## Open questions about the spec
 - **With `cut_overlaps` on, should an estimate ever win over another sensor's real reading?** The ticket that added the setting passes over only missing and saturated pixels, so a patched column or a filled row would win wherever its line has the greater weight. Rule 6 forbids that, and the ticket doesn't name it, so the rule is kept: an estimate is passed over too, if another line has a measured or saturated pixel there. Otherwise a boat that one sensor saw could be replaced by sea that the other made up. None of the ticket's cases is affected.
+- **Should a station that follows README.md keep a refused row that the next push doesn't agree with?** The advice for outages is as the ticket words it, so it drops that row. If the row was real, such as an outage's first with a late one right behind it, it's lost although rule 9 would let it be pushed again after the skip. Keeping such rows would also keep the corrupt ones, and a later skip could store those as measured ground.
 
 ## Rules that must always hold
 1. Every ground pixel belongs to exactly one tile, and no tile comes out twice.
@@ -12,7 +13,7 @@
 6. An estimate never dilutes or replaces a real reading from an overlapping sensor, saturated or not.
 7. A row that is malformed, repeated, too late or too far ahead is refused, changes nothing, and doesn't stop the station. "Repeated" means a repeat of a stored row.
 8. A live detector's source (its pixel before the line is shifted) is within 0.52 of `(sample - dark) * gain`, once that's clipped to 0 to 65,535, whether or not it's saturated.
-9. Going on after a long outage costs no row that comes within `max_lateness`.
+9. Going on after a long outage costs no row that comes within `max_lateness`: after `skip_to`, the tiler accepts each one that's pushed, or pushed again.
 10. No pixel that's marked measured owes any of its value to a saturated sample.
 11. With `cut_overlaps` off, a pass with no saturated pixel gives exactly the tiles that it gave before saturation was marked.
 12. In a mask, missing is 0, estimated 1, measured 2 and saturated 3, since stations write masks to files.
@@ -21,6 +22,7 @@
 15. With `cut_overlaps` off, and `delay_fraction` and `column_offset` 0 on every line, all statuses and tiles, and when the tiles come, are as they were before those two were added.
 16. With `cut_overlaps` on, each pixel that isn't missing has exactly the value and the mark that one line has there.
 17. With `cut_overlaps` off, every status and tile is as it was before that setting was added.
+18. One lone corrupt number never makes a station that follows README.md skip ahead.
 
 ## Other rules
 - A line is first corrected, and its gaps filled, with the limits counted in its own detectors and rows. Those pixels are its sources.

@@ -81,18 +81,28 @@ Where sensors overlap, only those with the best kind of pixel count, in a blend 
 On one core of a Xeon, a pass of 3 sensors × 4 bands × 5,120 detectors × 40,000 rows takes about 6 s and 105 MB, in tiles of 256. That's some 400 million samples a second. With half of it saturated, it takes up to a tenth longer. With a `delay_fraction` and a `column_offset` on every line, it takes about 1.7 times as long, in the same memory. `cut_overlaps` makes it no slower.
 
 ## Go on after a long outage
-After an outage that's longer than `max_skip`, every row is refused as `too_far_ahead`. Call `skip_to` with the first new row's number, and push that row again. The rows just before it may still come, within `max_lateness`. Give each row to `receive`:
+After an outage that's longer than `max_skip`, every row is refused as `too_far_ahead` until you call `skip_to`. But a corrupt number is refused that way too, and skipping to one would lose the rest of the pass. So skip only when two pushes in a row are refused that way, with numbers at most `max_skip` + 1 apart. Then skip to the first one's number, and push both again. Copy this, and give each row to `receive`:
 ```cpp
 struct Row { int sensor, band; uint32_t number; std::vector<uint16_t> samples; };
 auto push = [&](const Row &r) { return tiler.push_row(r.sensor, r.band, r.number, r.samples); };
 
+std::optional<Row> first;  // The last row that was pushed, if it was too far ahead.
 auto receive = [&](const Row &row) {
-  if (push(row) == strip::RowStatus::too_far_ahead) {
-    tiler.skip_to(row.number);
+  if (push(row) != strip::RowStatus::too_far_ahead) {
+    first.reset();
+  } else if (first && std::abs(int64_t(row.number) - first->number) <= settings.max_skip + 1LL) {
+    tiler.skip_to(first->number);
+    (void)push(*first);
     (void)push(row);
+    first.reset();
+  } else {
+    first = row;
   }
 };
 ```
+One corrupt number that's too far ahead then costs just its row. The rows just before the new ones may still come, within `max_lateness`.
+- **Two corrupt numbers in a row that agree still lose the pass.** So does one that's pushed twice. If a packet has one number for several lines, give `receive` only its first row, and the others to `push`.
+- **A refused row is dropped unless the very next push agrees with it.** So an outage's first row is lost if a late or corrupt row comes right after it. And a corrupt number at an outage's edge is believed if it agrees with the real one beside it, like any that's within `max_skip`.
 
 ## Line up the colors to a fraction of a pixel
 Each band has a `delay_fraction`, from 0 to 255, and a `column_offset`, from 0 to 65,535. Both are in 256ths of a pixel, and 0 unless you set them. If red is 12.4 rows behind blue, and 0.3 of a column to its right:
@@ -147,6 +157,7 @@ These hold for every camera, every setting and every order of calls. Each tile i
 - That a blend which falls exactly on a half is rounded up, and so leaves no seam either.
 - The masks' numbers.
 - That a `max_lateness` above `max_skip` keeps one corrupt number from making in-order rows late.
+- That the code above for outages skips at each real one, and never for a lone corrupt number.
 - Which fault a bad setup is refused for.
 - That a camera with no shifts gives the same statuses and tiles, at the same moments, as before there were shifts.
 - That with `cut_overlaps` off, they're the same as before there was that setting.

@@ -60,8 +60,8 @@ pub type Refusal =
   | duplicate
   // It's more than `max_lateness` behind, it was given up on, or the strip has been finished.
   | too_late
-  // It skips more than `max_skip` numbers. If that outage was real, call `skip_to` with this row's
-  // number, and push it again.
+  // It skips more than `max_skip` numbers, so there was an outage or its number is corrupt.
+  // `skip_to` says how to tell which.
   | too_far_ahead
 
 // A row number that's far past the end of the last cell, and of any gap.
@@ -326,8 +326,10 @@ fn Tiler.store(edit self, sensor: Size, band: Size, y: u32, samples: [u16]) {
   @height = max(@height, Int(y) + 1)
 }
 
-// Expects the rows to go on from this number, however far ahead it is. Call it when the radio comes
-// back after a long outage. It gives up on no row, so those just before it may still come.
+// Expects the rows to go on from this number, however far ahead it is. It gives up on no row, so
+// those just before it may still come. Skipping to a corrupt number loses the rest of the pass, so
+// only call it when two pushes in a row are `too_far_ahead`, with numbers at most `max_skip` + 1
+// apart. Give it the first one's number, and push both again.
 export fn Tiler.skip_to(edit self, number: u32) {
   claim terminates
   claim @window.expected == max(old @window.expected, number)

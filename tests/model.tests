@@ -440,7 +440,7 @@ test "a ground pixel's value and mask are the same for every tile size" (seed: u
   }
 }
 
-// One tiler has no limit on skipping. The other's station does as the README says at each outage.
+// One tiler has no limit on skipping. No number is corrupt, so the other's station skips at once.
 test "an outage that's longer than max_skip costs no more rows than a shorter one" (seed: u32) {
   var rng = random.new(seed)
   camera = random_camera(edit rng, :in_quarters)

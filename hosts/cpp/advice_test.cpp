@@ -152,11 +152,29 @@ void test_a_drawn_pass(int seed) {
   CHECK(outcome.ground == receive_pass(good, settings, band_count).ground);
 }
 
+// Returns where the station skips to when it hears these numbers.
+std::vector<uint32_t> skips_for(const std::vector<uint32_t> &numbers) {
+  std::vector<Packet> packets;
+  for (uint32_t number : numbers) packets.push_back({0, number, 0});
+  return receive_pass(packets).skips;
+}
+
+void test_which_numbers_agree() {
+  for (uint32_t second : {499, 600, 701}) CHECK(skips_for({0, 600, second}) == std::vector{600u});
+  for (uint32_t second : {498, 702}) CHECK(skips_for({0, 600, second}).empty());
+  CHECK(skips_for({0, UINT32_MAX, 102}).empty());
+  CHECK(skips_for({0, 5000, 600, 601}) == std::vector{600u});
+
+  // Any other answer parts two refusals.
+  for (uint32_t between : {0, 1}) CHECK(skips_for({0, 600, between, 601}).empty());
+}
+
 }  // namespace
 
 int main() {
   for (int seed = 0; seed < 2000; seed++) test_a_drawn_pass(seed);
   test_a_corrupt_number_costs_one_row();
   test_a_real_outage_is_skipped();
+  test_which_numbers_agree();
   std::puts("advice_test: passed");
 }
