@@ -12,6 +12,8 @@ pub spec fn Search.has(self, cell: Cell) -> Bool {
   cell.row < @end and (cell.row > @row or (cell.row == @row and cell.column >= @column))
 }
 
+spec fn Search.has_row(self, row: Int) -> Bool { @row <= row < @end }
+
 // Returns a bound on how many cells are left, in a grid of any width.
 pub spec fn Search.most_left(self) -> Int {
   max(@end - @row, 0) * (1 << 33) + max((1 << 32) - @column, 0)
@@ -21,6 +23,11 @@ pub spec fn Search.most_left(self) -> Int {
 pub fn Search.add_rows(edit self, first: Size, end: Size) {
   claim every cell: Cell {
     if first <= cell.row < end or (old self).has(cell) { @has(cell) }
+  }
+
+  // Looking at a row takes time, so none is added that wasn't asked for.
+  claim every row: Int {
+    if @has_row(row) { first <= row < end or (old self).has_row(row) }
   }
 
   if first >= end { return }
