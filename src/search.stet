@@ -3,20 +3,31 @@
 
 import ./grid { Cell, CellCount }
 
-// The cells from `column` and `row` on, in reading order, up to the row `end`.
-pub type Search { column: Size = 0, row: Size = 0, end: Size = 0 }
+// The rows of cells from `first` up to `end`.
+data Run { first: Size, end: Size }
+
+fn starts_before(a: Run, b: Run) -> Bool { a.first < b.first }
+
+// The cells from `column` and `row` on, in reading order, up to the row `end`. Runs that begin
+// further down wait in `later`, since a new row and one that's given up on can be far apart.
+pub type Search { column: Size = 0, row: Size = 0, end: Size = 0, later: Heap<Run> = Heap() }
 
 pub fn Search.new() -> Search { Search {} }
 
 pub spec fn Search.has(self, cell: Cell) -> Bool {
-  cell.row < @end and (cell.row > @row or (cell.row == @row and cell.column >= @column))
+  opaque
+  @has_row(cell.row) and (cell.row != @row or cell.column >= @column or @has_later(cell.row))
 }
 
-spec fn Search.has_row(self, row: Int) -> Bool { @row <= row < @end }
+spec fn Search.has_row(self, row: Int) -> Bool { @row <= row < @end or @has_later(row) }
+
+spec fn Search.has_later(self, row: Int) -> Bool {
+  any run in @later.items() { run.first <= row < run.end }
+}
 
 // Returns a bound on how many cells are left, in a grid of any width.
 pub spec fn Search.most_left(self) -> Int {
-  max(@end - @row, 0) * (1 << 33) + max((1 << 32) - @column, 0)
+  (@later.size * (1 << 57) + max(@end - @row, 0)) * (1 << 33) + max((1 << 32) - @column, 0)
 }
 
 // Adds the rows of cells from `first` up to `end`.
@@ -32,9 +43,14 @@ pub fn Search.add_rows(edit self, first: Size, end: Size) {
 
   if first >= end { return }
   if @row >= @end {
-    self = Search { row: first, end }
+    (@column, @row, @end) = (0, first, end)
+  } else if @end < first {
+    @later.push(Run { first, end }, starts_before)
+  } else if end < @row {
+    @later.push(Run { first: @row, end: @end }, starts_before)
+    (@column, @row, @end) = (0, first, end)
   } else {
-    self = Search { row: min(first, @row), end: max(end, @end) }
+    (@column, @row, @end) = (0, min(first, @row), max(end, @end))
   }
 }
 
@@ -50,6 +66,21 @@ pub fn Search.pop(edit self, columns: CellCount, rows: CellCount) -> Cell? {
 
   @end = min(@end, rows)
   if @row < @end and @column >= columns { (@column, @row) = (0, @row + 1) }
+
+  // A run that begins at this row is joined to it, so that the row is only looked at once.
+  while @later.peek() is some(next) and (@row >= @end or next.first == @row) {
+    decreases @later.size
+    invariant every cell: Cell {
+      if cell.column < columns and cell.row < rows and (old self).has(cell) {
+        @has(cell) and (@row >= @end or @column < columns)
+      }
+    }
+
+    end = if @row < @end { max(@end, next.end) } else { next.end }
+    (@column, @row, @end) = (0, next.first, min(end, rows))
+    @later.pop(starts_before)
+  }
+
   if @row >= @end or @column >= columns { return none }
 
   cell = Cell { column: u32(@column), row: u32(@row) }
