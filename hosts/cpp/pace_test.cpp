@@ -20,6 +20,26 @@ void test_a_lossy_link(Taking taking) {
   CHECK(check_lateness("a lossy link", pass, 16'000) == 147'500);
 }
 
+// Cuts the pass into files of one length, and returns it with those in this order.
+Pass from_files(Pass pass, const std::vector<int> &files) {
+  int length = pass.flight.length() / files.size();
+  for (size_t at = 0; at < pass.order.size(); at++) {
+    pass.order[at] = files[at / length] * length + at % length;
+  }
+  return pass;
+}
+
+void test_files_in_the_wrong_order() {
+  Pass at_the_end{{1, 1, 16, 0, 0, 0, 400'000}, Taking::at_the_end};
+  CHECK(check_pace("two files", from_files(at_the_end, {1, 0}), at_the_end) == 25'000);
+
+  Pass pass{at_the_end.flight, Taking::after_each_push};
+  CHECK(check_pace("four files", from_files(pass, {3, 2, 1, 0}), at_the_end) == 25'000);
+
+  pass.lost_row = 10;
+  CHECK(check_pace("two files and a lost row", from_files(pass, {1, 0}), pass) == 25'000);
+}
+
 // Draws a camera and a lossy link. The seeds take turns at each way of taking the tiles.
 Pass draw_pass(std::mt19937 &rng, int seed) {
   auto below = [&](int limit) { return int(rng() % limit); };
@@ -43,5 +63,6 @@ int main() {
   for (int seed = 0; seed < 10; seed++) test_a_drawn_lateness(seed);
   test_a_lossy_link(Taking::after_each_number);
   test_a_lossy_link(Taking::after_each_push);
+  test_files_in_the_wrong_order();
   std::puts("pace_test: passed");
 }
