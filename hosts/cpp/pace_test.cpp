@@ -1,4 +1,5 @@
 // Tests that a pass takes at most three times as long when its tiles can't come in order.
+#include <algorithm>
 #include <random>
 
 #include "timed_pass.hpp"
@@ -57,9 +58,43 @@ void test_a_drawn_lateness(int seed) {
   check_lateness("lateness " + std::to_string(seed), pass, pass.flight.rows / (1 + rng() % 8));
 }
 
+// Shares the rows out among two to ten files, in stretches of any length, and shuffles the files.
+// They're read one after another, or side by side.
+std::vector<int> draw_order(std::mt19937 &rng, int length) {
+  std::vector<std::vector<int>> files(2 + rng() % 9);
+  int stretches[] = {1, 1000, length / int(files.size()) + 1};
+  int stretch = stretches[rng() % 3];
+  for (int number = 0; number < length; number++) {
+    files[number / stretch % files.size()].push_back(number);
+  }
+  std::shuffle(files.begin(), files.end(), rng);
+
+  std::vector<int> order;
+  size_t turn = rng() % 3 == 0 ? 1 : length;
+  for (size_t from = 0; int(order.size()) < length; from += turn) {
+    for (const std::vector<int> &file : files) {
+      for (size_t at = from; at < std::min(from + turn, file.size()); at++) {
+        order.push_back(file[at]);
+      }
+    }
+  }
+  return order;
+}
+
+void test_a_drawn_replay(int seed) {
+  std::mt19937 rng(seed);
+  Pass pass = draw_pass(rng, seed);
+  if (rng() % 2 == 0) pass.lost_per_thousand = 0;
+
+  Pass replay = pass;
+  replay.order = draw_order(rng, pass.flight.length());
+  check_pace("replay " + std::to_string(seed), replay, pass);
+}
+
 }  // namespace
 
 int main() {
+  for (int seed = 0; seed < 30; seed++) test_a_drawn_replay(seed);
   for (int seed = 0; seed < 10; seed++) test_a_drawn_lateness(seed);
   test_a_lossy_link(Taking::after_each_number);
   test_a_lossy_link(Taking::after_each_push);
