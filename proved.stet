@@ -6,7 +6,8 @@ import ./src/line { Line }
 import ./src/mosaic { is_best, is_cut }
 import ./src/pixels { Quality }
 import ./src/recording { Recording, corrected, mean_of, rank }
-import ./src/rows { Row, Rows }
+import ./src/rows { Rows }
+import ./src/shelf { Row }
 
 // Nothing that arrives later changes a row that's covered, so no tile is released too early.
 pub fn covered_rows_are_final(

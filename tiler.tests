@@ -1,4 +1,5 @@
 import ./src/camera { Band, Detector, Sensor }
+import ./src/shelf { ys_on }
 
 const settings = Settings {
   tile_size: 2,
@@ -113,7 +114,7 @@ test "a repeated row from before the strip is dropped again, and changes nothing
 
   before = copy tiler
   expect tiler.push_row(0, 0, 1, [5, 5]) == :before_strip
-  expect tiler.window == before.window and tiler.bands[0][0].rows.held.is_empty()
+  expect tiler.window == before.window and ys_on(tiler.bands[0][0].rows.held).is_empty()
 }
 
 test "rows are freed once their tiles have been taken" {
@@ -121,7 +122,7 @@ test "rows are freed once their tiles have been taken" {
   for number in 0..100 {
     tiler.push_rows(0, [u32(number)])
     _ = tiler.ready_tiles()
-    expect tiler.bands[0][0].rows.held.size <= 2
+    expect ys_on(tiler.bands[0][0].rows.held).size <= 2
   }
 }
 
@@ -138,7 +139,7 @@ test "every line's rows are freed, with staggered sensors and a link that loses 
       (sensor, band) = (line / 2, line % 2)
       _ = tiler.push_row(sensor, band, u32(number), List.filled(5 + sensor, u16(0)))
       _ = tiler.ready_tiles()
-      expect tiler.bands.all(lines => lines.all(each => each.rows.held.size <= most))
+      expect tiler.bands.all(lines => lines.all(each => ys_on(each.rows.held).size <= most))
     }
   }
 }
@@ -150,7 +151,7 @@ test "the rows of a line that covers no column are freed too" {
     expect tiler.push_row(0, 0, u32(number), [7]) == :stored
     expect tiler.ready_tiles().all(tile => tile.planes[0].mask == [:missing; 4])
     expect tiler.push_row(0, 0, u32(number), [7]) fails :duplicate
-    expect tiler.bands[0][0].rows.held.size <= 2
+    expect ys_on(tiler.bands[0][0].rows.held).size <= 2
   }
 }
 
@@ -192,7 +193,7 @@ test "a silent band neither holds up the tiles nor fills the memory" {
   for number in 0..100 {
     tiler.push_rows(0, [u32(number)])
     tiles.append(tiler.ready_tiles())
-    expect tiler.bands[0][0].rows.held.size <= 10
+    expect ys_on(tiler.bands[0][0].rows.held).size <= 10
   }
 
   expect tiles.size == 46

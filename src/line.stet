@@ -5,8 +5,9 @@ import ./calibration { Calibration }
 import ./camera { Band }
 import ./pixels { Quality }
 import ./recording { Recording, is_saturated, pixel_in_row }
-import ./rows { Row, Rows }
+import ./rows { Rows }
 import ./saturation { Saturation }
+import ./shelf { Row }
 import ./shift { Shift, Sources }
 
 // The largest gaps that are filled in. A larger one is left missing, all of it.
@@ -41,10 +42,10 @@ pub type Line {
   claim @saturation_level == @recording.saturation_level
 
   // It holds the recording's rows, corrected and each in its place, apart from those it has freed.
-  claim every row in @rows.held { is_made_from(row, @recording) }
+  claim every row in @rows.held.rows() { is_made_from(row, @recording) }
   claim every y: Int {
     if @recording.rows.has(y) {
-      0 <= y < @rows.kept_from or any row in @rows.held { row.y == y }
+      0 <= y < @rows.kept_from or any row in @rows.held.rows() { row.y == y }
     }
   }
 
@@ -114,7 +115,7 @@ pub fn Line.overlaps(self, left: Int, right: Int) -> Bool {
 // Whether ground row `y` is made from these samples.
 pub spec fn Line.has_row(self, y: Int, samples: [u16]) -> Bool {
   samples.size == @rows.width
-    and any row in @rows.held { row.y == y and row.pixels == @calibration.correct(samples) }
+    and any row in @rows.held.rows() { row.y == y and row.pixels == @calibration.correct(samples) }
 }
 
 // Whether the line waits for just those ground rows, from `cutoff` on, that it hasn't been given.

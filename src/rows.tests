@@ -1,3 +1,5 @@
+import ./shelf { ys_on }
+
 const unsaturated = Saturation([0], [0], 0)
 
 // Returns rows that are one pixel wide, where each pixel is 100 more than its ground row.
@@ -51,5 +53,5 @@ test "lost rows aren't settled while their gap could still be filled" {
 test "forgetting keeps the row that a gap needs" {
   var rows = rows_of([0, 1, 2, 5], 2)
   rows.forget_before(4)
-  expect rows.held.map(row => row.y) == [2, 5]
+  expect ys_on(rows.held) == [2, 5]
 }
