@@ -185,6 +185,13 @@ pub fn forget_used_rows(edit line: Line, grid: Grid) {
   if line.covers_nothing() {
     line.forget_before(line.rows.awaited)
   } else {
-    line.forget_before(grid.first_needed_row(line.left, line.right()))
+    needed = grid.first_needed_row(line.left, line.right())
+    prove every cell: Cell {
+      if line.overlaps(grid.corner_of(cell).0, grid.corner_of(cell).0 + grid.size) {
+        grid.is_released(cell) or needed <= cell.row * grid.size
+      }
+    }
+
+    line.forget_before(needed)
   }
 }

@@ -159,6 +159,7 @@ pub fn Rows.forget_before(edit self, y: Int) {
   claim every row in @held.rows() { (old @held).rows().has(row) }
   claim every row in old @held.rows() { row.y < @kept_from or @held.rows().has(row) }
   claim old @kept_from <= @kept_from <= max(old @kept_from, y)
+  claim every later: Int { later < y or @source(later) == (old self).source(later) }
 
   // The last one before y stays, since it may be the top of a gap.
   kept = (@held.last_before(min(y, @awaited)) else return).y

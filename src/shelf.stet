@@ -7,7 +7,7 @@ import ./saturation { Saturation }
 pub data Row { y: u32, pixels: List<u16>, saturation: Saturation }
 
 // How many ground rows a page spans.
-const page_size = 512
+const page_size = 256
 
 data Page { number: u32, rows: Deque<Row> }
 
@@ -23,15 +23,40 @@ spec fn are_sound(pages: [Page]) -> Bool {
   }
 }
 
-pub fn Shelf.new() -> Shelf { Shelf {} }
+pub fn Shelf.new() -> Shelf {
+  claim result.rows().size == 0
+
+  Shelf {}
+}
 
 pub spec fn Shelf.rows(self) -> [Row] {
   opaque
-  @pages.items().flat_map(page => page.rows.items())
+  rows_in(@pages.items())
+}
+
+spec fn rows_in(pages: [Page]) -> [Row] {
+  opaque
+
+  claim result.size == pages.sum(page => page.rows.size)
+  claim every row in result {
+    any page in pages { page.rows.has(row) }
+  }
+
+  claim every page in pages {
+    every row in page.rows { result.has(row) }
+  }
+
+  last = pages.last() else return []
+  rows_in(pages[..pages.size - 1]) + last.rows.items()
 }
 
 // Returns the first row from ground row `y` on.
 pub fn Shelf.first_from(self, y: Int) -> read Row? {
+  claim if result is some(first) { first.y >= y and @rows().has(first) }
+  claim every row in @rows() {
+    row.y < y or (result is some(first) and (first.y < row.y or first == row))
+  }
+
   at = count_before(@pages, y / page_size)
   page = try @pages.get(at)
   page.rows.get(count_before(page.rows, y)) else (try @pages.get(at + 1)).rows[0]
@@ -39,17 +64,35 @@ pub fn Shelf.first_from(self, y: Int) -> read Row? {
 
 // Returns the last row before ground row `y`.
 pub fn Shelf.last_before(self, y: Int) -> read Row? {
+  claim if result is some(last) { last.y < y and @rows().has(last) }
+  claim every row in @rows() {
+    row.y >= y or (result is some(last) and (row.y < last.y or last == row))
+  }
+
   at = count_before(@pages, y / page_size + 1) - 1
   page = try @pages.get(at)
   page.rows.get(count_before(page.rows, y) - 1) else (try @pages.get(at - 1)).rows.last()
 }
 
-pub fn Shelf.has(self, y: Int) -> Bool { @first_from(y) is some(row) and row.y == y }
+pub fn Shelf.has(self, y: Int) -> Bool {
+  claim result == any row in @rows() { row.y == y }
+
+  @first_from(y) is some(first) and first.y == y
+}
 
 // Whether every ground row from `top` to `bottom` is here.
 pub fn Shelf.has_all(self, top: Size, bottom: Size) -> Bool {
+  claim result == every y in top..bottom {
+    any row in @rows() { row.y == y }
+  }
+
   var y = top
   while y < bottom {
+    decreases bottom - y
+    invariant every passed in top..y {
+      any row in @rows() { row.y == passed }
+    }
+
     page = @pages.get(count_before(@pages, y / page_size)) else return false
     end = min((y / page_size + 1) * page_size, bottom)
     if not has_all(page.rows, y, end) { return false }
@@ -60,6 +103,11 @@ pub fn Shelf.has_all(self, top: Size, bottom: Size) -> Bool {
 }
 
 pub fn Shelf.add(edit self, take row: Row) {
+  proved require every other in @rows() { other.y != row.y }
+  claim @rows().size == old @rows().size + 1 and @rows().has(old row)
+  claim every other in old @rows() { @rows().has(other) }
+  claim every kept in @rows() { kept == old row or (old @rows()).has(kept) }
+
   number = row.y / page_size
   at = count_before(@pages, number)
   if at < @pages.size and @pages[at].number == number {
@@ -71,7 +119,16 @@ pub fn Shelf.add(edit self, take row: Row) {
 
 // Frees the rows before ground row `y`.
 pub fn Shelf.remove_before(edit self, y: u32) {
+  claim terminates
+  claim every row in @rows() { row.y >= y and (old @rows()).has(row) }
+  claim every row in old @rows() { row.y < y or @rows().has(row) }
+
   while @pages.size > 0 and @pages[0].rows[0].y < y {
+    decreases @pages.items().sum(page => page.rows.size)
+    invariant are_sound(@pages.items())
+    invariant every row in rows_in(@pages.items()) { (old @rows()).has(row) }
+    invariant every row in old @rows() { row.y < y or rows_in(@pages.items()).has(row) }
+
     if @pages[0].rows.size == 1 { @pages.pop_front() } else { @pages[0].rows.pop_front() }
   }
 }
@@ -93,6 +150,14 @@ spec fn is_in_order<T: Numbered>(items: [T]) -> Bool {
   }
 }
 
+proof fn keys_spread_out<T: Numbered>(items: [T], from: Int, to: Int) {
+  require is_in_order(items), 0 <= from <= to < items.size
+  claim items[to].key() - items[from].key() >= to - from
+  decreases to - from
+
+  if from < to { keys_spread_out(items, from, to - 1) }
+}
+
 // Returns how many of the items have a key below this one.
 fn count_before<T: Numbered>(items: Deque<T>, key: Int) -> Size {
   proved require is_in_order(items.items())
@@ -106,6 +171,11 @@ fn count_before<T: Numbered>(items: Deque<T>, key: Int) -> Size {
   if key > last { return items.size }
 
   // No two keys are the same, so there are only as many places to try as keys that are absent.
+  prove every at, item in items { first + at <= item.key() <= last - (items.size - 1 - at) } by {
+    keys_spread_out(items.items(), 0, at)
+    keys_spread_out(items.items(), at, items.size - 1)
+  }
+
   var low: Size = max(items.size - 1 - (last - key), 0), high: Size = min(key - first, items.size)
   while low < high {
     decreases high - low
