@@ -52,4 +52,5 @@
 - Row numbers have 32 bits and don't wrap. Delays and positions are in 256ths of a pixel, and fixed for the strip.
 - With both numbers above 0 on every line, the full-size pass may take about twice as long as without, in about the same memory.
 - The full-size pass is about as quick with `cut_overlaps` on as off.
-- A wholly shuffled pass, and very small tiles, may be as slow as README.md says.
+- On a lossy link, a pass with a large `max_lateness` takes at most about three times as long as with 16, whenever the tiles are taken.
+- A wholly shuffled pass may be as slow as README.md says.

@@ -7,7 +7,7 @@ stet build tiler.stet --lib c -o dist/c   # To ship it, write `release` in place
 c++ -std=c++17 -O2 -Idist/c hosts/cpp/ground_station.cpp dist/c/libtiler.a -pthread -o dist/ground_station
 dist/ground_station dist
 ```
-The demo flies a made-up camera over farmland and a bright cloud, with bands that are fractions of a pixel apart, dead detectors and a bad radio link. It lists the tiles as they come, and writes dist/strip.ppm and dist/mask.ppm, where the saturated pixels are striped. `test/hosts.sh` and `test/cut_pass.sh` build and run the C++ tests.
+The demo flies a made-up camera over farmland and a bright cloud, with bands that are fractions of a pixel apart, dead detectors and a bad radio link. It lists the tiles as they come, and writes dist/strip.ppm and dist/mask.ppm, where the saturated pixels are striped. The scripts in test/ build and run the C++ tests, and `slow/full_pace.sh` times passes that take minutes.
 
 ## Use it
 Include hosts/cpp/tiler.hpp, which wraps the C interface in dist/c/tiler.h, and link with libtiler.a.
@@ -71,14 +71,13 @@ Where sensors overlap, only those with the best kind of pixel count, in a blend 
 | `estimated` | 1 | It was filled in across dead columns or lost rows. The gap's sides may be saturated |
 | `missing` | 0 | Nothing is known, and the value is 0 |
 
-- **Take the tiles as you go.** They may come in any order, and taking them is what frees the rows. The tiler then holds about `tile_size + max_lateness + max_gap.rows` rows of each line, plus the spread of the delays, and one more with a `delay_fraction`. Running out of memory aborts the process. With tiles under 16 pixels, take them after every push, since that's several times faster than after every few.
-- **To replay a pass from files,** in any order, set `max_lateness` and `max_skip` to its length. The tiler may then hold all of it. Forward and backward are quick, but shuffled rows take time that grows with the square of their number.
+- **Take the tiles as you go.** They may come in any order, and taking them is what frees the rows. The tiler then holds about `tile_size + max_lateness + max_gap.rows` rows of each line, plus the spread of the delays, and one more with a `delay_fraction`. Running out of memory aborts the process.
 - **If the radio goes quiet,** `give_up_before(number)` counts the rows before that as lost.
 - **Check your packets' checksums.** A corrupt row number that's within `max_skip` is believed. Its pixels show at the wrong ground row as if they were real, and the real row of that number is refused as `duplicate`. It also makes every row that's more than `max_lateness` behind it `too_late`, on every line: with a `max_lateness` of 8, row 1 arriving as 65 costs the rows up to 56. A `max_lateness` above `max_skip` keeps one such number from making in-order rows late.
 - **Row numbers don't wrap.** If your counter may wrap during a pass, subtract the pass's first number from each, in unsigned 32 bits, and set `first_row` to 0. Drop any row from before that first number: it would come out near 2^32, and a `skip_to` for it would lose the rest of the pass.
 - **One tiler does one strip, on one thread at a time.** `width()` and `height()` say where to crop the last tiles.
 
-On one core of a Xeon, a pass of 3 sensors × 4 bands × 5,120 detectors × 40,000 rows takes about 6 s and 105 MB, in tiles of 256. That's some 400 million samples a second. With half of it saturated, it takes up to a tenth longer. With a `delay_fraction` and a `column_offset` on every line, it takes about 1.7 times as long, in the same memory. `cut_overlaps` makes it no slower.
+On one core of a Xeon, a pass of 3 sensors × 4 bands × 5,120 detectors × 40,000 rows takes about 6 s and 105 MB, in tiles of 256. That's some 400 million samples a second. With half of it saturated, it takes up to a tenth longer. With a `delay_fraction` and a `column_offset` on every line, it takes about 1.7 times as long, in the same memory. `cut_overlaps` makes it no slower. In tiles of 16 it takes about 25 s, and on a link that loses 1% of its rows, a `max_lateness` of 16,000 makes that about 33 s and 2 GB.
 
 ## Go on after a long outage
 After an outage that's longer than `max_skip`, every row is refused as `too_far_ahead` until you call `skip_to`. But a corrupt number is refused that way too, and skipping to one would lose the rest of the pass. So skip only when two pushes in a row are refused that way, with numbers at most `max_skip` + 1 apart. Then skip to the first one's number, and push both again. Copy this, and give each row to `receive`:
@@ -103,6 +102,13 @@ auto receive = [&](const Row &row) {
 One corrupt number that's too far ahead then costs just its row. The rows just before the new ones may still come, within `max_lateness`.
 - **Two corrupt numbers in a row that agree still lose the pass.** So does one that's pushed twice. If a packet has one number for several lines, give `receive` only its first row, and the others to `push`.
 - **A refused row is dropped unless the very next push agrees with it.** So an outage's first row is lost if a late or corrupt row comes right after it. And a corrupt number at an outage's edge is believed if it agrees with the real one beside it, like any that's within `max_skip`.
+
+## Replay a pass from files
+To push a pass's rows in any order, set `max_lateness` and `max_skip` to its length:
+```cpp
+settings.max_lateness = settings.max_skip = ground_rows;
+```
+The tiler may then hold all of it. Up to ten files, each in order, take at most about three times as long in any order as in the right one, with or without lost rows. Wholly shuffled rows may take about ten times as long.
 
 ## Line up the colors to a fraction of a pixel
 Each band has a `delay_fraction`, from 0 to 255, and a `column_offset`, from 0 to 65,535. Both are in 256ths of a pixel, and 0 unless you set them. If red is 12.4 rows behind blue, and 0.3 of a column to its right:
@@ -162,7 +168,8 @@ These hold for every camera, every setting and every order of calls. Each tile i
 - That a camera with no shifts gives the same statuses and tiles, at the same moments, as before there were shifts.
 - That with `cut_overlaps` off, they're the same as before there was that setting.
 - That rows are freed. That none is freed too soon is proved.
-- That a pass stays quick when it comes backward or its second half comes first, or when its tiles are left until the end.
+- That a pass stays quick when it comes backward, or when its tiles are left until the end.
+- That a large `max_lateness` on a lossy link, or up to ten files in the wrong order, make it take at most three times as long, whenever the tiles are taken.
 - The C interface and the C++ wrapper.
 
 The tests compare over two thousand random cameras and bad links with a slow model, for every answer, every pixel and the moment when each tile comes. Each is run with its overlaps blended, and again with them cut. Most have a saturation level, and half have shifted lines. Half have realistic gains and dark levels, and half have them in quarters, where exact halves are common. The C++ tests check every pixel of the full-size pass above, plain, saturated, saturated and shifted, and saturated and cut. They also check a million pixels with realistic gains, and two million with random samples and various shifts.

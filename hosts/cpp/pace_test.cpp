@@ -1,4 +1,5 @@
 // Tests that a pass takes at most three times as long when its tiles can't come in order.
+// With any argument it runs the full-size passes instead, which take minutes.
 #include <algorithm>
 #include <random>
 
@@ -91,9 +92,27 @@ void test_a_drawn_replay(int seed) {
   check_pace("replay " + std::to_string(seed), replay, pass);
 }
 
+void test_full_size_passes() {
+  Pass lossy{{3, 4, 5120, 128, 90, 600, 40'000}, Taking::after_each_number};
+  lossy.lost_per_thousand = 10;
+  CHECK(check_lateness("a lossy link", lossy, 16'000) == 2'360'000);
+
+  Pass pass{{3, 4, 1024, 0, 0, 0, 120'000}, Taking::after_each_push, 256};
+  check_pace("three files", from_files(pass, {2, 1, 0}), pass);
+
+  pass.lost_row = 10;
+  check_pace("two files and a lost row", from_files(pass, {1, 0}), pass);
+  check_pace("ten files and a lost row", from_files(pass, {7, 2, 9, 0, 4, 6, 1, 8, 3, 5}), pass);
+}
+
 }  // namespace
 
-int main() {
+int main(int argc, char **) {
+  if (argc > 1) {
+    test_full_size_passes();
+    return 0;
+  }
+
   for (int seed = 0; seed < 30; seed++) test_a_drawn_replay(seed);
   for (int seed = 0; seed < 10; seed++) test_a_drawn_lateness(seed);
   test_a_lossy_link(Taking::after_each_number);
