@@ -10,6 +10,7 @@ code_under() {
 
 stet build tiler.stet --lib c -o dist/advice/c
 code_under 'Go on after a long outage' > dist/advice/outage.inc
+code_under 'Replay a pass from files' > dist/advice/replay.inc
 c++ -std=c++17 -O2 -Wall -Wextra -Werror -Idist/advice -Idist/advice/c hosts/cpp/advice_test.cpp \
   dist/advice/c/libtiler.a -pthread -o dist/advice/advice_test
 dist/advice/advice_test

@@ -1,9 +1,10 @@
 // Tests a station that follows README.md. test/advice.sh copies the .inc files out of that page.
+#include <algorithm>
 #include <map>
 #include <random>
 
 #include "check.hpp"
-#include "tiler.hpp"
+#include "timed_pass.hpp"
 
 using namespace strip;
 
@@ -169,6 +170,55 @@ void test_which_numbers_agree() {
   for (uint32_t between : {0, 1}) CHECK(skips_for({0, 600, between, 601}).empty());
 }
 
+// One row of one line, in a file.
+struct Record {
+  int sensor, band;
+  uint32_t number;
+};
+
+// Returns every row of the flight, with each line's rows before the next line's.
+std::vector<Record> line_by_line(const Flight &flight, uint32_t first_row) {
+  std::vector<Record> records;
+  for (int sensor = 0; sensor < flight.sensors; sensor++) {
+    for (int band = 0; band < flight.bands; band++) {
+      for (int y = 0; y < flight.rows; y++) {
+        records.push_back({sensor, band, first_row + flight.delay(sensor, band) + y});
+      }
+    }
+  }
+  return records;
+}
+
+std::vector<Record> highest_first(std::vector<Record> records) {
+  std::sort(records.begin(), records.end(), [](Record a, Record b) { return a.number > b.number; });
+  return records;
+}
+
+Settings replay_settings(const Flight &flight) {
+  Settings settings = usual_settings();
+  settings.tile_size = 16;
+  uint32_t ground_rows = flight.rows;
+#include "replay.inc"
+  return settings;
+}
+
+// Returns how many of the rows are stored.
+size_t replay(const Flight &flight, const Settings &settings, const std::vector<Record> &records) {
+  Tiler tiler(flight.camera(), settings);
+  std::vector<uint16_t> samples(flight.detectors);
+  return std::count_if(records.begin(), records.end(), [&](Record record) {
+    return tiler.push_row(record.sensor, record.band, record.number, samples) == RowStatus::stored;
+  });
+}
+
+void test_a_replay_loses_no_row() {
+  Settings settings = replay_settings(narrow_flight);
+  std::vector<Record> records = line_by_line(narrow_flight, 0);
+  CHECK(replay(narrow_flight, settings, records) == 480'000);
+  CHECK(replay(narrow_flight, settings, highest_first(records)) == 480'000);
+  CHECK(settings.max_lateness == 40'870 && settings.max_skip == 40'870);
+}
+
 }  // namespace
 
 int main() {
@@ -176,5 +226,6 @@ int main() {
   test_a_corrupt_number_costs_one_row();
   test_a_real_outage_is_skipped();
   test_which_numbers_agree();
+  test_a_replay_loses_no_row();
   std::puts("advice_test: passed");
 }
