@@ -219,6 +219,21 @@ void test_a_replay_loses_no_row() {
   CHECK(settings.max_lateness == 40'870 && settings.max_skip == 40'870);
 }
 
+// No order may lose a row. The hardest ones begin with the last number, or end with the first.
+void test_a_drawn_replay(int seed) {
+  std::mt19937 rng(seed);
+  auto below = [&](int limit) { return int(rng() % limit); };
+  Flight flight{1 + below(3), 1 + below(3), 4, 1, below(20), below(50), 1 + below(40)};
+  Settings settings = replay_settings(flight);
+  settings.first_row = below(2) * below(1 << 30);
+
+  std::vector<Record> records = line_by_line(flight, settings.first_row), shuffled = records;
+  std::shuffle(shuffled.begin(), shuffled.end(), rng);
+  for (const std::vector<Record> &order : {records, highest_first(records), shuffled}) {
+    CHECK(replay(flight, settings, order) == records.size());
+  }
+}
+
 }  // namespace
 
 int main() {
@@ -226,6 +241,7 @@ int main() {
   test_a_corrupt_number_costs_one_row();
   test_a_real_outage_is_skipped();
   test_which_numbers_agree();
+  for (int seed = 0; seed < 2000; seed++) test_a_drawn_replay(seed);
   test_a_replay_loses_no_row();
   std::puts("advice_test: passed");
 }
