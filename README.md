@@ -77,7 +77,7 @@ Where sensors overlap, only those with the best kind of pixel count, in a blend 
 - **Row numbers don't wrap.** If your counter may wrap during a pass, subtract the pass's first number from each, in unsigned 32 bits, and set `first_row` to 0. Drop any row from before that first number: it would come out near 2^32, and a `skip_to` for it would lose the rest of the pass.
 - **One tiler does one strip, on one thread at a time.** `width()` and `height()` say where to crop the last tiles.
 
-On one core of a Xeon, a pass of 3 sensors × 4 bands × 5,120 detectors × 40,000 rows takes about 6 s and 105 MB, in tiles of 256. That's some 400 million samples a second. With half of it saturated, it takes up to a tenth longer. With a `delay_fraction` and a `column_offset` on every line, it takes about 1.7 times as long, in the same memory. `cut_overlaps` makes it no slower. In tiles of 16 it takes about 25 s, and on a link that loses 1% of its rows, a `max_lateness` of 16,000 makes that about 33 s and 2 GB.
+On one core of a Xeon, a pass of 3 sensors × 4 bands × 5,120 detectors × 40,000 ground rows takes about 6 s and 105 MB, in tiles of 256. That's some 400 million samples a second. With half of it saturated, it takes up to a tenth longer. With a `delay_fraction` and a `column_offset` on every line, it takes about 1.7 times as long, in the same memory. `cut_overlaps` makes it no slower. In tiles of 16 it takes about 25 s, and on a link that loses 1% of its rows, a `max_lateness` of 16,000 makes that about 33 s and 2 GB.
 
 ## Go on after a long outage
 After an outage that's longer than `max_skip`, every row is refused as `too_far_ahead` until you call `skip_to`. But a corrupt number is refused that way too, and skipping to one would lose the rest of the pass. So skip only when two pushes in a row are refused that way, with numbers at most `max_skip` + 1 apart. Then skip to the first one's number, and push both again. Copy this, and give each row to `receive`:
@@ -104,9 +104,9 @@ One corrupt number that's too far ahead then costs just its row. The rows just b
 - **A refused row is dropped unless the very next push agrees with it.** So an outage's first row is lost if a late or corrupt row comes right after it. And a corrupt number at an outage's edge is believed if it agrees with the real one beside it, like any that's within `max_skip`.
 
 ## Replay a pass from files
-To push a pass's rows in any order, set `max_lateness` and `max_skip` to its length:
+To push a pass's rows in any order, set `max_lateness` and `max_skip` to its length. That's its ground rows plus the greatest `delay` of any line, since the row numbers run that much further. The full-size pass above has delays of up to 870, so its length is 40,870.
 ```cpp
-settings.max_lateness = settings.max_skip = ground_rows;
+settings.max_lateness = settings.max_skip = ground_rows + greatest_delay;
 ```
 The tiler may then hold all of it. Up to ten files, each in order, take at most about three times as long in any order as in the right one, with or without lost rows. Wholly shuffled rows may take about ten times as long.
 
@@ -164,6 +164,7 @@ These hold for every camera, every setting and every order of calls. Each tile i
 - The masks' numbers.
 - That a `max_lateness` above `max_skip` keeps one corrupt number from making in-order rows late.
 - That the code above for outages skips at each real one, and never for a lone corrupt number.
+- That a replay with the settings above loses no row, in any order.
 - Which fault a bad setup is refused for.
 - That a camera with no shifts gives the same statuses and tiles, at the same moments, as before there were shifts.
 - That with `cut_overlaps` off, they're the same as before there was that setting.

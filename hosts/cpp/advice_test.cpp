@@ -197,7 +197,7 @@ std::vector<Record> highest_first(std::vector<Record> records) {
 Settings replay_settings(const Flight &flight) {
   Settings settings = usual_settings();
   settings.tile_size = 16;
-  uint32_t ground_rows = flight.rows;
+  uint32_t ground_rows = flight.rows, greatest_delay = flight.greatest_delay();
 #include "replay.inc"
   return settings;
 }

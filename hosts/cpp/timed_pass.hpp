@@ -17,7 +17,8 @@ struct Flight {
   int rows;
 
   int delay(int sensor, int band) const { return sensor % 2 * sensor_delay + band * band_delay; }
-  int length() const { return rows + delay(sensors > 1, bands - 1); }
+  int greatest_delay() const { return delay(sensors > 1 ? 1 : 0, bands - 1); }
+  int length() const { return rows + greatest_delay(); }
 
   Camera camera() const {
     Camera camera;
