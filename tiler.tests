@@ -42,6 +42,23 @@ test "a tile has no size of 0, and needs a sound camera" {
   expect narrow_tiler([]) fails :no_bands
 }
 
+fn tiler_at(first_column: u32, tile_size: u16) -> Tiler {
+  Tiler(Camera { sensors: [sensor_of(first_column, 4, [0])] }, Settings { ..settings, tile_size })
+}
+
+test "a tile's size may be up to 8,192" {
+  expect tiler_at(0, 8_192) succeeds
+  expect tiler_at(0, each(8_193, 65_535)) fails _
+  expect Tiler(Camera { sensors: [] }, Settings { ..settings, tile_size: 65_535 }) fails :no_sensors
+}
+
+test "a strip may be up to 1,048,576 tiles across" {
+  expect tiler_at(1_048_572, 1) succeeds
+  expect tiler_at(4_294_967_291, 4_096) succeeds
+  for column in [u32(1_048_573), 4_000_000_000] { expect tiler_at(column, 1) fails _ }
+  expect tiler_at(4_294_967_292, 1) fails :too_wide(0)
+}
+
 test "a tile comes with the last band's last row, and its colors line up" {
   var tiler = narrow_tiler([0, 3], Settings { ..settings, first_row: 10 })
   tiler.push_rows(0, [10, 11, 12, 13, 14])
