@@ -15,7 +15,10 @@ pub type Grid {
   // The cells that were released while one above them was still waiting.
   early: Set<Cell> = Set(),
 }
-  claim @done.size <= 1 << 32
+  // Running out of memory aborts the station, so no number in a setup may ask for much. One band of
+  // a tile takes 3 bytes a pixel, and `done` takes 8 a column.
+  claim 3 * @size * @size <= 192 << 20
+  claim 8 * @done.size <= 8 << 20
 
 pub fn Grid.new(size: TileSize, width: u32) -> Grid {
   claim result.size == size and width <= result.columns() * size < width + size
