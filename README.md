@@ -54,7 +54,7 @@ A *line* is one band of one sensor. Its row `number` shows ground row `number - 
 
 | Setting | What it means |
 |-|-|
-| `tile_size` | A tile's side, in pixels |
+| `tile_size` | A tile's side, in pixels, from 1 to 8,192 |
 | `first_row` | The number of the row in which a line with no delay sees the strip's first ground row |
 | `max_gap.columns`, `max_gap.rows` | The longest runs of dead detectors and of lost rows that are filled in |
 | `max_lateness` | How far a row's number may be behind the highest so far, on any line, before the row counts as lost |
@@ -72,6 +72,8 @@ Where sensors overlap, only those with the best kind of pixel count, in a blend 
 | `missing` | 0 | Nothing is known, and the value is 0 |
 
 - **Take the tiles as you go.** They may come in any order, and taking them is what frees the rows. The tiler then holds about `tile_size + max_lateness + max_gap.rows` rows of each line, plus the spread of the delays, and one more with a `delay_fraction`. Running out of memory aborts the process.
+- **Count columns from your leftmost sensor.** The strip begins at column 0, and the empty ground up to the first sensor is tiled too, at about the same cost. With that sensor at column 500,000, the pass below takes over 30 times as long.
+- **Setup refuses a tile size above 8,192, and a strip that's more than 1,048,576 tiles across,** each with its own reason. Any other fault is given first. A tile takes 3 bytes for each pixel of each band, so the largest takes about 200 MB a band.
 - **If the radio goes quiet,** `give_up_before(number)` counts the rows before that as lost.
 - **Check your packets' checksums.** A corrupt row number that's within `max_skip` is believed. Its pixels show at the wrong ground row as if they were real, and the real row of that number is refused as `duplicate`. It also makes every row that's more than `max_lateness` behind it `too_late`, on every line: with a `max_lateness` of 8, row 1 arriving as 65 costs the rows up to 56. A `max_lateness` above `max_skip` keeps one such number from making in-order rows late.
 - **Row numbers don't wrap.** If your counter may wrap during a pass, subtract the pass's first number from each, in unsigned 32 bits, and set `first_row` to 0. Drop any row from before that first number: it would come out near 2^32, and a `skip_to` for it would lose the rest of the pass.
@@ -138,7 +140,7 @@ Of the lines with the best kind of pixel at a spot, the one with the greatest we
 ## What's proved
 These hold for every camera, every setting and every order of calls. Each tile is judged against all the raw rows that were accepted, by the rules in src/recording.stet. A *source* is a line's own pixel, once it's corrected or filled in, and before it's shifted.
 - **Calls.** Every call ends, and none panics, unless memory runs out.
-- **Setup.** A tiler is made exactly when its tile size isn't 0 and its camera has none of the faults that tiler.h lists under `BadSetup`. It uses the camera and the settings as you gave them.
+- **Setup.** A tiler is made exactly when its tile size is from 1 to 8,192, its strip is at most 1,048,576 tiles across, and its camera has none of the other faults that tiler.h lists under `BadSetup`. It uses the camera and the settings as you gave them.
 - **Rows.** A row is refused exactly when it's malformed, too late, too far ahead or a repeat of a stored one, and the answer says which. A refused row changes nothing. Any other is stored at the ground row that its own number gives, unless that's before the strip. So a lost row shifts nothing. `skip_to` makes no row too late.
 - **Tiles.** The strip reaches just to the rightmost detector's position, rounded down, and to the last ground row that was stored. Each ground pixel lies in exactly one tile, and no tile is given twice. After `finish`, `next_tile` gives all that are left.
 - **Timing.** A tile is ready as soon as none of the lines that cover its columns is waiting for a row, and `next_tile` gives a tile whenever one is ready. A line waits only for a row that isn't too late yet, and that would be part of the tile or let a gap in it be filled. No row that's accepted afterward would have changed the tile.

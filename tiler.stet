@@ -6,14 +6,14 @@ must not panic
 
 import ./src/camera { BadSetup, Camera }
 import ./src/coverage { has_needed_rows, holds_up, is_held_up, is_ready, may_change }
-import ./src/grid { Cell, Grid, TileSize }
+import ./src/grid { Cell, Grid, TileSize, max_tiles_across }
 import ./src/line { GapLimits, Line }
 import ./src/mosaic { Plane, paint }
 import ./src/search { Search }
 import ./src/window { Window }
 
 pub data Settings {
-  // The side of a tile, in pixels.
+  // The side of a tile, in pixels, from 1 to 8,192.
   tile_size: u16,
   // The number of the row in which a line with no delay sees the strip's first ground row.
   first_row: u32,
@@ -153,7 +153,10 @@ spec fn Tiler.has_same_setup(self, other: Tiler) -> Bool {
 
 export fn Tiler.new(camera: Camera, settings: Settings) -> Tiler fails BadSetup {
   claim terminates
-  claim succeeds == (settings.tile_size > 0 and camera.is_sound())
+  claim succeeds
+    == (1 <= settings.tile_size <= 8_192
+      and camera.is_sound()
+      and camera.fits_in(1_048_576 * settings.tile_size))
 
   // The settings and the camera reach each line as they were given.
   claim if succeeds {
@@ -184,8 +187,9 @@ export fn Tiler.new(camera: Camera, settings: Settings) -> Tiler fails BadSetup 
     every cell: Cell { not result.grid.is_released(cell) }
   }
 
-  tile_size = TileSize.of(settings.tile_size) else fail :zero_tile_size
+  if settings.tile_size == 0 { fail :zero_tile_size }
   camera.check()
+  tile_size = TileSize.of(settings.tile_size) else fail :tile_size_too_large
 
   bands = List.filled_by(camera.sensors[0].bands.size, band => {
     camera.sensors.map(sensor => {
@@ -194,7 +198,20 @@ export fn Tiler.new(camera: Camera, settings: Settings) -> Tiler fails BadSetup 
   })
 
   prove bands[0][0].right() > 0
+  prove every band, lines in bands {
+    every index, line in lines {
+      sensor = camera.sensors[index]
+      line.right()
+        == sensor.first_column
+          + sensor.bands[band].detectors.size
+          + sensor.bands[band].column_offset / 256
+    }
+  }
+
   width = width_of(bands)
+  prove if camera.fits_in(max_tiles_across * tile_size) { width <= max_tiles_across * tile_size }
+  if Int(width).ceil_div(tile_size) > max_tiles_across { fail :too_many_tiles_across }
+
   window = Window(settings.first_row, settings.max_lateness, settings.max_skip)
   Tiler {
     bands,

@@ -48,15 +48,38 @@ fn tiler_at(first_column: u32, tile_size: u16) -> Tiler {
 
 test "a tile's size may be up to 8,192" {
   expect tiler_at(0, 8_192) succeeds
-  expect tiler_at(0, each(8_193, 65_535)) fails _
+  expect tiler_at(0, each(8_193, 65_535)) fails :tile_size_too_large
   expect Tiler(Camera { sensors: [] }, Settings { ..settings, tile_size: 65_535 }) fails :no_sensors
 }
 
 test "a strip may be up to 1,048,576 tiles across" {
   expect tiler_at(1_048_572, 1) succeeds
   expect tiler_at(4_294_967_291, 4_096) succeeds
-  for column in [u32(1_048_573), 4_000_000_000] { expect tiler_at(column, 1) fails _ }
+  expect tiler_at(each(1_048_573, 4_000_000_000), 1) fails :too_many_tiles_across
   expect tiler_at(4_294_967_292, 1) fails :too_wide(0)
+}
+
+test "a part of a tile counts as one across, and so does any line's offset" {
+  var camera = Camera {
+    sensors: [sensor_of(3 * 1_048_576 - 4, 4, [0, 0]), sensor_of(0, 4, [0, 0])],
+  }
+
+  in_threes = Settings { ..settings, tile_size: 3 }
+  camera.sensors[0].bands[1].column_offset = 255
+  expect Tiler(camera, in_threes) succeeds
+
+  camera.sensors[0].bands[1].column_offset = 256
+  expect Tiler(camera, in_threes) fails :too_many_tiles_across
+}
+
+test "any other fault in a setup is given before either limit" {
+  chosen = Settings { ..settings, tile_size: each(1, 65_535) }
+  var camera = Camera { sensors: [sensor_of(4_000_000_000, 4, [0]), sensor_of(0, 4, [0])] }
+  expect Tiler(camera, Settings { ..settings, tile_size: 0 }) fails :zero_tile_size
+
+  camera.sensors[1].bands[0].detectors[3].gain = 0.0
+  expect Tiler(camera, chosen) fails :bad_calibration(_)
+  expect tiler_at(u32.max_value(), chosen.tile_size) fails :too_wide(0)
 }
 
 test "a tile comes with the last band's last row, and its colors line up" {

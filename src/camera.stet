@@ -33,7 +33,7 @@ pub data Camera { sensors: List<Sensor> }
 pub data LineId { sensor: Int, band: Int }
 pub data DetectorId { sensor: Int, band: Int, detector: Int }
 
-// Why a tiler can't be made.
+// Why a tiler can't be made. The last two are only given if no earlier reason applies.
 pub type BadSetup =
   | zero_tile_size
   | no_sensors
@@ -46,6 +46,10 @@ pub type BadSetup =
   | too_wide(Int)
   // This live detector's gain isn't finite and positive, or its dark level isn't finite.
   | bad_calibration(DetectorId)
+  // The tile size is above 8,192.
+  | tile_size_too_large
+  // The strip, which begins at ground column 0, is more than 1,048,576 tiles across.
+  | too_many_tiles_across
 
 // Whether there's nothing that a BadSetup could say against the camera.
 pub spec fn Camera.is_sound(self) -> Bool {
@@ -57,6 +61,15 @@ pub spec fn Camera.is_sound(self) -> Bool {
           each.is_dead
             or (0.0 < each.gain <= F32.max_value() and each.dark.abs() <= F32.max_value())
         }
+    }
+  }
+}
+
+// Whether each detector's position, rounded down, is in the first `width` ground columns.
+pub spec fn Camera.fits_in(self, width: Int) -> Bool {
+  every sensor in @sensors {
+    every line in sensor.bands {
+      sensor.first_column + line.detectors.size + line.column_offset / 256 <= width
     }
   }
 }

@@ -1,7 +1,12 @@
 // Cuts the strip into square cells, one for each tile, and remembers which have been released. They
 // don't go in order, since the sensors are staggered and a row may be late.
 
-pub type TileSize = u16 where it >= 1
+// Running out of memory aborts the station, so a mistyped setup mustn't ask for much. With these,
+// one band of a tile takes at most 192 MiB, and a Grid's `done` 8 MiB.
+const max_tile_size = 8_192
+pub const max_tiles_across = 1_048_576
+
+pub type TileSize = u16 where 1 <= it <= max_tile_size
 
 pub type CellCount = Int where 0 <= it <= 1 << 32
 
@@ -15,12 +20,10 @@ pub type Grid {
   // The cells that were released while one above them was still waiting.
   early: Set<Cell> = Set(),
 }
-  // Running out of memory aborts the station, so no number in a setup may ask for much. One band of
-  // a tile takes 3 bytes a pixel, and `done` takes 8 a column.
-  claim 3 * @size * @size <= 192 << 20
-  claim 8 * @done.size <= 8 << 20
+  claim @done.size <= max_tiles_across
 
 pub fn Grid.new(size: TileSize, width: u32) -> Grid {
+  proved require width <= max_tiles_across * size
   claim result.size == size and width <= result.columns() * size < width + size
   claim every cell: Cell { not result.is_released(cell) }
 

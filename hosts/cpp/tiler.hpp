@@ -172,6 +172,9 @@ class Tiler {
       case tiler_BadSetup_bad_calibration:
         return line(problem.bad_calibration) + ", detector " +
                to_string(problem.bad_calibration.detector) + " has a bad gain or dark level";
+      case tiler_BadSetup_tile_size_too_large: return "the tile size is above 8,192";
+      case tiler_BadSetup_too_many_tiles_across:
+        return "the strip is more than 1,048,576 tiles across";
     }
     throw std::logic_error("tiler.hpp is older than tiler.h");
   }

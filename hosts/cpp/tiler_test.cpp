@@ -4,6 +4,7 @@
 #include <algorithm>
 #include <cmath>
 #include <random>
+#include <tuple>
 
 #include "check.hpp"
 
@@ -285,6 +286,36 @@ void test_bad_setups() {
   CHECK(complaint(camera) == "sensor 0, band 1 has the wrong number of detectors");
 }
 
+void test_the_limits_on_a_setup() {
+  auto camera_at = [](uint32_t column) { return Camera{{column, {small_camera()[0].bands[0]}}}; };
+  auto in_tiles_of = [](uint16_t size) {
+    Settings settings = small_settings();
+    settings.tile_size = size;
+    return settings;
+  };
+
+  for (uint16_t size : {8'193, 65'535}) {
+    CHECK(complaint(camera_at(0), in_tiles_of(size)) == "the tile size is above 8,192");
+  }
+  for (uint32_t column : {1'048'573u, 4'000'000'000u}) {
+    CHECK(complaint(camera_at(column), in_tiles_of(1)) ==
+          "the strip is more than 1,048,576 tiles across");
+  }
+
+  // The largest tile and the widest strip both give their tiles.
+  for (auto [column, size, count] : {std::tuple{0, 8'192, 1}, {1'048'572, 1, 1'048'576}}) {
+    Tiler tiler(camera_at(column), in_tiles_of(size));
+    CHECK(tiler.push_row(0, 0, 100, {7, 7, 7, 7}) == RowStatus::stored);
+    tiler.finish();
+
+    int tiles = 0;
+    for (; std::optional<Tile> tile = tiler.next_tile(); tiles++) {
+      CHECK(tile->pixel(0, 0, 0) == (tile->left() < column ? 0 : 7));
+    }
+    CHECK(tiles == count);
+  }
+}
+
 }  // namespace
 
 int main() {
@@ -299,5 +330,6 @@ int main() {
   test_a_long_outage();
   test_a_counter_that_wraps();
   test_bad_setups();
+  test_the_limits_on_a_setup();
   std::puts("tiler_test: passed");
 }
