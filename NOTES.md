@@ -1,7 +1,6 @@
 # Notes
 
 ## Open questions about the spec
-- **With `cut_overlaps` on, should an estimate ever win over another sensor's real reading?** The ticket that added the setting passes over only missing and saturated pixels, so a patched column or a filled row would win wherever its line has the greater weight. Rule 6 forbids that, and the ticket doesn't name it, so the rule is kept: an estimate is passed over too, if another line has a measured or saturated pixel there. Otherwise a boat that one sensor saw could be replaced by sea that the other made up. None of the ticket's cases is affected.
 - **Should a station that follows README.md keep a refused row that the next push doesn't agree with?** The advice for outages is as the ticket words it, so it drops that row. If the row was real, such as an outage's first with a late one right behind it, it's lost although rule 9 would let it be pushed again after the skip. Keeping such rows would also keep the corrupt ones, and a later skip could store those as measured ground.
 
 ## Rules that must always hold
@@ -10,7 +9,7 @@
 3. Only gaps within the set limit are filled in.
 4. Every estimated pixel is marked in the mask, and so is every missing one.
 5. A tile comes out as soon as every band has covered it, and never while a row that could change it may still be accepted.
-6. An estimate never dilutes or replaces a real reading from an overlapping sensor, saturated or not.
+6. An estimate never dilutes or replaces a real reading from an overlapping sensor, saturated or not, in a blend or a cut.
 7. A row that is malformed, repeated, too late or too far ahead is refused, changes nothing, and doesn't stop the station. "Repeated" means a repeat of a stored row.
 8. A live detector's source (its pixel before the line is shifted) is within 0.52 of `(sample - dark) * gain`, once that's clipped to 0 to 65,535, whether or not it's saturated.
 9. Going on after a long outage costs no row that comes within `max_lateness`: after `skip_to`, the tiler accepts each one that's pushed, or pushed again.
