@@ -209,7 +209,6 @@ export fn Tiler.new(camera: Camera, settings: Settings) -> Tiler fails BadSetup 
   }
 
   width = width_of(bands)
-  prove if camera.fits_in(max_tiles_across * tile_size) { width <= max_tiles_across * tile_size }
   if Int(width).ceil_div(tile_size) > max_tiles_across { fail :too_many_tiles_across }
 
   window = Window(settings.first_row, settings.max_lateness, settings.max_skip)

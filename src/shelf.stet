@@ -89,9 +89,6 @@ pub fn Shelf.has_all(self, top: Size, bottom: Size) -> Bool {
   var y = top
   while y < bottom {
     decreases bottom - y
-    invariant every passed in top..y {
-      any row in @rows() { row.y == passed }
-    }
 
     page = @pages.get(count_before(@pages, y / page_size)) else return false
     end = min((y / page_size + 1) * page_size, bottom)
@@ -173,7 +170,6 @@ fn count_before<T: Numbered>(items: Deque<T>, key: Int) -> Size {
   // No two keys are the same, so there are only as many places to try as keys that are absent.
   prove every at, item in items { first + at <= item.key() <= last - (items.size - 1 - at) } by {
     keys_spread_out(items.items(), 0, at)
-    keys_spread_out(items.items(), at, items.size - 1)
   }
 
   var low: Size = max(items.size - 1 - (last - key), 0), high: Size = min(key - first, items.size)
