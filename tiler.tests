@@ -1,5 +1,6 @@
-import ./src/camera { Band, Detector, Sensor }
 import ./src/shelf { ys_on }
+import ./tests/ground { ready_tiles }
+import ./tests/setup { sensor_of }
 
 const settings = Settings {
   tile_size: 2,
@@ -10,16 +11,9 @@ const settings = Settings {
   saturation_level: 0,
 }
 
-fn sensor_of(first_column: u32, width: Size, delays: [u32]) -> Sensor {
-  Sensor {
-    first_column,
-    bands: delays.map(delay => Band { delay, detectors: List.filled(width, Detector {}) }),
-  }
-}
-
 // Returns a tiler for one sensor that's as wide as a tile.
 fn narrow_tiler(delays: [u32], take chosen: Settings = settings) -> Tiler {
-  Tiler(Camera { sensors: [sensor_of(0, 2, delays)] }, chosen)
+  Tiler(Camera { sensors: [sensor_of(0, "..", delays)] }, chosen)
 }
 
 // Pushes these rows of the first sensor, with each sample equal to ten times its row's number.
@@ -27,14 +21,8 @@ fn Tiler.push_rows(edit self, band: Int, numbers: [u32]) {
   for number in numbers { _ = @push_row(0, band, number, [u16(10 * number); 2]) }
 }
 
-fn Tiler.ready_tiles(edit self) -> List<Tile> {
-  var tiles = List<Tile>()
-  while @next_tile() is some(tile) { tiles.push(tile) }
-  tiles
-}
-
-fn Tiler.ready_corners(edit self) -> List<(Int, Int)> {
-  @ready_tiles().map(tile => (tile.left, tile.top))
+fn ready_corners(edit tiler: Tiler) -> List<(Int, Int)> {
+  ready_tiles(edit tiler).map(tile => (tile.left, tile.top))
 }
 
 test "a tile has no size of 0, and needs a sound camera" {
@@ -43,7 +31,7 @@ test "a tile has no size of 0, and needs a sound camera" {
 }
 
 fn tiler_at(first_column: u32, tile_size: u16) -> Tiler {
-  Tiler(Camera { sensors: [sensor_of(first_column, 4, [0])] }, Settings { ..settings, tile_size })
+  Tiler(Camera { sensors: [sensor_of(first_column, "....")] }, Settings { ..settings, tile_size })
 }
 
 test "a tile's size may be up to 8,192" {
@@ -61,7 +49,10 @@ test "a strip may be up to 1,048,576 tiles across" {
 
 test "a part of a tile counts as one across, and so does any line's offset" {
   var camera = Camera {
-    sensors: [sensor_of(3 * 1_048_576 - 4, 4, [0, 0]), sensor_of(0, 4, [0, 0])],
+    sensors: [
+      sensor_of(3 * 1_048_576 - 4, "....", delays: [0, 0]),
+      sensor_of(0, "....", delays: [0, 0]),
+    ],
   }
 
   in_threes = Settings { ..settings, tile_size: 3 }
@@ -74,7 +65,7 @@ test "a part of a tile counts as one across, and so does any line's offset" {
 
 test "any other fault in a setup is given before either limit" {
   chosen = Settings { ..settings, tile_size: each(1, 65_535) }
-  var camera = Camera { sensors: [sensor_of(4_000_000_000, 4, [0]), sensor_of(0, 4, [0])] }
+  var camera = Camera { sensors: [sensor_of(4_000_000_000, "...."), sensor_of(0, "....")] }
   expect Tiler(camera, Settings { ..settings, tile_size: 0 }) fails :zero_tile_size
 
   camera.sensors[1].bands[0].detectors[3].gain = 0.0
@@ -90,26 +81,27 @@ test "a tile comes with the last band's last row, and its colors line up" {
   expect tiler.next_tile() is none
 
   tiler.push_rows(1, [14])
-  expect tiler.ready_tiles().map(tile => tile.planes.map(plane => plane.pixels))
+  expect ready_tiles(edit tiler).map(tile => tile.planes.map(plane => plane.pixels))
     == [[[100, 100, 110, 110], [130, 130, 140, 140]]]
 }
 
 test "a tile doesn't wait for a sensor that can't see it" {
-  var tiler = Tiler(Camera { sensors: [sensor_of(0, 4, [0]), sensor_of(3, 3, [5])] }, settings)
+  var tiler =
+    Tiler(Camera { sensors: [sensor_of(0, "...."), sensor_of(3, "...", delays: [5])] }, settings)
   for number in [u32(0), 1] { _ = tiler.push_row(0, 0, number, [0; 4]) }
-  expect tiler.ready_corners() == [(0, 0)]
+  expect ready_corners(edit tiler) == [(0, 0)]
 
   for number in [u32(5), 6] { _ = tiler.push_row(1, 0, number, [0; 3]) }
-  expect tiler.ready_corners() == [(2, 0), (4, 0)]
+  expect ready_corners(edit tiler) == [(2, 0), (4, 0)]
 }
 
 test "finishing releases the rest, with what hangs over the edges marked as missing" {
-  var tiler = Tiler(Camera { sensors: [sensor_of(0, 3, [0])] }, settings)
+  var tiler = Tiler(Camera { sensors: [sensor_of(0, "...")] }, settings)
   _ = tiler.push_row(0, 0, 0, [1, 2, 3])
   tiler.finish()
 
   expect (tiler.width(), tiler.height()) == (3, 1)
-  expect tiler.ready_tiles().map(tile => tile.planes[0]) == [
+  expect ready_tiles(edit tiler).map(tile => tile.planes[0]) == [
     Plane { pixels: [1, 2, 0, 0], mask: [:measured, :measured, :missing, :missing] },
     Plane { pixels: [3, 0, 0, 0], mask: [:measured, :missing, :missing, :missing] },
   ]
@@ -128,7 +120,7 @@ test "a lost row shifts nothing, and only a short gap is filled" {
   tiler.push_rows(0, [0, 1, 3, 6, 7])
   tiler.finish()
 
-  planes = tiler.ready_tiles().map(tile => tile.planes[0])
+  planes = ready_tiles(edit tiler).map(tile => tile.planes[0])
   expect planes.flat_map(plane => [plane.pixels[0], plane.pixels[2]])
     == [0, 10, 20, 30, 0, 0, 60, 70]
   expect planes.flat_map(plane => [plane.mask[0], plane.mask[2]])
@@ -142,7 +134,7 @@ test "a bad row is refused" {
   expect tiler.push_row(0, each(-1, 1), 2, [0, 0]) fails :unknown_band
   expect tiler.push_row(0, 0, 2, [0]) fails :wrong_width
   expect tiler.push_row(0, 0, 1, [5, 5]) fails :duplicate
-  expect tiler.ready_tiles().map(tile => tile.planes[0].pixels) == [[0, 0, 10, 10]]
+  expect ready_tiles(edit tiler).map(tile => tile.planes[0].pixels) == [[0, 0, 10, 10]]
 
   // It's still a duplicate once its tile has gone.
   expect tiler.push_row(0, 0, 0, [5, 5]) fails :duplicate
@@ -161,13 +153,16 @@ test "rows are freed once their tiles have been taken" {
   var tiler = narrow_tiler([0])
   for number in 0..100 {
     tiler.push_rows(0, [u32(number)])
-    _ = tiler.ready_tiles()
+    _ = ready_tiles(edit tiler)
     expect ys_on(tiler.bands[0][0].rows.held).size <= 2
   }
 }
 
 test "every line's rows are freed, with staggered sensors and a link that loses rows" {
-  camera = Camera { sensors: [sensor_of(0, 5, [0, 2]), sensor_of(3, 6, [4, 7])] }
+  camera = Camera {
+    sensors: [sensor_of(0, ".....", delays: [0, 2]), sensor_of(3, "......", delays: [4, 7])],
+  }
+
   var tiler = Tiler(camera, Settings { ..settings, tile_size: 4, max_lateness: 3 })
 
   // The README's figure: the tile size, the lateness, the gap, and the spread of the delays.
@@ -178,18 +173,18 @@ test "every line's rows are freed, with staggered sensors and a link that loses 
 
       (sensor, band) = (line / 2, line % 2)
       _ = tiler.push_row(sensor, band, u32(number), List.filled(5 + sensor, u16(0)))
-      _ = tiler.ready_tiles()
+      _ = ready_tiles(edit tiler)
       expect tiler.bands.all(lines => lines.all(each => ys_on(each.rows.held).size <= most))
     }
   }
 }
 
 test "the rows of a line that covers no column are freed too" {
-  lone = Band { delay: 0, detectors: [Detector {}], column_offset: each(1, 384) }
-  var tiler = Tiler(Camera { sensors: [Sensor { first_column: 0, bands: [lone] }] }, settings)
+  lone = sensor_of(0, ".", column_offset: each(1, 384))
+  var tiler = Tiler(Camera { sensors: [lone] }, settings)
   for number in 0..100 {
     expect tiler.push_row(0, 0, u32(number), [7]) == :stored
-    expect tiler.ready_tiles().all(tile => tile.planes[0].mask == [:missing; 4])
+    expect ready_tiles(edit tiler).all(tile => tile.planes[0].mask == [:missing; 4])
     expect tiler.push_row(0, 0, u32(number), [7]) fails :duplicate
     expect ys_on(tiler.bands[0][0].rows.held).size <= 2
   }
@@ -201,20 +196,21 @@ test "a row may come late, up to the limit" {
   expect tiler.next_tile() is none
 
   tiler.push_rows(0, [3, 1])
-  expect tiler.ready_tiles().map(tile => tile.planes[0].mask) == [[:measured; 4], [:measured; 4]]
+  expect ready_tiles(edit tiler).map(tile => tile.planes[0].mask)
+    == [[:measured; 4], [:measured; 4]]
 
   tiler.push_rows(0, [5, 7])
   expect tiler.push_row(0, 0, 4, [0, 0]) fails :too_late
-  expect tiler.ready_tiles().map(tile => tile.planes[0].pixels) == [[40, 40, 50, 50]]
+  expect ready_tiles(edit tiler).map(tile => tile.planes[0].pixels) == [[40, 40, 50, 50]]
 }
 
 test "a tile that's covered doesn't wait for a late row above it" {
   var tiler = narrow_tiler([0])
   tiler.push_rows(0, [0, 2, 3])
-  expect tiler.ready_corners() == [(0, 2)]
+  expect ready_corners(edit tiler) == [(0, 2)]
 
   tiler.push_rows(0, [1])
-  expect tiler.ready_corners() == [(0, 0)]
+  expect ready_corners(edit tiler) == [(0, 0)]
 }
 
 test "a tile that ends in a lost row waits until the gap is closed, or too long" {
@@ -232,7 +228,7 @@ test "a silent band neither holds up the tiles nor fills the memory" {
   var tiler = narrow_tiler([0, 3], Settings { ..settings, max_lateness: 4 }), tiles = List<Tile>()
   for number in 0..100 {
     tiler.push_rows(0, [u32(number)])
-    tiles.append(tiler.ready_tiles())
+    tiles.append(ready_tiles(edit tiler))
     expect ys_on(tiler.bands[0][0].rows.held).size <= 10
   }
 
@@ -246,7 +242,7 @@ test "a corrupt row number from the far future costs no real row" {
   expect tiler.push_row(0, 0, each(102, u32.max_value()), [0, 0]) fails :too_far_ahead
 
   tiler.push_rows(0, [1])
-  expect tiler.ready_corners() == [(0, 0)]
+  expect ready_corners(edit tiler) == [(0, 0)]
 }
 
 // Pushes rows 0 to 299 of two bands in step, but with the wrong number on one band's row 1. Returns
@@ -280,10 +276,10 @@ test "the strip goes on after a long outage, whose tiles are all missing" {
   var tiler = narrow_tiler([0])
   tiler.push_rows(0, [0])
   tiler.give_up_before(500)
-  expect tiler.ready_corners() == [(0, 0)]
+  expect ready_corners(edit tiler) == [(0, 0)]
 
   tiler.push_rows(0, [500, 501])
-  tiles = tiler.ready_tiles()
+  tiles = ready_tiles(edit tiler)
   expect tiles.map(tile => tile.top) == List.filled_by(250, i => 2 + 2 * i)
   expect tiles[..249].all(tile => tile.planes[0].mask == [:missing; 4])
   expect tiles[249].planes[0].pixels == [5000, 5000, 5010, 5010]
@@ -299,7 +295,7 @@ test "the rows after a long outage may come out of order, like any others" {
   tiler.push_rows(1, [500, 501, 502, 503])
   expect tiler.push_row(0, 0, 499, [0, 0]) fails :too_late
 
-  planes = tiler.ready_tiles().filter(tile => tile.top >= 500).flat_map(tile => tile.planes)
+  planes = ready_tiles(edit tiler).filter(tile => tile.top >= 500).flat_map(tile => tile.planes)
   expect planes.map(plane => plane.mask) == [[:measured; 4]; 4]
 }
 
@@ -318,5 +314,5 @@ test "the largest numbers and limits don't overflow" {
   expect tiler.push_row(0, 1, most, [9, 9]) == :before_strip
   expect tiler.push_row(0, 0, 0, [9, 9]) == :before_strip
   tiler.finish()
-  expect tiler.ready_tiles().map(tile => tile.planes[0].pixels) == [[0, 0, 0, 0], [9, 9, 0, 0]]
+  expect ready_tiles(edit tiler).map(tile => tile.planes[0].pixels) == [[0, 0, 0, 0], [9, 9, 0, 0]]
 }

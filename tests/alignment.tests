@@ -1,28 +1,10 @@
 // Lines that are a fraction of a pixel apart, as a station sees them in its tiles.
 
-import /src/camera { Band, Camera, Detector, Sensor }
+import /src/camera { Camera }
 import /src/line { GapLimits }
 import /tiler { Settings, Tile, Tiler }
-import ./ground { finished_rows, only_row, pixel_at, ready_tiles, rows_of }
-
-const settings = Settings {
-  tile_size: 4,
-  first_row: 0,
-  max_gap: GapLimits { columns: 2, rows: 2 },
-  max_lateness: 8,
-  max_skip: 100,
-  saturation_level: 4095,
-}
-
-fn sensor_of(
-  width: Size,
-  first_column: u32 = 0,
-  column_offset: u16 = 0,
-  delay_fraction: u8 = 0,
-) -> Sensor {
-  detectors = List.filled(width, Detector {})
-  Sensor { first_column, bands: [Band { delay: 0, detectors, delay_fraction, column_offset }] }
-}
+import ./ground { finished_rows, only_row, pixel_at, ready_tiles, remaining_tiles, rows_of }
+import ./setup { sensor_of, usual_settings }
 
 test "a column offset moves a line right, and nothing is made up beyond its ends" {
   (column_offset, expected) = each(
@@ -31,32 +13,33 @@ test "a column offset moves a line right, and nothing is made up beyond its ends
     (u16(576), "0 -, 0 -, 0 -, 175 M, 350 M, 702 M"),
   )
 
-  expect only_row([sensor_of(4, 0, column_offset)], [[100, 200, 400, 802]], settings) == expected
+  sensor = sensor_of(0, "....", column_offset: column_offset)
+  expect only_row([sensor], [[100, 200, 400, 802]], usual_settings) == expected
 }
 
 test "an offset that takes the width past 32 bits is refused" {
-  expect Tiler(Camera { sensors: [sensor_of(4, 4_294_967_291, 256)] }, settings) fails :too_wide(0)
+  sensor = sensor_of(4_294_967_291, "....", column_offset: 256)
+  expect Tiler(Camera { sensors: [sensor] }, usual_settings) fails :too_wide(0)
 }
 
 test "a shifted pixel has the worst kind of its sources" {
-  var sensor = sensor_of(8, column_offset: 128)
-  for at in [1, 5, 6] { sensor.bands[0].detectors[at].is_dead = true }
-  chosen = Settings { ..settings, max_gap: GapLimits { columns: 1, rows: 2 } }
+  sensor = sensor_of(0, ".x...xx.", column_offset: 128)
+  chosen = Settings { ..usual_settings, max_gap: GapLimits { columns: 1, rows: 2 } }
   expect only_row([sensor], [[1000, 0, 4095, 3001, 1001, 0, 0, 500]], chosen)
     == "0 -, 1774 E, 3322 E, 3548 S, 2001 M, 0 -, 0 -, 0 -"
 }
 
 test "a blend's weights count from the ends of the columns that each line covers" {
-  sensors = [sensor_of(5), sensor_of(6, 1, column_offset: 128)]
-  expect only_row(sensors, [[1000; 5], [2000; 6]], settings)
+  sensors = [sensor_of(0, "....."), sensor_of(1, "......", column_offset: 128)]
+  expect only_row(sensors, [[1000; 5], [2000; 6]], usual_settings)
     == "1000 M, 1000 M, 1250 M, 1500 M, 1750 M, 2000 M, 2000 M"
-  expect only_row(sensors, [[1000; 5], [2000, 4095, 2000, 2000, 2000, 2000]], settings)
+  expect only_row(sensors, [[1000; 5], [2000, 4095, 2000, 2000, 2000, 2000]], usual_settings)
     == "1000 M, 1000 M, 1000 M, 1000 M, 1750 M, 2000 M, 2000 M"
 }
 
 test "a tile only waits for the lines that cover one of its columns" {
-  camera = Camera { sensors: [sensor_of(2), sensor_of(4, 1, column_offset: 64)] }
-  var tiler = Tiler(camera, Settings { ..settings, tile_size: 2 })
+  camera = Camera { sensors: [sensor_of(0, ".."), sensor_of(1, "....", column_offset: 64)] }
+  var tiler = Tiler(camera, Settings { ..usual_settings, tile_size: 2 })
   for number in [u32(0), 1] { _ = tiler.push_row(0, 0, number, [50, 50]) }
   first = ready_tiles(edit tiler)
   expect first.map(tile => tile.left) == [0]
@@ -68,17 +51,18 @@ test "a tile only waits for the lines that cover one of its columns" {
 }
 
 test "a lone detector between two columns covers neither, and holds up no tile" {
-  expect only_row([sensor_of(1, column_offset: 384)], [[9]], settings) == "0 -, 0 -"
+  lone = sensor_of(0, ".", column_offset: 384)
+  expect only_row([lone], [[9]], usual_settings) == "0 -, 0 -"
 
-  var tiler = Tiler(Camera { sensors: [sensor_of(4), sensor_of(1, column_offset: 384)] }, settings)
+  var tiler = Tiler(Camera { sensors: [sensor_of(0, "...."), lone] }, usual_settings)
   for number in 0..4 { _ = tiler.push_row(0, 0, u32(number), [5; 4]) }
   expect ready_tiles(edit tiler).map(tile => tile.planes[0].pixels) == [[5; 16]]
 }
 
 test "a delay's fraction lines a band up, and changes no status and no height" {
-  detectors = [Detector {}]
-  bands = [Band { delay: 0, detectors }, Band { delay: 2, detectors, delay_fraction: 64 }]
-  var tiler = Tiler(Camera { sensors: [Sensor { first_column: 0, bands }] }, settings)
+  var sensor = sensor_of(0, ".", delays: [0, 2])
+  sensor.bands[1].delay_fraction = 64
+  var tiler = Tiler(Camera { sensors: [sensor] }, usual_settings)
   for number in 0..6 {
     expect tiler.push_row(0, 0, u32(number), [u16(1000 + 100 * number)]) == :stored
     expect tiler.push_row(0, 1, u32(number), [u16(775 + 100 * number)])
@@ -91,8 +75,8 @@ test "a delay's fraction lines a band up, and changes no status and no height" {
 }
 
 test "a pixel with four sources is rounded once, with halves going up" {
-  sensor = sensor_of(2, column_offset: 128, delay_fraction: 128)
-  var tiler = Tiler(Camera { sensors: [sensor] }, settings)
+  sensor = sensor_of(0, "..", column_offset: 128, delay_fraction: 128)
+  var tiler = Tiler(Camera { sensors: [sensor] }, usual_settings)
   last: u16 = each(10, 11)
   _ = tiler.push_row(0, 0, 0, [10, 11])
   _ = tiler.push_row(0, 0, 1, [10, last])
@@ -100,8 +84,8 @@ test "a pixel with four sources is rounded once, with halves going up" {
 }
 
 test "lost rows are filled within the limit first, and then shifted" {
-  chosen = Settings { ..settings, max_gap: GapLimits { columns: 2, rows: 1 } }
-  var tiler = Tiler(Camera { sensors: [sensor_of(1, delay_fraction: 128)] }, chosen)
+  chosen = Settings { ..usual_settings, max_gap: GapLimits { columns: 2, rows: 1 } }
+  var tiler = Tiler(Camera { sensors: [sensor_of(0, ".", delay_fraction: 128)] }, chosen)
   for number in [0, 1, 3, 4, 7, 8] {
     _ = tiler.push_row(0, 0, u32(number), [u16(100 + 100 * number)])
   }
@@ -112,16 +96,15 @@ test "lost rows are filled within the limit first, and then shifted" {
 
 // Pushes these rows of a line that's a quarter of a row late, and says when each tile came.
 fn timeline(numbers: [u32], max_lateness: u32 = 0) -> List<Text> {
-  camera = Camera { sensors: [sensor_of(2, delay_fraction: 64)] }
-  var tiler = Tiler(camera, Settings { ..settings, tile_size: 2, max_lateness })
+  camera = Camera { sensors: [sensor_of(0, "..", delay_fraction: 64)] }
+  var tiler = Tiler(camera, Settings { ..usual_settings, tile_size: 2, max_lateness })
   var events = List<Text>()
   for number in numbers {
     _ = tiler.push_row(0, 0, number, [u16(100 + 100 * number); 2])
     for tile in ready_tiles(edit tiler) { events.push("row {number}: {describe(tile)}") }
   }
 
-  tiler.finish()
-  for tile in ready_tiles(edit tiler) { events.push("finish: {describe(tile)}") }
+  for tile in remaining_tiles(tiler) { events.push("finish: {describe(tile)}") }
   events
 }
 
@@ -146,8 +129,9 @@ test "one late row can complete two tiles, while an earlier row is still awaited
 }
 
 test "a tile waits for the extra row even if the row before it is missing" {
-  camera = Camera { sensors: [sensor_of(1, delay_fraction: 1)] }
-  var tiler = Tiler(camera, Settings { ..settings, max_gap: GapLimits { columns: 0, rows: 0 } })
+  camera = Camera { sensors: [sensor_of(0, ".", delay_fraction: 1)] }
+  var tiler =
+    Tiler(camera, Settings { ..usual_settings, max_gap: GapLimits { columns: 0, rows: 0 } })
   _ = tiler.push_row(0, 0, 0, [1])
   tiler.give_up_before(4)
   expect tiler.next_tile() is none

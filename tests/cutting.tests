@@ -1,39 +1,19 @@
 // Overlaps that are cut instead of blended, as a station sees them in its tiles.
 
-import /src/camera { Band, Camera, Detector, Sensor }
-import /src/line { GapLimits }
+import /src/camera { Camera }
 import /tiler { Settings, Tiler }
 import ./ground { finished_rows, only_row, ready_tiles, rows_of }
+import ./setup { sensor_of, usual_settings }
 
-const blending = Settings {
-  tile_size: 4,
-  first_row: 0,
-  max_gap: GapLimits { columns: 2, rows: 2 },
-  max_lateness: 8,
-  max_skip: 100,
-  saturation_level: 4095,
-}
-
-const cutting = Settings { ..blending, cut_overlaps: true }
-
-// A line is drawn with a dot for each live detector, and an x for each dead one.
-fn band_of(drawing: Str, column_offset: u16 = 0) -> Band {
-  detectors = drawing.bytes.map(letter => Detector { is_dead: letter == 'x' })
-  Band { delay: 0, detectors, column_offset }
-}
-
-fn sensor_of(first_column: u32, drawing: Str = ".....", column_offset: u16 = 0) -> Sensor {
-  Sensor { first_column, bands: [band_of(drawing, column_offset)] }
-}
-
-const pair = [sensor_of(0), sensor_of(2)]
+const cutting = Settings { ..usual_settings, cut_overlaps: true }
+const pair = [sensor_of(0, "....."), sensor_of(2, ".....")]
 
 test "a boat that has moved shows once, and only if the setting is on" {
   sensors = [sensor_of(0, "......"), sensor_of(2, "......")]
   rows: List<List<u16>> = [[100, 100, 900, 100, 100, 100], [100, 900, 100, 100, 100, 100]]
   expect only_row(sensors, rows, cutting)
     == "100 M, 100 M, 900 M, 100 M, 100 M, 100 M, 100 M, 100 M"
-  expect only_row(sensors, rows, blending)
+  expect only_row(sensors, rows, usual_settings)
     == "100 M, 100 M, 700 M, 420 M, 100 M, 100 M, 100 M, 100 M"
 }
 
@@ -45,10 +25,8 @@ test "the greatest weight wins, and of equal ones the sensor that's listed first
 }
 
 test "a missing pixel is passed over, in its own band alone" {
-  sensors = [
-    Sensor { first_column: 0, bands: [band_of("..xxx"), band_of(".....")] },
-    Sensor { first_column: 2, bands: [band_of("....."), band_of(".....")] },
-  ]
+  var sensors = [sensor_of(0, ".....", delays: [0, 0]), sensor_of(2, ".....", delays: [0, 0])]
+  for at in 2..5 { sensors[0].bands[0].detectors[at].is_dead = true }
 
   var tiler = Tiler(Camera { sensors }, cutting)
   for band in 0..2 {
@@ -82,10 +60,9 @@ test "where both lines lost a row, their estimates are cut too" {
   expect finished_rows(tiler)[1] == "1100 E, 1100 E, 1100 E, 1100 E, 2200 E, 2200 E, 2200 E"
 }
 
-// These two are rule 6 in NOTES.md.
 test "a patched column never replaces a reading, saturated or not, whatever its weight" {
   (reading, expected) = each((u16(900), "900 M"), (u16(4095), "4095 S"))
-  sensors = [sensor_of(0, "..x.."), sensor_of(2)]
+  sensors = [sensor_of(0, "..x.."), sensor_of(2, ".....")]
   expect only_row(sensors, [[100; 5], [reading, 200, 200, 200, 200]], cutting)
     == "100 M, 100 M, {expected}, 100 M, 200 M, 200 M, 200 M"
 }
@@ -98,13 +75,14 @@ test "a filled row never replaces a reading, saturated or not, whatever its weig
 }
 
 test "a line is shifted before the cut, and weighed by the columns that it then covers" {
-  sensors = [sensor_of(0), sensor_of(1, "......", column_offset: 128)]
+  sensors = [sensor_of(0, "....."), sensor_of(1, "......", column_offset: 128)]
   expect only_row(sensors, [[1000; 5], [2000, 2100, 2200, 2300, 2400, 2500]], cutting)
     == "1000 M, 1000 M, 1000 M, 1000 M, 2250 M, 2350 M, 2450 M"
 }
 
 test "three sensors share the ground, and two do if the third is silent" {
-  var tiler = Tiler(Camera { sensors: [sensor_of(0), sensor_of(1), sensor_of(2)] }, cutting)
+  sensors = [sensor_of(0, "....."), sensor_of(1, "....."), sensor_of(2, ".....")]
+  var tiler = Tiler(Camera { sensors }, cutting)
   _ = tiler.push_row(0, 0, 0, [100; 5])
   _ = tiler.push_row(2, 0, 0, [300; 5])
   expect finished_rows(tiler) == ["100 M, 100 M, 100 M, 100 M, 300 M, 300 M, 300 M"]

@@ -10,6 +10,12 @@ pub fn ready_tiles(edit tiler: Tiler) -> List<Tile> {
   tiles
 }
 
+// Finishes the strip, and returns the tiles that hadn't been taken.
+pub fn remaining_tiles(take tiler: Tiler) -> List<Tile> {
+  tiler.finish()
+  ready_tiles(edit tiler)
+}
+
 table letter_of(quality: Quality) -> Str {
   :missing   => "-"
   :estimated => "E"
@@ -32,10 +38,8 @@ pub fn rows_of(tiler: Tiler, tiles: [Tile], band: Int = 0) -> List<Text> {
   })
 }
 
-pub fn finished_rows(take tiler: Tiler, band: Int = 0) -> List<Text> {
-  tiler.finish()
-  tiles = ready_tiles(edit tiler)
-  rows_of(tiler, tiles, band)
+pub fn finished_rows(tiler: Tiler, band: Int = 0) -> List<Text> {
+  rows_of(tiler, remaining_tiles(tiler), band)
 }
 
 // Has each sensor push its row 0, and writes out the ground row.

@@ -7,6 +7,7 @@ import /src/camera { Band, Camera, Detector, Sensor }
 import /src/line { GapLimits }
 import /src/pixels { Quality }
 import /tiler { Placement, Refusal, Settings, Tile, Tiler }
+import ./ground { ready_tiles, remaining_tiles }
 
 type Model {
   camera: Camera,
@@ -180,7 +181,7 @@ fn is_passed_over(view: View, views: [View]) -> Bool {
   match view.quality {
     :missing => true
     :saturated => views.any(other => other.quality == :measured)
-    // This is rule 6 in NOTES.md.
+    // An estimate never replaces a real reading, saturated or not.
     :estimated => views.any(other => other.quality is :measured | :saturated)
     :measured => false
   }
@@ -329,7 +330,7 @@ fn answer_to(edit tiler: Tiler, sensor: Int, band: Int, number: Int, samples: [u
 
 // Takes the ready tiles. With the earlier ones, they have to be just those that are covered.
 fn take_tiles(edit tiler: Tiler, model: Model, edit tiles: List<Tile>) {
-  while tiler.next_tile() is some(tile) { tiles.push(tile) }
+  tiles.append(ready_tiles(edit tiler))
   expect tiles.map(tile => (tile.left, tile.top)).sorted() == model.covered_corners()
 }
 
@@ -392,12 +393,7 @@ test "the tiler agrees with the model on 500 fixed passes of each kind" {
   for seed in 0..500 { check_pass(seed, calibrations, alignment, cut_overlaps) }
 }
 
-fn remaining_tiles(take tiler: Tiler) -> List<Tile> {
-  tiler.finish()
-  var tiles = List<Tile>()
-  while tiler.next_tile() is some(tile) { tiles.push(tile) }
-  tiles.sorted_by(tile => (tile.left, tile.top))
-}
+fn in_place_order(tiles: [Tile]) -> List<Tile> { tiles.sorted_by(tile => (tile.left, tile.top)) }
 
 // Returns every band's pixels and marks over the whole strip, with the tiles taken as they come.
 fn strip_from(
@@ -414,7 +410,7 @@ fn strip_from(
     detectors = camera.sensors[sensor].bands[band].detectors
     samples = detectors.map(detector => random_sample(edit rng, detector, :in_quarters))
     _ = answer_to(edit tiler, sensor, band, number, samples)
-    while tiler.next_tile() is some(tile) { tiles.push(tile) }
+    tiles.append(ready_tiles(edit tiler))
   }
 
   (width, height) = (tiler.width(), tiler.height())
@@ -464,5 +460,5 @@ test "an outage that's longer than max_skip costs no more rows than a shorter on
     }
   }
 
-  expect remaining_tiles(limited) == remaining_tiles(unlimited)
+  expect in_place_order(remaining_tiles(limited)) == in_place_order(remaining_tiles(unlimited))
 }
