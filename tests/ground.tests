@@ -1,8 +1,14 @@
-// Helpers that take a tiler's tiles, and write out the ground that they show.
+// Helpers that push a tiler's rows, take its tiles, and write out the ground that they show.
 
 import /src/camera { Camera, Sensor }
 import /src/pixels { Quality }
-import /tiler { Settings, Tile, Tiler }
+import /tiler { Placement, Refusal, Settings, Tile, Tiler }
+
+pub type Answer = accepted(Placement) | refused(Refusal)
+
+pub fn answer_to(edit tiler: Tiler, sensor: Int, band: Int, number: Int, samples: [u16]) -> Answer {
+  Answer.accepted(tiler.push_row(sensor, band, u32(number), samples)) catch e { Answer.refused(e) }
+}
 
 pub fn ready_tiles(edit tiler: Tiler) -> List<Tile> {
   var tiles = List<Tile>()

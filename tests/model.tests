@@ -1,15 +1,12 @@
-// Runs random passes through the tiler and through a slow model, which keeps every raw row and
-// works out one pixel at a time. They have to agree on each answer, each pixel, and when each tile
-// comes.
+// A slow model of the tiler, which keeps every raw row and works out one pixel at a time. It shares
+// no function with the library or with its claims, so one slip can't change both.
 
-import random
 import /src/camera { Band, Camera, Detector, Sensor }
-import /src/line { GapLimits }
 import /src/pixels { Quality }
-import /tiler { Placement, Refusal, Settings, Tile, Tiler }
-import ./ground { ready_tiles, remaining_tiles }
+import /tiler { Settings }
+import ./ground { Answer }
 
-type Model {
+pub data Model {
   camera: Camera,
   settings: Settings,
   // The samples for each sensor, band and row number.
@@ -17,8 +14,6 @@ type Model {
   highest: Int = -1,
   given_up: Int = 0,
 }
-
-type Answer = accepted(Placement) | refused(Refusal)
 
 fn Model.offset(self, sensor: Int, band: Int) -> Int {
   Int(@settings.first_row) + @camera.sensors[sensor].bands[band].delay
@@ -28,7 +23,7 @@ fn Model.is_late(self, number: Int) -> Bool {
   number < @given_up or @highest - number > @settings.max_lateness
 }
 
-fn Model.push(edit self, sensor: Int, band: Int, number: Int, samples: [u16]) -> Answer {
+pub fn Model.push(edit self, sensor: Int, band: Int, number: Int, samples: [u16]) -> Answer {
   expected = max(max(@highest + 1, @given_up), Int(@settings.first_row))
   if @is_late(number) { return :refused(:too_late) }
   if number - expected > @settings.max_skip { return :refused(:too_far_ahead) }
@@ -49,7 +44,7 @@ fn covers(sensor: Sensor, line: Band, x: Int) -> Bool {
   position(sensor, line, 0) <= 256 * x <= position(sensor, line, line.detectors.size - 1)
 }
 
-fn Model.width(self) -> Int {
+pub fn Model.width(self) -> Int {
   ends = @camera.sensors.flat_map(sensor => {
     sensor.bands.map(line => position(sensor, line, line.detectors.size - 1))
   })
@@ -57,7 +52,7 @@ fn Model.width(self) -> Int {
   (ends.max() else never) / 256 + 1
 }
 
-fn Model.height(self) -> Int {
+pub fn Model.height(self) -> Int {
   var height = 0
   for (sensor, band, number), _ in @received {
     height = max(height, number - @offset(sensor, band) + 1)
@@ -84,7 +79,7 @@ fn mean(parts: [(Int, Int)]) -> Int {
 }
 
 // This is exact for gains and dark levels in quarters, and good to about 16 digits for the others.
-fn product(detector: Detector, sample: u16) -> F64 {
+pub fn product(detector: Detector, sample: u16) -> F64 {
   (F64(sample) - F64(detector.dark)) * F64(detector.gain)
 }
 
@@ -194,7 +189,7 @@ fn cut(views: [View]) -> (Int, Quality) {
   (winner.value, winner.quality)
 }
 
-fn Model.pixel(self, band: Int, x: Int, y: Int) -> (Int, Quality) {
+pub fn Model.pixel(self, band: Int, x: Int, y: Int) -> (Int, Quality) {
   views = @views(band, x, y)
   if @settings.cut_overlaps { cut(views) } else { blend(views) }
 }
@@ -228,7 +223,7 @@ fn Model.is_covered(self, left: Int, top: Int) -> Bool {
   true
 }
 
-fn Model.covered_corners(self) -> List<(Int, Int)> {
+pub fn Model.covered_corners(self) -> List<(Int, Int)> {
   size = Int(@settings.tile_size)
   var corners = List<(Int, Int)>()
   for left in 0..@width() by size {
@@ -238,227 +233,4 @@ fn Model.covered_corners(self) -> List<(Int, Int)> {
   }
 
   corners
-}
-
-// With gains and dark levels in quarters, the tiler's floats are exact and halves are common.
-type Calibrations = in_quarters | realistic
-
-fn random_detector(edit rng: random.Rng, calibrations: Calibrations) -> Detector {
-  (gain, dark) = match calibrations {
-    :in_quarters => (F32(1 + rng.below(8)) / 4.0, F32(rng.below(400)) / 4.0)
-    :realistic => (F32(0.7 + 0.7 * rng.float()), F32(220.0 * rng.float() - 20.0))
-  }
-
-  Detector { gain, dark, is_dead: rng.below(4) == 0 }
-}
-
-// A realistic product that's within 0.02 of a half may be rounded either way, so it's drawn again,
-// and each pixel has just one right answer. calibration.tests tries those samples too.
-fn random_sample(edit rng: random.Rng, detector: Detector, calibrations: Calibrations) -> u16 {
-  loop {
-    sample = u16(rng.below(50_000))
-    exact = product(detector, sample)
-    if calibrations == :in_quarters or (exact - exact.floor() - 0.5).abs() > 0.02 { return sample }
-  }
-}
-
-// The sensors may overlap three deep, lie inside one another, or leave ground between them.
-fn random_camera(edit rng: random.Rng, calibrations: Calibrations) -> Camera {
-  band_count = 1 + rng.below(2)
-  sensors = List.filled_by(1 + rng.below(3), _ => {
-    width = 1 + rng.below(8)
-    bands = List.filled_by(band_count, _ => Band {
-      delay: u32(rng.below(5)),
-      detectors: List.filled_by(width, _ => random_detector(edit rng, calibrations)),
-    })
-
-    Sensor { first_column: u32(rng.below(7)), bands }
-  })
-
-  Camera { sensors }
-}
-
-type Alignment = whole_pixels | shifted
-
-// Halves make exact ties, and the two extremes give a source the least weight that it can have.
-fn random_fraction(edit rng: random.Rng) -> u8 {
-  u8([0, 1, 128, 255, rng.below(256)][rng.below(5)])
-}
-
-fn shift_lines(edit rng: random.Rng, edit camera: Camera) {
-  for edit sensor in camera.sensors {
-    for edit line in sensor.bands {
-      line.delay_fraction = random_fraction(edit rng)
-      line.column_offset = u16(256 * rng.below(3) + random_fraction(edit rng))
-    }
-  }
-}
-
-fn random_settings(edit rng: random.Rng) -> Settings {
-  Settings {
-    tile_size: u16(1 + rng.below(4)),
-    first_row: u32(rng.below(3)),
-    max_gap: GapLimits { columns: u32(rng.below(3)), rows: u32(rng.below(4)) },
-    max_lateness: u32([0, 1, 3, 8, 99][rng.below(5)]),
-    max_skip: u32([1, 5, 99][rng.below(3)]),
-    saturation_level: u16([0, 25_000, 45_000, rng.below(65_536)][rng.below(4)]),
-  }
-}
-
-// Returns the sensor, band and number of each row that a bad radio link delivers, in order.
-fn random_arrivals(edit rng: random.Rng, camera: Camera) -> List<(Int, Int, Int)> {
-  percent_lost = [0, 10, 50][rng.below(3)]
-  most_delay = [0, 2, 9][rng.below(3)]
-  var timed = List<(Int, (Int, Int, Int))>()
-  for number in 0..rng.below(25) {
-    for index, sensor in camera.sensors {
-      for band in 0..sensor.bands.size {
-        copies = if rng.below(100) < percent_lost { 0 } else if rng.below(20) == 0 { 2 } else { 1 }
-        for _ in 0..copies {
-          timed.push((number + rng.below(most_delay + 1), (index, band, number)))
-        }
-      }
-    }
-  }
-
-  timed.sorted_by(each => each.0).map(each => each.1)
-}
-
-fn answer_to(edit tiler: Tiler, sensor: Int, band: Int, number: Int, samples: [u16]) -> Answer {
-  Answer.accepted(tiler.push_row(sensor, band, u32(number), samples)) catch e { Answer.refused(e) }
-}
-
-// Takes the ready tiles. With the earlier ones, they have to be just those that are covered.
-fn take_tiles(edit tiler: Tiler, model: Model, edit tiles: List<Tile>) {
-  tiles.append(ready_tiles(edit tiler))
-  expect tiles.map(tile => (tile.left, tile.top)).sorted() == model.covered_corners()
-}
-
-fn check_pass(seed: Int, calibrations: Calibrations, alignment: Alignment, cut_overlaps: Bool) {
-  var rng = random.new(seed)
-  var camera = random_camera(edit rng, calibrations)
-  if alignment == :shifted { shift_lines(edit rng, edit camera) }
-  settings = Settings { ..random_settings(edit rng), cut_overlaps }
-  var tiler = Tiler(camera, settings), model = Model { camera, settings }, tiles = List<Tile>()
-  pushes_per_poll = [1, 1, 7][rng.below(3)]
-
-  for (sensor, band, number) in random_arrivals(edit rng, camera) {
-    detectors = camera.sensors[sensor].bands[band].detectors
-    samples = detectors.map(detector => random_sample(edit rng, detector, calibrations))
-    expect answer_to(edit tiler, sensor, band, number, samples)
-      == model.push(sensor, band, number, samples)
-
-    if rng.below(40) == 0 {
-      mark = rng.below(number + 4)
-      tiler.give_up_before(u32(mark))
-      model.given_up = max(model.given_up, mark)
-    }
-
-    if rng.below(pushes_per_poll) == 0 { take_tiles(edit tiler, model, edit tiles) }
-  }
-
-  tiler.finish()
-  model.given_up = Int.max_value()
-  take_tiles(edit tiler, model, edit tiles)
-  expect (tiler.width(), tiler.height()) == (model.width(), model.height())
-
-  // Each ground pixel is in exactly one tile.
-  for x in 0..model.width() {
-    for y in 0..model.height() {
-      expect tiles.count(tile => 0 <= x - tile.left < tile.size and 0 <= y - tile.top < tile.size)
-        == 1
-    }
-  }
-
-  // The model has now seen every row, so a tile that came too early would differ.
-  for tile in tiles {
-    expect tile.planes.size == camera.sensors[0].bands.size
-    for band, plane in tile.planes {
-      for at, pixel in plane.pixels {
-        (x, y) = (tile.left + at % tile.size, tile.top + at / tile.size)
-        expect (Int(pixel), plane.mask[at]) == model.pixel(band, x, y)
-      }
-    }
-  }
-}
-
-test "the tiler agrees with the model on a generated pass" (seed: u32) {
-  check_pass(seed, each(Calibrations.all), each(Alignment.all), cut_overlaps: each(false, true))
-}
-
-test "the tiler agrees with the model on 500 fixed passes of each kind" {
-  set_time_limit(120s)
-  (calibrations, alignment) = (each(Calibrations.all), each(Alignment.all))
-  cut_overlaps = each(false, true)
-  for seed in 0..500 { check_pass(seed, calibrations, alignment, cut_overlaps) }
-}
-
-fn in_place_order(tiles: [Tile]) -> List<Tile> { tiles.sorted_by(tile => (tile.left, tile.top)) }
-
-// Returns every band's pixels and marks over the whole strip, with the tiles taken as they come.
-fn strip_from(
-  seed: Int,
-  tile_size: u16,
-  cut_overlaps: Bool,
-) -> Map<(Int, Int, Int), (u16, Quality)> {
-  var rng = random.new(seed)
-  var camera = random_camera(edit rng, :in_quarters)
-  shift_lines(edit rng, edit camera)
-  var tiler = Tiler(camera, Settings { ..random_settings(edit rng), tile_size, cut_overlaps })
-  var tiles = List<Tile>()
-  for (sensor, band, number) in random_arrivals(edit rng, camera) {
-    detectors = camera.sensors[sensor].bands[band].detectors
-    samples = detectors.map(detector => random_sample(edit rng, detector, :in_quarters))
-    _ = answer_to(edit tiler, sensor, band, number, samples)
-    tiles.append(ready_tiles(edit tiler))
-  }
-
-  (width, height) = (tiler.width(), tiler.height())
-  var strip = Map<(Int, Int, Int), (u16, Quality)>()
-  for tile in tiles + remaining_tiles(tiler) {
-    for band, plane in tile.planes {
-      for at, pixel in plane.pixels {
-        (x, y) = (tile.left + at % tile.size, tile.top + at / tile.size)
-        if x < width and y < height { strip[(band, x, y)] = (pixel, plane.mask[at]) }
-      }
-    }
-  }
-
-  strip
-}
-
-// The largest size holds the whole strip, so it has no borders at all.
-test "a ground pixel's value and mask are the same for every tile size" (seed: u32) {
-  cut_overlaps = each(false, true)
-  whole = strip_from(seed, 32, cut_overlaps)
-  for tile_size in [u16(1), 2, 3, 5, 8] {
-    expect strip_from(seed, tile_size, cut_overlaps) == whole
-  }
-}
-
-// One tiler has no limit on skipping. No number is corrupt, so the other's station skips at once.
-test "an outage that's longer than max_skip costs no more rows than a shorter one" (seed: u32) {
-  var rng = random.new(seed)
-  camera = random_camera(edit rng, :in_quarters)
-  settings = random_settings(edit rng)
-  var limited = Tiler(camera, settings)
-  var unlimited = Tiler(camera, Settings { ..settings, max_skip: u32.max_value() })
-
-  for start in [rng.below(10), 40 + rng.below(120)] {
-    for (sensor, band, offset) in random_arrivals(edit rng, camera) {
-      number = start + offset
-      detectors = camera.sensors[sensor].bands[band].detectors
-      samples = detectors.map(detector => random_sample(edit rng, detector, :in_quarters))
-
-      var answer = answer_to(edit limited, sensor, band, number, samples)
-      if answer == :refused(:too_far_ahead) {
-        limited.skip_to(u32(number))
-        answer = answer_to(edit limited, sensor, band, number, samples)
-      }
-
-      expect answer == answer_to(edit unlimited, sensor, band, number, samples)
-    }
-  }
-
-  expect in_place_order(remaining_tiles(limited)) == in_place_order(remaining_tiles(unlimited))
 }
