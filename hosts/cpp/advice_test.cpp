@@ -22,7 +22,7 @@ using Pixel = std::pair<uint16_t, Quality>;
 // What became of a pass.
 struct Outcome {
   int stored = 0, tiles = 0;
-  std::vector<uint32_t> too_far_ahead, skips;
+  std::vector<uint32_t> too_late, too_far_ahead, skips;
   // The first pixel of each band and ground row.
   std::map<std::pair<int, int64_t>, Pixel> ground;
 
@@ -37,6 +37,7 @@ struct WatchedTiler {
   RowStatus push_row(int sensor, int band, uint32_t number, const std::vector<uint16_t> &samples) {
     RowStatus status = tiler.push_row(sensor, band, number, samples);
     if (status == RowStatus::stored) outcome.stored++;
+    if (status == RowStatus::too_late) outcome.too_late.push_back(number);
     if (status == RowStatus::too_far_ahead) outcome.too_far_ahead.push_back(number);
     return status;
   }
@@ -81,6 +82,13 @@ Outcome receive_pass(const std::vector<Packet> &packets, Settings settings = usu
   return tiler.finish();
 }
 
+// Returns the rows of these numbers, each of which reads its own number.
+std::vector<Packet> packets_of(const std::vector<uint32_t> &numbers) {
+  std::vector<Packet> packets;
+  for (uint32_t number : numbers) packets.push_back({0, number, uint16_t(number)});
+  return packets;
+}
+
 // Returns rows 0 to 999 in order, but with a corrupt number on row 10.
 std::vector<Packet> pass_with_a_corrupt_number() {
   std::vector<Packet> packets;
@@ -106,6 +114,28 @@ void test_a_real_outage_is_skipped() {
   CHECK(outcome.stored == 699 && outcome.tiles == 250);
   for (int y = 300; y < 600; y++) CHECK(outcome.row(y) == Pixel(0, Quality::missing));
   for (int y = 600; y < 1000; y++) CHECK(outcome.row(y) == Pixel(y, Quality::measured));
+}
+
+void test_a_late_row_costs_an_outages_first() {
+  Outcome outcome = receive_pass(packets_of({0, 1, 2, 3, 4, 5, 6, 7, 9, 600, 8, 601, 602, 603}));
+  CHECK(outcome.skips == std::vector<uint32_t>{601});
+  CHECK(outcome.stored == 13 && outcome.tiles == 151);
+  for (int y : {8, 601, 602, 603}) CHECK(outcome.row(y) == Pixel(y, Quality::measured));
+  CHECK(outcome.row(600) == Pixel(0, Quality::missing));
+}
+
+void test_two_corrupt_numbers_that_agree_are_believed() {
+  std::vector<Packet> packets = packets_of({0, 1, 2, 3, 4, 5, 6, 7, 8, 9, 10, 11, 12, 13});
+  packets[10].number = 5000;
+  packets[11].number = 5001;
+
+  Outcome outcome = receive_pass(packets);
+  CHECK(outcome.skips == std::vector<uint32_t>{5000});
+  CHECK(outcome.too_late == std::vector<uint32_t>({12, 13}));
+  CHECK(outcome.stored == 12 && outcome.tiles == 1251);
+  CHECK(outcome.row(10) == Pixel(0, Quality::missing));
+  CHECK(outcome.row(5000) == Pixel(10, Quality::measured));
+  CHECK(outcome.row(5001) == Pixel(11, Quality::measured));
 }
 
 // Sends stretches of rows, with outages between them and lone corrupt numbers within them. The
@@ -155,9 +185,7 @@ void test_a_drawn_pass(int seed) {
 
 // Returns where the station skips to when it hears these numbers.
 std::vector<uint32_t> skips_for(const std::vector<uint32_t> &numbers) {
-  std::vector<Packet> packets;
-  for (uint32_t number : numbers) packets.push_back({0, number, 0});
-  return receive_pass(packets).skips;
+  return receive_pass(packets_of(numbers)).skips;
 }
 
 void test_which_numbers_agree() {
@@ -240,6 +268,8 @@ int main() {
   for (int seed = 0; seed < 2000; seed++) test_a_drawn_pass(seed);
   test_a_corrupt_number_costs_one_row();
   test_a_real_outage_is_skipped();
+  test_a_late_row_costs_an_outages_first();
+  test_two_corrupt_numbers_that_agree_are_believed();
   test_which_numbers_agree();
   for (int seed = 0; seed < 2000; seed++) test_a_drawn_replay(seed);
   test_a_replay_loses_no_row();
