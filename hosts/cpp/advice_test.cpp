@@ -4,7 +4,7 @@
 #include <random>
 
 #include "check.hpp"
-#include "timed_pass.hpp"
+#include "flight.hpp"
 
 using namespace strip;
 

@@ -93,11 +93,13 @@ void test_a_drawn_replay(int seed) {
 }
 
 void test_full_size_passes() {
-  Pass lossy{{3, 4, 5120, 128, 90, 600, 40'000}, Taking::after_each_number};
+  Pass lossy{full_size_flight, Taking::after_each_number};
   lossy.lost_per_thousand = 10;
   CHECK(check_lateness("a lossy link", lossy, 16'000) == 2'360'000);
 
-  Pass pass{{3, 4, 1024, 0, 0, 0, 120'000}, Taking::after_each_push, 256};
+  Flight long_flight{/*sensors*/ 3, /*bands*/ 4, /*detectors*/ 1024, /*overlap*/ 0,
+                     /*band_delay*/ 0, /*sensor_delay*/ 0, /*rows*/ 120'000};
+  Pass pass{long_flight, Taking::after_each_push, /*tile_size*/ 256};
   check_pace("three files", from_files(pass, {2, 1, 0}), pass);
 
   pass.lost_row = 10;

@@ -5,35 +5,9 @@
 #include <numeric>
 
 #include "check.hpp"
-#include "tiler.hpp"
+#include "flight.hpp"
 
 namespace strip {
-
-// A camera, and how many ground rows each of its lines sees.
-struct Flight {
-  int sensors, bands, detectors, overlap;
-  // How far each band is behind the last, and every second sensor behind its neighbors.
-  int band_delay, sensor_delay;
-  int rows;
-
-  int delay(int sensor, int band) const { return sensor % 2 * sensor_delay + band * band_delay; }
-  int greatest_delay() const { return delay(sensors > 1 ? 1 : 0, bands - 1); }
-  int length() const { return rows + greatest_delay(); }
-
-  Camera camera() const {
-    Camera camera;
-    for (int sensor = 0; sensor < sensors; sensor++) {
-      camera.push_back({uint32_t(sensor * (detectors - overlap)), {}});
-      for (int band = 0; band < bands; band++) {
-        std::vector<Detector> line(detectors, {1.0f, 0.0f, false});
-        camera[sensor].bands.push_back({uint32_t(delay(sensor, band)), line});
-      }
-    }
-    return camera;
-  }
-};
-
-constexpr Flight narrow_flight{3, 4, 320, 8, 90, 600, 40'000};
 
 enum class Taking { after_each_push, after_each_number, one_for_each_push, seldom, at_the_end };
 
