@@ -40,4 +40,9 @@ constexpr Flight full_size_flight{/*sensors*/ 3, /*bands*/ 4, /*detectors*/ 5120
 constexpr Flight narrow_flight{/*sensors*/ 3, /*bands*/ 4, /*detectors*/ 320, /*overlap*/ 8,
                                /*band_delay*/ 90, /*sensor_delay*/ 600, /*rows*/ 40'000};
 
+// One line that's one tile of 16 wide, so that the time goes on keeping the rows and not on their
+// pixels.
+constexpr Flight one_line_flight{/*sensors*/ 1, /*bands*/ 1, /*detectors*/ 16, /*overlap*/ 0,
+                                 /*band_delay*/ 0, /*sensor_delay*/ 0, /*rows*/ 400'000};
+
 }  // namespace strip

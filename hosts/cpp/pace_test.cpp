@@ -32,10 +32,10 @@ Pass from_files(Pass pass, const std::vector<int> &files) {
 }
 
 void test_files_in_the_wrong_order() {
-  Pass at_the_end{{1, 1, 16, 0, 0, 0, 400'000}, Taking::at_the_end};
+  Pass at_the_end{one_line_flight, Taking::at_the_end};
   CHECK(check_pace("two files", from_files(at_the_end, {1, 0}), at_the_end) == 25'000);
 
-  Pass pass{at_the_end.flight, Taking::after_each_push};
+  Pass pass{one_line_flight, Taking::after_each_push};
   CHECK(check_pace("four files", from_files(pass, {3, 2, 1, 0}), at_the_end) == 25'000);
 
   pass.lost_row = 10;

@@ -16,10 +16,13 @@ struct Pass {
   Taking taking = Taking::after_each_push;
   int tile_size = 16;
   int max_lateness = flight.length();
+  uint32_t max_gap = 2;
   // Each line loses this many of every thousand rows at random, and this ground row.
   int lost_per_thousand = 0, lost_row = -1;
   // The row numbers as they come.
   std::vector<int> order = in_order(flight.length());
+  bool calls_finish = true;
+  void (*check_tile)(const Tile &) = [](const Tile &) {};
 
   static std::vector<int> in_order(int length) {
     std::vector<int> order(length);
@@ -52,7 +55,8 @@ inline uint64_t checksum_of(const Tile &tile) {
   return scramble(sum);
 }
 
-// Gives up as soon as the pass has had `limit` seconds of processor time.
+// Each sample is the low 16 bits of its ground row. Gives up as soon as the pass has had `limit`
+// seconds of processor time.
 inline std::optional<Timing> time_pass(const Pass &pass, double limit) {
   std::clock_t start = std::clock();
   auto seconds = [&] { return double(std::clock() - start) / CLOCKS_PER_SEC; };
@@ -60,7 +64,7 @@ inline std::optional<Timing> time_pass(const Pass &pass, double limit) {
   const Flight &flight = pass.flight;
   Settings settings{};
   settings.tile_size = pass.tile_size;
-  settings.max_gap = {2, 2};
+  settings.max_gap = {pass.max_gap, pass.max_gap};
   settings.max_lateness = pass.max_lateness;
   settings.max_skip = flight.length();
   Tiler tiler(flight.camera(), settings);
@@ -68,8 +72,11 @@ inline std::optional<Timing> time_pass(const Pass &pass, double limit) {
   Timing timing;
   auto take_tile = [&] {
     std::optional<Tile> tile = tiler.next_tile();
-    if (tile) timing.tiles++, timing.checksum += checksum_of(*tile);
-    return tile.has_value();
+    if (!tile) return false;
+    pass.check_tile(*tile);
+    timing.tiles++;
+    timing.checksum += checksum_of(*tile);
+    return true;
   };
 
   int pushes = 0;
@@ -80,7 +87,7 @@ inline std::optional<Timing> time_pass(const Pass &pass, double limit) {
       if (y < 0 || y >= flight.rows || y == pass.lost_row) continue;
       if (int(scramble(uint64_t(line + 1) << 32 | y) % 1000) < pass.lost_per_thousand) continue;
 
-      std::vector<uint16_t> samples(flight.detectors, y % 4000);
+      std::vector<uint16_t> samples(flight.detectors, uint16_t(y));
       CHECK(tiler.push_row(sensor, band, number, samples) == RowStatus::stored);
       bool is_rare = ++pushes % 1000 == 0;
       if (is_rare && seconds() > limit) return std::nullopt;
@@ -93,7 +100,7 @@ inline std::optional<Timing> time_pass(const Pass &pass, double limit) {
     while (pass.taking == Taking::after_each_number && take_tile()) {}
   }
 
-  tiler.finish();
+  if (pass.calls_finish) tiler.finish();
   while (take_tile()) {}
   timing.seconds = seconds();
   return timing.seconds > limit ? std::nullopt : std::optional(timing);
