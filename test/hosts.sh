@@ -2,8 +2,9 @@
 # Builds the library for C++, and runs its callers. It runs in the package's folder.
 set -eu
 
-hosts/cpp/build.sh dist/hosts tiler_test long_pass_test backlog_test ground_station
+hosts/cpp/build.sh dist/hosts tiler_test vector_test long_pass_test backlog_test ground_station
 dist/hosts/tiler_test
+dist/hosts/vector_test
 
 # The full-size passes run side by side, to save time. About half of the first two is saturated.
 dist/hosts/long_pass_test 256 30000 shifted &
