@@ -9,8 +9,8 @@ import ./src/recording { Recording, corrected, mean_of, rank }
 import ./src/rows { Rows }
 import ./src/shelf { Row }
 
-// Nothing that arrives later changes a row that's covered, so no tile is released too early.
-pub fn covered_rows_are_final(
+// Nothing that arrives later changes a row that's final, so no tile is released too early.
+pub fn final_rows_keep_their_origin(
   take rows: Rows,
   take row: Row,
   top: Size,
@@ -18,7 +18,7 @@ pub fn covered_rows_are_final(
   y: Int,
 ) -> ProofOnly<Bool> {
   require row.pixels.size == rows.width and rows.is_awaiting(row.y)
-  require top <= y < bottom and rows.covers(top, bottom)
+  require top <= y < bottom and rows.has_final(top, bottom)
   claim result
 
   before = copy rows

@@ -5,7 +5,7 @@
 must not panic
 
 import ./src/camera { BadSetup, Camera }
-import ./src/coverage { has_needed_rows, holds_up, is_held_up, is_ready, may_change }
+import ./src/readiness { has_needed_rows, holds_up, is_held_up, is_ready, may_change }
 import ./src/grid { Cell, Grid, TileSize, max_tiles_across }
 import ./src/line { GapLimits, Line }
 import ./src/mosaic { Plane, paint }
@@ -325,7 +325,7 @@ export fn Tiler.push_row(
   }
 
   @window.accept(number)
-  coverage.give_up_late_rows(edit @bands, @window.cutoff - @first_row, @grid.size, edit @search)
+  readiness.give_up_late_rows(edit @bands, @window.cutoff - @first_row, @grid.size, edit @search)
   if ground_row is none { :before_strip } else { :stored }
 }
 
@@ -335,7 +335,7 @@ fn Tiler.store(edit self, sensor: Size, band: Size, y: u32, samples: [u16]) {
   proved require @bands[band][sensor].rows.is_awaiting(y)
   claim @bands[band][sensor].has_row(y, samples)
 
-  coverage.add_row(edit @bands[band][sensor], y, samples, @grid.size, edit @search)
+  readiness.add_row(edit @bands[band][sensor], y, samples, @grid.size, edit @search)
 
   // The row may also show that the strip goes on into more cells.
   @search.add_rows(@height.ceil_div(@grid.size), Int(y) / @grid.size + 1)
@@ -362,7 +362,7 @@ export fn Tiler.give_up_before(edit self, number: u32) {
   claim @window.cutoff == max(old @window.cutoff, number)
 
   @window.close_before(number)
-  coverage.give_up_late_rows(edit @bands, @window.cutoff - @first_row, @grid.size, edit @search)
+  readiness.give_up_late_rows(edit @bands, @window.cutoff - @first_row, @grid.size, edit @search)
 }
 
 // Ends the strip. Each row that hasn't come is lost, and all the remaining tiles become ready.
@@ -372,7 +372,7 @@ export fn Tiler.finish(edit self) {
   claim every number: u32 { number < @window.cutoff }
 
   @window.close_before(end_of_time)
-  coverage.give_up_late_rows(edit @bands, @window.cutoff - @first_row, @grid.size, edit @search)
+  readiness.give_up_late_rows(edit @bands, @window.cutoff - @first_row, @grid.size, edit @search)
 }
 
 // Whether a row that can still be accepted bears on the cell, in any line that sees it.
@@ -396,7 +396,7 @@ pub proof fn tiles_only_wait_for_changes(tiler: Tiler, cell: Cell) {
       holds_up(line, grid.size, cell) == may_change(line, cutoff - line.delay, grid.size, cell)
     }
   } by {
-    coverage.only_changes_hold_up(line, cutoff - line.delay, grid, cell)
+    readiness.only_changes_hold_up(line, cutoff - line.delay, grid, cell)
   }
 }
 
@@ -405,7 +405,7 @@ pub proof fn tiles_only_wait_for_changes(tiler: Tiler, cell: Cell) {
 export fn Tiler.next_tile(edit self) -> Tile? {
   claim terminates
 
-  // There's a tile whenever one is covered, and taking it holds up no other.
+  // There's a tile whenever one is ready, and taking it holds up no other.
   claim (result is none)
     == every cell: Cell { not is_ready(old @bands, old @grid, old @height, cell) }
   claim every cell: Cell {
@@ -455,7 +455,7 @@ export fn Tiler.next_tile(edit self) -> Tile? {
     decreases @search.most_left()
 
     cell = try @search.pop(@grid.columns(), @height.ceil_div(@grid.size))
-    if @grid.is_released(cell) or not coverage.is_covered(@bands, @grid, cell) { continue }
+    if @grid.is_released(cell) or not readiness.is_final(@bands, @grid, cell) { continue }
 
     size = @grid.size
     (left, top) = @grid.corner_of(cell)
@@ -473,7 +473,7 @@ fn Tiler.forget_used_rows(edit self, left: Int, right: Int) {
   for edit lines in @bands {
     for edit line in lines {
       if line.overlaps(left, right) or line.covers_nothing() {
-        coverage.forget_used_rows(edit line, @grid)
+        readiness.forget_used_rows(edit line, @grid)
       }
     }
   }

@@ -204,7 +204,7 @@ test "a row may come late, up to the limit" {
   expect ready_tiles(edit tiler).map(tile => tile.planes[0].pixels) == [[40, 40, 50, 50]]
 }
 
-test "a tile that's covered doesn't wait for a late row above it" {
+test "a tile whose rows have all come doesn't wait for a late row above it" {
   var tiler = narrow_tiler([0])
   tiler.push_rows(0, [0, 2, 3])
   expect ready_corners(edit tiler) == [(0, 2)]

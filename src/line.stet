@@ -148,11 +148,11 @@ pub fn Line.add(edit self, y: u32, samples: [u16]) {
 }
 
 // Whether each row that the ground rows from `top` to `bottom` draw on is past changing.
-pub fn Line.covers_rows(self, top: Size, bottom: Size) -> Bool {
+pub fn Line.has_final_rows(self, top: Size, bottom: Size) -> Bool {
   require top <= bottom <= 1 << 50
   claim result == @rows.are_final(top, bottom + @shift.extra_rows())
 
-  @rows.covers(top, bottom + @shift.extra_rows())
+  @rows.has_final(top, bottom + @shift.extra_rows())
 }
 
 // Returns how many ground rows, from the top, draw only on rows that are settled.
@@ -166,7 +166,7 @@ pub fn Line.forget_before(edit self, y: Int) { @rows.forget_before(y) }
 pub spec fn Line.keeps(self, y: Int) -> Bool { @rows.kept_from <= y }
 
 // The line, which only has the rows that it hasn't freed, agrees with its whole recording.
-pub proof fn covering_is_finality(line: Line, cutoff: Int, top: Size, bottom: Int) {
+pub proof fn finality_matches_the_recording(line: Line, cutoff: Int, top: Size, bottom: Int) {
   require line.awaits_from(cutoff), line.keeps(top), top < bottom
   claim line.rows.are_final(top, bottom)
     == every y in top..bottom { line.recording.is_final(y, cutoff) }

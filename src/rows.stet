@@ -146,7 +146,7 @@ pub spec fn Rows.are_final(self, top: Int, bottom: Int) -> Bool {
   }
 }
 
-pub fn Rows.covers(self, top: Size, bottom: Size) -> Bool {
+pub fn Rows.has_final(self, top: Size, bottom: Size) -> Bool {
   require top <= bottom
   claim result == @are_final(top, bottom)
 

@@ -10,10 +10,10 @@ import ./generators {
 import ./ground { answer_to, ready_tiles }
 import ./model { Model }
 
-// Takes the ready tiles. With the earlier ones, they have to be just those that are covered.
+// Takes the ready tiles. With the earlier ones, they have to be just those that are final.
 fn take_tiles(edit tiler: Tiler, model: Model, edit tiles: List<Tile>) {
   tiles.append(ready_tiles(edit tiler))
-  expect tiles.map(tile => (tile.left, tile.top)).sorted() == model.covered_corners()
+  expect tiles.map(tile => (tile.left, tile.top)).sorted() == model.final_corners()
 }
 
 fn check_pass(seed: Int, calibrations: Calibrations, alignment: Alignment, cut_overlaps: Bool) {

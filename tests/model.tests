@@ -206,7 +206,7 @@ fn Model.may_change(self, sensor: Int, band: Int, number: Int) -> Bool {
   gap is some((_, below)) and not @received.has((sensor, band, below))
 }
 
-fn Model.is_covered(self, left: Int, top: Int) -> Bool {
+fn Model.is_final(self, left: Int, top: Int) -> Bool {
   size = Int(@settings.tile_size)
   for index, sensor in @camera.sensors {
     for band, line in sensor.bands {
@@ -223,12 +223,12 @@ fn Model.is_covered(self, left: Int, top: Int) -> Bool {
   true
 }
 
-pub fn Model.covered_corners(self) -> List<(Int, Int)> {
+pub fn Model.final_corners(self) -> List<(Int, Int)> {
   size = Int(@settings.tile_size)
   var corners = List<(Int, Int)>()
   for left in 0..@width() by size {
     for top in 0..@height() by size {
-      if @is_covered(left, top) { corners.push((left, top)) }
+      if @is_final(left, top) { corners.push((left, top)) }
     }
   }
 

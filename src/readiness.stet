@@ -1,10 +1,11 @@
-// When the lines have covered a cell, and the changes to a line that bear on it.
+// When a cell is ready, and the changes to a line that bear on it. A row is final once no row
+// that's still to come can change it, and a cell is final once all the rows that it draws on are.
 
 import ./grid { Cell, Grid, TileSize }
-import ./line { Line, covering_is_finality }
+import ./line { Line, finality_matches_the_recording }
 import ./search { Search }
 
-// Whether the line sees the cell, and has yet to cover it.
+// Whether the line sees the cell, and the rows that the cell draws on aren't all final.
 pub spec fn holds_up(line: Line, size: Int, cell: Cell) -> Bool {
   opaque
   line.left < (cell.column + 1) * size
@@ -50,18 +51,18 @@ pub proof fn only_changes_hold_up(line: Line, cutoff: Int, grid: Grid, cell: Cel
 
   if line.overlaps(cell.column * grid.size, (cell.column + 1) * grid.size) {
     top = Int(cell.row) * grid.size
-    covering_is_finality(line, cutoff, top, top + grid.size + line.shift.extra_rows())
+    finality_matches_the_recording(line, cutoff, top, top + grid.size + line.shift.extra_rows())
   }
 }
 
 // A tile only waits for the lines that see it.
-pub fn is_covered(bands: [List<Line>], grid: Grid, cell: Cell) -> Bool {
+pub fn is_final(bands: [List<Line>], grid: Grid, cell: Cell) -> Bool {
   claim result == not is_held_up(bands, grid.size, cell)
 
   size = grid.size
   (left, top) = grid.corner_of(cell)
   bands.all(lines => {
-    lines.all(line => not line.overlaps(left, left + size) or line.covers_rows(top, top + size))
+    lines.all(line => not line.overlaps(left, left + size) or line.has_final_rows(top, top + size))
   })
 }
 
@@ -94,7 +95,7 @@ pub fn add_row(edit line: Line, y: u32, samples: [u16], size: TileSize, edit sea
   }
 }
 
-// Whether the cell draws on the line's row `y`, and the line has covered it.
+// Whether the cell draws on the line's row `y`, and all the rows that it draws on are final.
 spec fn completes(line: Line, y: Int, size: Int, cell: Cell) -> Bool {
   bottom = (cell.row + 1) * size + line.shift.extra_rows()
   cell.row * size <= y < bottom and line.rows.are_final(cell.row * size, bottom)
@@ -108,8 +109,8 @@ fn add_completed_cells(line: Line, y: u32, size: TileSize, edit search: Search) 
 
   row = Int(y) / size
   top = row * size
-  if line.covers_rows(top, top + size) { search.add_rows(row, row + 1) }
-  if row > 0 and y < top + line.shift.extra_rows() and line.covers_rows(top - size, top) {
+  if line.has_final_rows(top, top + size) { search.add_rows(row, row + 1) }
+  if row > 0 and y < top + line.shift.extra_rows() and line.has_final_rows(top - size, top) {
     search.add_rows(row - 1, row)
   }
 }
