@@ -23,7 +23,7 @@ pub fn final_rows_keep_their_origin(
 
   before = copy rows
   rows.add(row)
-  proof_only(rows.source(y) == before.source(y))
+  proof_only(rows.origin(y) == before.origin(y))
 }
 
 // The same, as the station sees it. No row that can still be accepted changes a pixel whose rows
@@ -80,7 +80,7 @@ pub fn forgetting_is_harmless(take rows: Rows, floor: Int, y: Int) -> ProofOnly<
 
   before = copy rows
   rows.forget_before(floor)
-  proof_only(rows.source(y) == before.source(y))
+  proof_only(rows.origin(y) == before.origin(y))
 }
 
 // The tiler's claims say that each cell is released once, and this that each pixel is in one cell.

@@ -315,8 +315,8 @@ export fn Tiler.push_row(
   if @window.is_too_late(number) { fail :too_late }
   if @window.is_too_far_ahead(number) { fail :too_far_ahead }
 
-  ground_row = u32.of(Int(number) - @first_row - line.delay)
-  if ground_row is some(y) {
+  own_row = u32.of(Int(number) - @first_row - line.delay)
+  if own_row is some(y) {
     // A row that isn't too late is awaited until it comes, even if its tile has gone.
     prove line.rows.is_awaiting(y) == not line.recording.rows.has(y)
 
@@ -326,7 +326,7 @@ export fn Tiler.push_row(
 
   @window.accept(number)
   readiness.give_up_late_rows(edit @bands, @window.cutoff - @first_row, @grid.size, edit @search)
-  if ground_row is none { :before_strip } else { :stored }
+  if own_row is none { :before_strip } else { :stored }
 }
 
 fn Tiler.store(edit self, sensor: Size, band: Size, y: u32, samples: [u16]) {

@@ -1,5 +1,6 @@
 // One color of one sensor: its calibration and its rows, read together as pixels and a mask.
-// Its rows are kept as if it had no shift, each under the ground row that its whole delay gives.
+// Its own rows are counted from the strip's top, by its whole delay alone. Ground row `y` is its
+// own row `y`, or with a `delay_fraction`, lies between that one and the next.
 
 import ./calibration { Calibration }
 import ./camera { Band }
@@ -112,13 +113,13 @@ pub fn Line.overlaps(self, left: Int, right: Int) -> Bool {
   @left < right and left < @right() and not @covers_nothing()
 }
 
-// Whether ground row `y` is made from these samples.
+// Whether the line's own row `y` is made from these samples.
 pub spec fn Line.has_row(self, y: Int, samples: [u16]) -> Bool {
   samples.size == @rows.width
     and any row in @rows.held.rows() { row.y == y and row.pixels == @calibration.correct(samples) }
 }
 
-// Whether the line waits for just those ground rows, from `cutoff` on, that it hasn't been given.
+// Whether the line waits for just its own rows, from `cutoff` on, that it hasn't been given.
 pub spec fn Line.awaits_from(self, cutoff: Int) -> Bool {
   @rows.awaited >= cutoff and every y in max(cutoff, 0)..@rows.awaited { @recording.rows.has(y) }
 }
@@ -134,7 +135,7 @@ pub spec fn Line.has_given_up(self, before: Line, y: Int) -> Bool {
     and every passed in max(y, before.rows.awaited)..@rows.awaited { @recording.rows.has(passed) }
 }
 
-// Corrects the samples, and keeps them as ground row `y`.
+// Corrects the samples, and keeps them as the line's own row `y`.
 pub fn Line.add(edit self, y: u32, samples: [u16]) {
   proved require samples.size == @rows.width and @rows.is_awaiting(y)
   claim identical(@recording, (old @recording).with_row(y, samples))
@@ -147,7 +148,7 @@ pub fn Line.add(edit self, y: u32, samples: [u16]) {
   @recording = proof_only(@recording.with_row(y, samples))
 }
 
-// Whether each row that the ground rows from `top` to `bottom` draw on is past changing.
+// Whether each row that the ground rows from `top` to `bottom` draw on is final.
 pub fn Line.has_final_rows(self, top: Size, bottom: Size) -> Bool {
   require top <= bottom <= 1 << 50
   claim result == @rows.are_final(top, bottom + @shift.extra_rows())
@@ -223,7 +224,7 @@ fn Line.read_sources(self, from: Size, y: Int, edit pixels: [u16], edit mask: [Q
 
   to = from + pixels.size
   @rows.prefetch_below(y, u32(from), u32(to))
-  match @rows.source(y) {
+  match @rows.origin(y) {
     :received(row, saturation) => {
       pixels.copy_from(row[from..to])
       mask.copy_from(@calibration.mask[from..to])

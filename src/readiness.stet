@@ -115,7 +115,7 @@ fn add_completed_cells(line: Line, y: u32, size: TileSize, edit search: Search) 
   }
 }
 
-// Gives up on the rows before `cutoff`, which is the ground row for a line with no delay.
+// Gives up on the rows before `cutoff`, which is counted in the own rows of a line with no delay.
 pub fn give_up_late_rows(
   edit bands: [List<Line>],
   cutoff: Int,
@@ -178,7 +178,7 @@ pub fn forget_used_rows(edit line: Line, grid: Grid) {
     if line.overlaps(grid.corner_of(cell).0, grid.corner_of(cell).0 + grid.size)
         and not grid.is_released(cell) {
       every y in cell.row * grid.size..(cell.row + 1) * grid.size + line.shift.extra_rows() {
-        line.rows.source(y) == (old line).rows.source(y)
+        line.rows.origin(y) == (old line).rows.origin(y)
       }
     }
   }

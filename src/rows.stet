@@ -1,12 +1,13 @@
 // Holds one line's corrected rows until the tiles have used them, and decides which lost rows can
-// be estimated. A row is only ever found by its ground row, `y`, so a lost one can't shift another.
+// be estimated. A row is only ever found by its `y`, so a lost one can't shift another. That counts
+// the line's own rows, which line.stet turns into ground rows.
 
 import ./pixels { Gap }
 import ./saturation { Saturation }
 import ./shelf { Row, Shelf }
 
-// What a ground row's pixels are made from.
-pub type Source = received([u16], read Saturation) | between(Gap, [u16], [u16]) | lost
+// What a row's pixels are made from.
+pub type Origin = received([u16], read Saturation) | between(Gap, [u16], [u16]) | lost
 
 pub type Rows {
   pub readonly width: Size,
@@ -27,7 +28,7 @@ pub type Rows {
 
 pub fn Rows.new(width: Size, max_gap: u32) -> Rows { Rows { width, max_gap } }
 
-// Returns the first ground row from `start` on that isn't held.
+// Returns the first row from `start` on that isn't held.
 fn first_absent(held: Shelf, start: Size) -> Size {
   claim result >= start and every row in held.rows() { row.y != result }
   claim every y in start..result {
@@ -79,7 +80,7 @@ pub fn Rows.give_up_before(edit self, y: Size) {
   if y > @awaited { @awaited = first_absent(@held, y) }
 }
 
-pub fn Rows.source(self, y: Int) -> Source {
+pub fn Rows.origin(self, y: Int) -> Origin {
   // A row that arrived is read from its own number, and from no other.
   claim (result is :received(_, _)) == any row in @held.rows() { row.y == y }
   claim if result is :received(pixels, saturation) {
@@ -114,8 +115,8 @@ pub fn Rows.source(self, y: Int) -> Source {
   if gap.size() <= @max_gap { :between(gap, above.pixels, below.pixels) } else { :lost }
 }
 
-// Starts to load these detectors' part of a row that's a little below ground row `y`. A tile takes
-// a short part of each row, and would otherwise wait on memory for every one.
+// Starts to load these detectors' part of a row that's a little below row `y`. A tile takes a short
+// part of each row, and would otherwise wait on memory for every one.
 pub fn Rows.prefetch_below(self, y: Int, from: u32, to: u32) {
   row = u32.of(y) else return
   ahead = @held.first_from(Int(row) + 2) else return
@@ -123,7 +124,7 @@ pub fn Rows.prefetch_below(self, y: Int, from: u32, to: u32) {
   ahead.saturation.prefetch(from)
 }
 
-// Returns how many ground rows, from the top, are past being changed by a row that's still to come.
+// Returns how many rows, from the top, are final: no row that's still to come can change them.
 pub fn Rows.settled(self) -> Size {
   claim result <= @awaited
 
@@ -138,8 +139,8 @@ pub fn Rows.settled(self) -> Size {
   if @awaited - latest.y - 1 <= @max_gap { Int(latest.y) + 1 } else { @awaited }
 }
 
-// Whether the ground rows from `top` to `bottom` are past changing. They can be while an earlier
-// row is still awaited, if they've all arrived.
+// Whether the rows from `top` to `bottom` are final. They can be while an earlier row is still
+// awaited, if they've all arrived.
 pub spec fn Rows.are_final(self, top: Int, bottom: Int) -> Bool {
   bottom <= @settled() or every y in top..bottom {
     any row in @held.rows() { row.y == y }
@@ -153,13 +154,13 @@ pub fn Rows.has_final(self, top: Size, bottom: Size) -> Bool {
   bottom <= @settled() or @held.has_all(top, bottom)
 }
 
-// Frees the rows that only ground rows before `y` need.
+// Frees the rows that only those before `y` are made from.
 pub fn Rows.forget_before(edit self, y: Int) {
   claim @settled() == old @settled() and @awaited == old @awaited
   claim every row in @held.rows() { (old @held).rows().has(row) }
   claim every row in old @held.rows() { row.y < @kept_from or @held.rows().has(row) }
   claim old @kept_from <= @kept_from <= max(old @kept_from, y)
-  claim every later: Int { later < y or @source(later) == (old self).source(later) }
+  claim every later: Int { later < y or @origin(later) == (old self).origin(later) }
 
   // The last one before y stays, since it may be the top of a gap.
   kept = (@held.last_before(min(y, @awaited)) else return).y

@@ -2,7 +2,7 @@ import ./shelf { ys_on }
 
 const unsaturated = Saturation([0], [0], 0)
 
-// Returns rows that are one pixel wide, where each pixel is 100 more than its ground row.
+// Returns rows that are one pixel wide, where each pixel is 100 more than its row's `y`.
 fn rows_of(ys: [u32], max_gap: u32) -> Rows {
   require Set.of(ys).size == ys.size
 
@@ -17,16 +17,16 @@ fn rows_of(ys: [u32], max_gap: u32) -> Rows {
 test "rows keep their places, whatever order they come in and whichever are lost" {
   rows = rows_of([5, 0, 4, 1], 0)
   for y in [0, 1, 4, 5] {
-    expect rows.source(y) == :received([u16(100 + y)], unsaturated)
+    expect rows.origin(y) == :received([u16(100 + y)], unsaturated)
   }
 
-  for y in [2, 3, 6] { expect rows.source(y) == :lost }
+  for y in [2, 3, 6] { expect rows.origin(y) == :lost }
 }
 
 test "a gap is filled up to the limit, and a longer one isn't filled at all" {
   rows = rows_of([1, 4, 8], 2)
-  expect rows.source(each(2, 3)) == :between(Gap { before: 1, after: 4 }, [101], [104])
-  for y in [0, 5, 6, 7, 9] { expect rows.source(y) == :lost }
+  expect rows.origin(each(2, 3)) == :between(Gap { before: 1, after: 4 }, [101], [104])
+  for y in [0, 5, 6, 7, 9] { expect rows.origin(y) == :lost }
 }
 
 test "a row is awaited until it comes or is given up on" {

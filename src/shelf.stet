@@ -4,9 +4,10 @@
 
 import ./saturation { Saturation }
 
+// `y` counts the line's own rows, from the strip's top.
 pub data Row { y: u32, pixels: List<u16>, saturation: Saturation }
 
-// How many ground rows a page spans.
+// How many values of `y` a page spans.
 const page_size = 256
 
 data Page { number: u32, rows: Deque<Row> }
@@ -50,7 +51,7 @@ spec fn rows_in(pages: [Page]) -> [Row] {
   rows_in(pages[..pages.size - 1]) + last.rows.items()
 }
 
-// Returns the first row from ground row `y` on.
+// Returns the first row from `y` on.
 pub fn Shelf.first_from(self, y: Int) -> read Row? {
   claim if result is some(first) { first.y >= y and @rows().has(first) }
   claim every row in @rows() {
@@ -62,7 +63,7 @@ pub fn Shelf.first_from(self, y: Int) -> read Row? {
   page.rows.get(count_before(page.rows, y)) else (try @pages.get(at + 1)).rows[0]
 }
 
-// Returns the last row before ground row `y`.
+// Returns the last row before `y`.
 pub fn Shelf.last_before(self, y: Int) -> read Row? {
   claim if result is some(last) { last.y < y and @rows().has(last) }
   claim every row in @rows() {
@@ -80,7 +81,7 @@ pub fn Shelf.has(self, y: Int) -> Bool {
   @first_from(y) is some(first) and first.y == y
 }
 
-// Whether every ground row from `top` to `bottom` is here.
+// Whether every row from `top` to `bottom` is here.
 pub fn Shelf.has_all(self, top: Size, bottom: Size) -> Bool {
   claim result == every y in top..bottom {
     any row in @rows() { row.y == y }
@@ -92,7 +93,7 @@ pub fn Shelf.has_all(self, top: Size, bottom: Size) -> Bool {
 
     page = @pages.get(count_before(@pages, y / page_size)) else return false
     end = min((y / page_size + 1) * page_size, bottom)
-    if not has_all(page.rows, y, end) { return false }
+    if not is_unbroken(page.rows, y, end) { return false }
     y = end
   }
 
@@ -114,7 +115,7 @@ pub fn Shelf.add(edit self, take row: Row) {
   }
 }
 
-// Frees the rows before ground row `y`.
+// Frees the rows before `y`.
 pub fn Shelf.remove_before(edit self, y: u32) {
   claim terminates
   claim every row in @rows() { row.y >= y and (old @rows()).has(row) }
@@ -183,8 +184,8 @@ fn count_before<T: Numbered>(items: Deque<T>, key: Int) -> Size {
   low
 }
 
-// Whether every ground row from `top` to `bottom` is held.
-fn has_all(held: Deque<Row>, top: Size, bottom: Size) -> Bool {
+// Whether one page's rows have no break from `top` to `bottom`.
+fn is_unbroken(held: Deque<Row>, top: Size, bottom: Size) -> Bool {
   require top <= bottom
   proved require is_in_order(held.items())
 
