@@ -3,9 +3,11 @@
 
 import ./src/grid { Cell, Grid }
 import ./src/line { Line }
-import ./src/mosaic { is_best, is_cut }
 import ./src/pixels { Quality }
-import ./src/recording { Recording, corrected, mean_of, rank }
+import ./src/recording {
+  Recording, corrected, is_best, is_cut, is_mean, max_exact_weight, mean_of, rank, total_weight,
+  weighted_sum,
+}
 import ./src/rows { Rows }
 import ./src/shelf { Row }
 
@@ -304,6 +306,38 @@ pub proof fn cuts_keep_one_lines_pixel(pixel: Int, mark: Quality, lines: [Line],
   } by {
     marks_follow_one_line(line.recording, x, y)
   }
+}
+
+// Tile borders leave no seam. No rule for a pixel depends on its tile, and with a blend they allow
+// just one mark and one value, unless it's exactly on a half, or too heavy to be exact.
+pub proof fn pixels_have_one_answer(
+  lines: [Line],
+  x: Int,
+  y: Int,
+  first: (Int, Quality),
+  second: (Int, Quality),
+) {
+  require is_best(first.1, lines, x, y), is_mean(first.0, first.1, lines, x, y)
+  require is_best(second.1, lines, x, y), is_mean(second.0, second.1, lines, x, y)
+
+  (total, weight) = (weighted_sum(lines, first.1, x, y), total_weight(lines, first.1, x, y))
+  claim first.1 == second.1
+  claim first.0 == second.0
+    or weight > max_exact_weight
+    or 2 * (first.0 * weight - total).abs() == weight
+}
+
+// With a cut, they allow just one with no exception.
+pub proof fn cut_pixels_have_one_answer(
+  lines: [Line],
+  x: Int,
+  y: Int,
+  first: (Int, Quality),
+  second: (Int, Quality),
+) {
+  require is_best(first.1, lines, x, y), is_cut(first.0, first.1, lines, x, y)
+  require is_best(second.1, lines, x, y), is_cut(second.0, second.1, lines, x, y)
+  claim first == second
 }
 
 // The tiler's 32-bit floats add at most 0.02 to the 0.5 that rounding to a whole number costs.

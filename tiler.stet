@@ -5,10 +5,11 @@
 must not panic
 
 import ./src/camera { BadSetup, Camera }
-import ./src/readiness { has_needed_rows, holds_up, is_held_up, is_ready, may_change }
 import ./src/grid { Cell, Grid, TileSize, max_tiles_across }
 import ./src/line { GapLimits, Line }
 import ./src/mosaic { Plane, paint }
+import ./src/readiness { has_needed_rows, holds_up, is_held_up, is_ready, may_change }
+import ./src/recording { has_true_mask, has_true_pixels }
 import ./src/search { Search }
 import ./src/window { Window }
 
@@ -439,7 +440,7 @@ export fn Tiler.next_tile(edit self) -> Tile? {
   // Each mask gives the best that any line's recording has for that pixel.
   claim if result is some(tile) {
     tile.planes.size == (old @bands).size and every band, plane in tile.planes {
-      plane.has_true_mask((old @bands)[band], tile.left, tile.top, tile.size)
+      has_true_mask(plane, (old @bands)[band], tile.left, tile.top, tile.size)
     }
   }
 
@@ -447,7 +448,7 @@ export fn Tiler.next_tile(edit self) -> Tile? {
   // missing.
   claim if result is some(tile) {
     every band, plane in tile.planes {
-      plane.has_true_pixels((old @bands)[band], tile.left, tile.top, tile.size, @cut_overlaps)
+      has_true_pixels(plane, (old @bands)[band], tile.left, tile.top, tile.size, @cut_overlaps)
     }
   }
 

@@ -4,7 +4,10 @@ part proofs/mosaic
 
 import ./line { Line }
 import ./pixels { Quality }
-import ./recording { rank }
+import ./recording {
+  better, has_true_mask, has_true_pixels, is_best, is_cut, is_mean, is_true_pixel, max_exact_weight,
+  rank, total_weight, weighted_sum,
+}
 
 // One color of a tile. Both lists go row by row, from the top left.
 pub data Plane { pixels: List<u16>, mask: List<Quality> }
@@ -45,135 +48,6 @@ fn weight_at(line: Line, x: Int) -> u32 {
   u32(min(x - line.left + 1, line.right() - x))
 }
 
-spec fn better(a: Quality, b: Quality) -> Quality {
-  if rank(a) > rank(b) { a } else { b }
-}
-
-// Whether `quality` is the best that any line has for this ground pixel.
-pub spec fn is_best(quality: Quality, lines: [Line], x: Int, y: Int) -> Bool {
-  opaque
-  (every line in lines { rank(line.recording.quality(x, y)) <= rank(quality) })
-    and (quality == :missing or any line in lines { line.recording.quality(x, y) == quality })
-}
-
-pub spec fn Plane.has_true_mask(self, lines: [Line], left: Int, top: Int, size: Int) -> Bool {
-  @pixels.size == size * size and @mask.size == size * size and every row in 0..size {
-    every column in 0..size {
-      @mask.get(row * size + column) is some(quality)
-        and is_best(quality, lines, left + column, top + row)
-    }
-  }
-}
-
-spec fn total_weight(lines: [Line], quality: Quality, x: Int, y: Int) -> Int {
-  lines.sum(line => line.recording.weight(quality, x, y))
-}
-
-spec fn weighted_sum(lines: [Line], quality: Quality, x: Int, y: Int) -> Int {
-  lines.sum(line => line.recording.pixel(x, y) * line.recording.weight(quality, x, y))
-}
-
-// A blend's floats are exact up to this total weight. To pass it, the lines that overlap would need
-// 8 billion detectors between them.
-const max_exact_weight = 1 << 32
-
-// Whether `pixel` is a nearest whole number to the weighted mean of the lines that have this
-// quality there. No other line has any part in it, and if there's just one, it's that line's pixel
-// exactly.
-spec fn is_mean(pixel: Int, quality: Quality, lines: [Line], x: Int, y: Int) -> Bool {
-  opaque
-  if quality == :missing { return pixel == 0 }
-
-  weight = total_weight(lines, quality, x, y)
-  weight > max_exact_weight
-    or (weight > 0 and 2 * (pixel * weight - weighted_sum(lines, quality, x, y)).abs() <= weight)
-}
-
-// Whether no line with this quality has a greater weight than line `index`, and none that's listed
-// before it has as great a one.
-spec fn wins(index: Int, quality: Quality, lines: [Line], x: Int, y: Int) -> Bool {
-  lines.get(index) is some(winner)
-    and winner.recording.quality(x, y) == quality
-    and every i, line in lines {
-      lead = winner.recording.weight(quality, x, y) - line.recording.weight(quality, x, y)
-      lead > 0 or (lead == 0 and index <= i)
-    }
-}
-
-// Whether `pixel` is exactly that of the line that wins, among those that have this quality there.
-pub spec fn is_cut(pixel: Int, quality: Quality, lines: [Line], x: Int, y: Int) -> Bool {
-  opaque
-  if quality == :missing { return pixel == 0 }
-
-  any index, line in lines {
-    wins(index, quality, lines, x, y) and line.recording.pixel(x, y) == pixel
-  }
-}
-
-spec fn is_true_pixel(
-  pixel: Int,
-  quality: Quality,
-  lines: [Line],
-  x: Int,
-  y: Int,
-  cut_overlaps: Bool,
-) -> Bool {
-  if cut_overlaps {
-    is_cut(pixel, quality, lines, x, y)
-  } else {
-    is_mean(pixel, quality, lines, x, y)
-  }
-}
-
-// Tile borders leave no seam. No rule above depends on the tile, and with a blend they allow just
-// one mark and one value, unless it's exactly on a half, or too heavy to be exact.
-pub proof fn pixels_have_one_answer(
-  lines: [Line],
-  x: Int,
-  y: Int,
-  first: (Int, Quality),
-  second: (Int, Quality),
-) {
-  require is_best(first.1, lines, x, y), is_mean(first.0, first.1, lines, x, y)
-  require is_best(second.1, lines, x, y), is_mean(second.0, second.1, lines, x, y)
-
-  (total, weight) = (weighted_sum(lines, first.1, x, y), total_weight(lines, first.1, x, y))
-  claim first.1 == second.1
-  claim first.0 == second.0
-    or weight > max_exact_weight
-    or 2 * (first.0 * weight - total).abs() == weight
-}
-
-// With a cut, they allow just one with no exception.
-pub proof fn cut_pixels_have_one_answer(
-  lines: [Line],
-  x: Int,
-  y: Int,
-  first: (Int, Quality),
-  second: (Int, Quality),
-) {
-  require is_best(first.1, lines, x, y), is_cut(first.0, first.1, lines, x, y)
-  require is_best(second.1, lines, x, y), is_cut(second.0, second.1, lines, x, y)
-  claim first == second
-}
-
-pub spec fn Plane.has_true_pixels(
-  self,
-  lines: [Line],
-  left: Int,
-  top: Int,
-  size: Int,
-  cut_overlaps: Bool,
-) -> Bool {
-  every row in 0..size {
-    every column in 0..size {
-      @pixels.get(row * size + column) is some(pixel)
-        and @mask.get(row * size + column) is some(quality)
-        and is_true_pixel(pixel, quality, lines, left + column, top + row, cut_overlaps)
-    }
-  }
-}
-
 // Whether the lines that see these columns still have what they need for row `y` and those below.
 spec fn all_keep(lines: [Line], left: Int, right: Int, y: Int) -> Bool {
   every line in lines { line.keeps(y) or not line.overlaps(left, right) }
@@ -183,8 +57,8 @@ spec fn all_keep(lines: [Line], left: Int, right: Int, y: Int) -> Bool {
 pub fn paint(lines: [Line], left: Size, top: Size, size: u16, cut_overlaps: Bool) -> Plane {
   require left <= 1 << 48, top <= 1 << 48
   proved require all_keep(lines, left, left + size, top)
-  claim result.has_true_mask(lines, left, top, size)
-  claim result.has_true_pixels(lines, left, top, size, cut_overlaps)
+  claim has_true_mask(result, lines, left, top, size)
+  claim has_true_pixels(result, lines, left, top, size, cut_overlaps)
 
   spans = split_at_edges(lines, left, left + size)
   area = Int(size) * size

@@ -1,8 +1,10 @@
 // What each pixel should be, worked out from the raw samples. Only claims use this, and it shares
-// no function with the code that they judge, so one slip can't change both.
+// no function with the code that they judge, so one slip can't change both. The rules for one line
+// come first, and then those for the lines together.
 
 import ./camera { Detector }
-import ./line { GapLimits }
+import ./line { GapLimits, Line }
+import ./mosaic { Plane }
 import ./pixels { Quality }
 
 // Everything that one line has been told, none of which is ever forgotten.
@@ -72,6 +74,10 @@ pub spec fn Recording.pixel(self, x: Int, y: Int) -> Int {
 
 pub spec fn worse(a: Quality, b: Quality) -> Quality {
   if rank(a) < rank(b) { a } else { b }
+}
+
+pub spec fn better(a: Quality, b: Quality) -> Quality {
+  if rank(a) > rank(b) { a } else { b }
 }
 
 // Weights each source by one minus its distance from the spot, in both directions, and rounds the
@@ -258,4 +264,101 @@ pub spec fn pixel_in_row(samples: [u16], detectors: [Detector], max_gap: Int, at
   first = measurement(samples, detectors, near.before)
   last = measurement(samples, detectors, near.after)
   on_line(near.before, near.after, at, first, last)
+}
+
+// ---- The lines together. Nothing is read of a line but its recording. ----
+
+// Whether `quality` is the best that any line has for this ground pixel.
+pub spec fn is_best(quality: Quality, lines: [Line], x: Int, y: Int) -> Bool {
+  opaque
+  (every line in lines { rank(line.recording.quality(x, y)) <= rank(quality) })
+    and (quality == :missing or any line in lines { line.recording.quality(x, y) == quality })
+}
+
+pub spec fn total_weight(lines: [Line], quality: Quality, x: Int, y: Int) -> Int {
+  lines.sum(line => line.recording.weight(quality, x, y))
+}
+
+pub spec fn weighted_sum(lines: [Line], quality: Quality, x: Int, y: Int) -> Int {
+  lines.sum(line => line.recording.pixel(x, y) * line.recording.weight(quality, x, y))
+}
+
+// A blend's floats are exact up to this total weight. To pass it, the lines that overlap would need
+// 8 billion detectors between them.
+pub const max_exact_weight = 1 << 32
+
+// Whether `pixel` is a nearest whole number to the weighted mean of the lines that have this
+// quality there. No other line has any part in it, and if there's just one, it's that line's pixel
+// exactly.
+pub spec fn is_mean(pixel: Int, quality: Quality, lines: [Line], x: Int, y: Int) -> Bool {
+  opaque
+  if quality == :missing { return pixel == 0 }
+
+  weight = total_weight(lines, quality, x, y)
+  weight > max_exact_weight
+    or (weight > 0 and 2 * (pixel * weight - weighted_sum(lines, quality, x, y)).abs() <= weight)
+}
+
+// Whether no line with this quality has a greater weight than line `index`, and none that's listed
+// before it has as great a one.
+spec fn wins(index: Int, quality: Quality, lines: [Line], x: Int, y: Int) -> Bool {
+  lines.get(index) is some(winner)
+    and winner.recording.quality(x, y) == quality
+    and every i, line in lines {
+      lead = winner.recording.weight(quality, x, y) - line.recording.weight(quality, x, y)
+      lead > 0 or (lead == 0 and index <= i)
+    }
+}
+
+// Whether `pixel` is exactly that of the line that wins, among those that have this quality there.
+pub spec fn is_cut(pixel: Int, quality: Quality, lines: [Line], x: Int, y: Int) -> Bool {
+  opaque
+  if quality == :missing { return pixel == 0 }
+
+  any index, line in lines {
+    wins(index, quality, lines, x, y) and line.recording.pixel(x, y) == pixel
+  }
+}
+
+pub spec fn is_true_pixel(
+  pixel: Int,
+  quality: Quality,
+  lines: [Line],
+  x: Int,
+  y: Int,
+  cut_overlaps: Bool,
+) -> Bool {
+  if cut_overlaps {
+    is_cut(pixel, quality, lines, x, y)
+  } else {
+    is_mean(pixel, quality, lines, x, y)
+  }
+}
+
+// Whether the plane is the square at (`left`, `top`), with the best mark for each pixel.
+pub spec fn has_true_mask(plane: Plane, lines: [Line], left: Int, top: Int, size: Int) -> Bool {
+  plane.pixels.size == size * size and plane.mask.size == size * size and every row in 0..size {
+    every column in 0..size {
+      plane.mask.get(row * size + column) is some(quality)
+        and is_best(quality, lines, left + column, top + row)
+    }
+  }
+}
+
+// Whether each of its pixels has the value that its mark calls for.
+pub spec fn has_true_pixels(
+  plane: Plane,
+  lines: [Line],
+  left: Int,
+  top: Int,
+  size: Int,
+  cut_overlaps: Bool,
+) -> Bool {
+  every row in 0..size {
+    every column in 0..size {
+      plane.pixels.get(row * size + column) is some(pixel)
+        and plane.mask.get(row * size + column) is some(quality)
+        and is_true_pixel(pixel, quality, lines, left + column, top + row, cut_overlaps)
+    }
+  }
 }
