@@ -129,6 +129,11 @@ spec fn Span.fits(self, lines: [Line]) -> Bool {
     })
 }
 
+// Whether the span fits the lines, and they still have what its ground row `y` is made from.
+spec fn Span.is_readable(self, lines: [Line], y: Int) -> Bool {
+  @left < @right and @fits(lines) and all_keep(lines, @left, @right, y)
+}
+
 fn read_row(
   lines: [Line],
   spans: [Span],
@@ -172,33 +177,47 @@ fn read_span(
   edit pixels: [u16],
   edit mask: [Quality],
 ) {
-  proved require span.fits(lines)
-    and pixels.size == span.right - span.left
-    and mask.size == pixels.size
-  proved require span.left < span.right and all_keep(lines, span.left, span.right, y)
+  proved require span.is_readable(lines, y)
+  proved require pixels.size == span.right - span.left and mask.size == pixels.size
   claim every at, quality in mask { is_best(quality, lines, span.left + at, y) }
   claim every at, pixel in pixels {
     is_true_pixel(pixel, mask[at], lines, span.left + at, y, cut_overlaps)
   }
 
-  // Most of the ground is seen by just one line, and is copied from it.
-  if span.seen_by is [only] {
-    lines[only].read(span.left, y, edit pixels, edit mask)
-    prove every at, pixel in pixels { is_mean(pixel, mask[at], lines, span.left + at, y) } by {
-      only_line_is_the_mean(lines, only, span.left + at, y)
-    }
-
-    prove every at, pixel in pixels { is_cut(pixel, mask[at], lines, span.left + at, y) } by {
-      only_line_wins(lines, only, span.left + at, y)
-    }
-
-    return
-  }
-
-  if cut_overlaps {
+  if span.seen_by.size == 1 {
+    copy_span(lines, span, y, edit pixels, edit mask)
+  } else if cut_overlaps {
     cut_span(lines, span, y, edit pixels, edit mask)
-    return
+  } else {
+    blend_span(lines, span, y, edit pixels, edit mask)
   }
+}
+
+// Most of the ground is seen by just one line. That line's pixels are both the blend and the cut.
+fn copy_span(lines: [Line], span: Span, y: Size, edit pixels: [u16], edit mask: [Quality]) {
+  proved require span.is_readable(lines, y) and span.seen_by.size == 1
+  proved require pixels.size == span.right - span.left and mask.size == pixels.size
+  claim every at, quality in mask { is_best(quality, lines, span.left + at, y) }
+  claim every at, pixel in pixels { is_mean(pixel, mask[at], lines, span.left + at, y) }
+  claim every at, pixel in pixels { is_cut(pixel, mask[at], lines, span.left + at, y) }
+
+  only = span.seen_by[0]
+  lines[only].read(span.left, y, edit pixels, edit mask)
+  prove every at, pixel in pixels { is_mean(pixel, mask[at], lines, span.left + at, y) } by {
+    only_line_is_the_mean(lines, only, span.left + at, y)
+  }
+
+  prove every at, pixel in pixels { is_cut(pixel, mask[at], lines, span.left + at, y) } by {
+    only_line_wins(lines, only, span.left + at, y)
+  }
+}
+
+// Makes each pixel the weighted mean of the lines that see the span.
+fn blend_span(lines: [Line], span: Span, y: Size, edit pixels: [u16], edit mask: [Quality]) {
+  proved require span.is_readable(lines, y)
+  proved require pixels.size == span.right - span.left and mask.size == pixels.size
+  claim every at, quality in mask { is_best(quality, lines, span.left + at, y) }
+  claim every at, pixel in pixels { is_mean(pixel, mask[at], lines, span.left + at, y) }
 
   var blends = List.filled(pixels.size, Blend {})
   for done, index in span.seen_by {
@@ -250,10 +269,8 @@ fn add_line(edit blends: [Blend], line: Line, left: Size, pixels: [u16], mask: [
 
 // Takes each pixel from just one of the lines that see the span.
 fn cut_span(lines: [Line], span: Span, y: Size, edit pixels: [u16], edit mask: [Quality]) {
-  proved require span.fits(lines)
-    and pixels.size == span.right - span.left
-    and mask.size == pixels.size
-  proved require span.left < span.right and all_keep(lines, span.left, span.right, y)
+  proved require span.is_readable(lines, y)
+  proved require pixels.size == span.right - span.left and mask.size == pixels.size
   claim every at, quality in mask { is_best(quality, lines, span.left + at, y) }
   claim every at, pixel in pixels { is_cut(pixel, mask[at], lines, span.left + at, y) }
 
@@ -265,25 +282,10 @@ fn cut_span(lines: [Line], span: Span, y: Size, edit pixels: [u16], edit mask: [
 
     lines[index].read(span.left, y, edit pixels, edit mask)
     spec before = picks
-    for at in 0..picks.size {
-      invariant every i in 0..picks.size {
-        if i < at {
-          picks[i].leads(lines, index + 1, span.left + i, y)
-        } else {
-          picks[i] == before[i]
-        }
-      }
-
-      proof unseen_lines_win_nothing(
-        picks[at],
-        lines,
-        span.lines_passed(done),
-        index,
-        span.left + at,
-        y,
-      )
-      picks[at].offer(pixels[at], mask[at], weight_at(lines[index], span.left + at))
-      proof offering_keeps_the_lead(before[at], picks[at], lines, index, span.left + at, y)
+    offer_line(edit picks, lines[index], span.left, pixels, mask)
+    prove every at, pick in picks { pick.leads(lines, index + 1, span.left + at, y) } by {
+      unseen_lines_win_nothing(before[at], lines, span.lines_passed(done), index, span.left + at, y)
+      offering_keeps_the_lead(before[at], pick, lines, index, span.left + at, y)
     }
   }
 
@@ -297,4 +299,17 @@ fn cut_span(lines: [Line], span: Span, y: Size, edit pixels: [u16], edit mask: [
   }
 
   for at, pick in picks { (pixels[at], mask[at]) = (pick.pixel, pick.quality) }
+}
+
+// Offers what a line saw, from ground column `left` on.
+fn offer_line(edit picks: [Pick], line: Line, left: Size, pixels: [u16], mask: [Quality]) {
+  require pixels.size == picks.size, mask.size == picks.size
+  require line.left <= left, left + picks.size <= line.right()
+  claim every at, pick in picks {
+    pick.follows((old picks)[at], pixels[at], mask[at], weight_at(line, left + at))
+  }
+
+  for at in 0..picks.size {
+    picks[at].offer(pixels[at], mask[at], weight_at(line, left + at))
+  }
 }

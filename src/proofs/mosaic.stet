@@ -155,6 +155,12 @@ spec fn Pick.leads(self, lines: [Line], count: Int, x: Int, y: Int) -> Bool {
     }
 }
 
+// Whether the pick is what `before` becomes when this pixel is offered.
+spec fn Pick.follows(self, before: Pick, pixel: u16, quality: Quality, weight: u32) -> Bool {
+  is_better = (rank(quality), weight) > (rank(before.quality), before.weight)
+  self == if is_better { Pick { pixel, quality, weight } } else { before }
+}
+
 proof fn unseen_lines_win_nothing(pick: Pick, lines: [Line], from: Int, to: Int, x: Int, y: Int) {
   require 0 <= from <= to <= lines.size and pick.leads(lines, from, x, y)
   require every i in from..to { lines[i].recording.quality(x, y) == :missing }
@@ -173,17 +179,11 @@ proof fn offering_keeps_the_lead(
 
   line = lines[index]
 
-  require line.left <= x < line.right()
+  require line.left <= x < line.right() and 0 <= line.recording.pixel(x, y) <= 65_535
 
-  (quality, weight) = (line.recording.quality(x, y), weight_at(line, x))
+  (pixel, quality) = (u16(line.recording.pixel(x, y)), line.recording.quality(x, y))
 
-  require if (rank(quality), weight) > (rank(before.quality), before.weight) {
-    after.pixel == line.recording.pixel(x, y)
-      and after.quality == quality
-      and after.weight == weight
-  } else {
-    after == before
-  }
+  require after.follows(before, pixel, quality, weight_at(line, x))
 
   claim after.leads(lines, index + 1, x, y)
 }
