@@ -113,6 +113,13 @@ pub fn Line.overlaps(self, left: Int, right: Int) -> Bool {
   @left < right and left < @right() and not @covers_nothing()
 }
 
+// A line counts for less toward its ends, so that one sensor fades into the next with no seam.
+pub fn Line.weight_at(self, x: Int) -> u32 {
+  require @left <= x < @right()
+
+  u32(min(x - @left + 1, @right() - x))
+}
+
 // Whether the line's own row `y` is made from these samples.
 pub spec fn Line.has_row(self, y: Int, samples: [u16]) -> Bool {
   samples.size == @rows.width

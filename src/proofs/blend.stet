@@ -1,11 +1,6 @@
-// Why a blend's floats give the weighted mean, and why a cut picks the line that wins.
+// Why a blend's floats give the weighted mean.
 
-part of mosaic
-
-// Returns how many of the lines have been read or passed over, once `done` have been read.
-spec fn Span.lines_passed(self, done: Int) -> Int {
-  if @seen_by.get(done - 1) is some(index) { index + 1 } else { 0 }
-}
+part of blend
 
 // Whether the blend's floats are exactly these whole numbers, as long as they're small enough.
 spec fn Blend.holds(self, total: Int, weight: Int) -> Bool {
@@ -70,7 +65,7 @@ proof fn adding_sums_up(before: Blend, after: Blend, lines: [Line], index: Int, 
 
   (pixel, quality) = (u16(line.recording.pixel(x, y)), line.recording.quality(x, y))
 
-  require after.follows(before, pixel, quality, weight_at(line, x))
+  require after.follows(before, pixel, quality, line.weight_at(x))
 
   claim after.sums_up(lines, index + 1, x, y)
 
@@ -80,7 +75,7 @@ proof fn adding_sums_up(before: Blend, after: Blend, lines: [Line], index: Int, 
   weight = total_weight(lines[..index], after.quality, x, y)
   if quality == after.quality and quality != :missing {
     start = if quality == before.quality { before } else { Blend { quality } }
-    adding_is_exact(start, after, total, weight, pixel, weight_at(line, x))
+    adding_is_exact(start, after, total, weight, pixel, line.weight_at(x))
   }
 }
 
@@ -122,7 +117,7 @@ proof fn division_is_nearest(blend: Blend, total: Int, weight: Int) {
   }
 }
 
-proof fn only_line_is_the_mean(lines: [Line], only: Int, x: Int, y: Int) {
+pub proof fn only_line_is_the_mean(lines: [Line], only: Int, x: Int, y: Int) {
   require 0 <= only < lines.size
   require every i, line in lines { i == only or line.recording.quality(x, y) == :missing }
 
@@ -133,70 +128,4 @@ proof fn only_line_is_the_mean(lines: [Line], only: Int, x: Int, y: Int) {
   other_qualities_add_nothing(lines[..only], quality, x, y)
   other_qualities_add_nothing(lines[only + 1..], quality, x, y)
   one_more_line(lines, only, quality, x, y)
-}
-
-// Whether the pick is the winner among the first `count` lines.
-spec fn Pick.leads(self, lines: [Line], count: Int, x: Int, y: Int) -> Bool {
-  opaque
-  0 <= count <= lines.size
-    and (every i in 0..count {
-      rank(lines[i].recording.quality(x, y)) <= rank(@quality)
-        and lines[i].recording.weight(@quality, x, y) <= @weight
-    })
-    and if @quality == :missing {
-      @pixel == 0
-    } else {
-      any index in 0..count {
-        lines[index].recording.quality(x, y) == @quality
-          and lines[index].recording.pixel(x, y) == @pixel
-          and lines[index].recording.weight(@quality, x, y) == @weight
-          and every i in 0..index { lines[i].recording.weight(@quality, x, y) < @weight }
-      }
-    }
-}
-
-// Whether the pick is what `before` becomes when this pixel is offered.
-spec fn Pick.follows(self, before: Pick, pixel: u16, quality: Quality, weight: u32) -> Bool {
-  is_better = (rank(quality), weight) > (rank(before.quality), before.weight)
-  self == if is_better { Pick { pixel, quality, weight } } else { before }
-}
-
-proof fn unseen_lines_win_nothing(pick: Pick, lines: [Line], from: Int, to: Int, x: Int, y: Int) {
-  require 0 <= from <= to <= lines.size and pick.leads(lines, from, x, y)
-  require every i in from..to { lines[i].recording.quality(x, y) == :missing }
-  claim pick.leads(lines, to, x, y)
-}
-
-proof fn offering_keeps_the_lead(
-  before: Pick,
-  after: Pick,
-  lines: [Line],
-  index: Int,
-  x: Int,
-  y: Int,
-) {
-  require 0 <= index < lines.size and before.leads(lines, index, x, y)
-
-  line = lines[index]
-
-  require line.left <= x < line.right() and 0 <= line.recording.pixel(x, y) <= 65_535
-
-  (pixel, quality) = (u16(line.recording.pixel(x, y)), line.recording.quality(x, y))
-
-  require after.follows(before, pixel, quality, weight_at(line, x))
-
-  claim after.leads(lines, index + 1, x, y)
-}
-
-proof fn pick_is_the_cut(pick: Pick, lines: [Line], x: Int, y: Int) {
-  require pick.leads(lines, lines.size, x, y)
-  claim is_best(pick.quality, lines, x, y) and is_cut(pick.pixel, pick.quality, lines, x, y)
-}
-
-proof fn only_line_wins(lines: [Line], only: Int, x: Int, y: Int) {
-  require 0 <= only < lines.size
-  require every i, line in lines { i == only or line.recording.quality(x, y) == :missing }
-
-  (pixel, quality) = (lines[only].recording.pixel(x, y), lines[only].recording.quality(x, y))
-  claim is_cut(pixel, quality, lines, x, y)
 }
