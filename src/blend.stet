@@ -4,7 +4,7 @@ part proofs/blend
 
 import ./line { Line }
 import ./pixels { Quality }
-import ./recording { better, is_best, is_mean, max_exact_weight, rank, total_weight, weighted_sum }
+import ./recording { is_best, is_mean, max_exact_weight, rank, total_weight, weighted_sum }
 import ./span { Span }
 
 // The pixel that several lines are giving to one spot. Only those of the best quality count, so an
@@ -33,14 +33,6 @@ pub fn blend_span(lines: [Line], span: Span, y: Size, edit pixels: [u16], edit m
   var blends = List.filled(pixels.size, Blend {})
   for done, index in span.seen_by {
     invariant every at, blend in blends {
-      (every i in span.seen_by[..done] {
-        rank(lines[i].recording.quality(span.left + at, y)) <= rank(blend.quality)
-      })
-        and (blend.quality == :missing
-          or any line in lines { line.recording.quality(span.left + at, y) == blend.quality })
-    }
-
-    invariant every at, blend in blends {
       blend.sums_up(lines, span.lines_passed(done), span.left + at, y)
     }
 
@@ -54,7 +46,8 @@ pub fn blend_span(lines: [Line], span: Span, y: Size, edit pixels: [u16], edit m
   }
 
   prove every at, blend in blends {
-    is_mean(blend.pixel(), blend.quality, lines, span.left + at, y)
+    is_best(blend.quality, lines, span.left + at, y)
+      and is_mean(blend.pixel(), blend.quality, lines, span.left + at, y)
   } by {
     passed = span.lines_passed(span.seen_by.size)
     unseen_lines_add_nothing(blend, lines, passed, lines.size, span.left + at, y)
@@ -68,7 +61,6 @@ pub fn blend_span(lines: [Line], span: Span, y: Size, edit pixels: [u16], edit m
 fn add_line(edit blends: [Blend], line: Line, left: Size, pixels: [u16], mask: [Quality]) {
   require pixels.size == blends.size, mask.size == blends.size
   require line.left <= left, left + blends.size <= line.right()
-  claim every at, blend in blends { blend.quality == better(mask[at], (old blends)[at].quality) }
   claim every at, blend in blends {
     blend.follows((old blends)[at], pixels[at], mask[at], line.weight_at(left + at))
   }

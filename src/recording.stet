@@ -76,10 +76,6 @@ pub spec fn worse(a: Quality, b: Quality) -> Quality {
   if rank(a) < rank(b) { a } else { b }
 }
 
-pub spec fn better(a: Quality, b: Quality) -> Quality {
-  if rank(a) > rank(b) { a } else { b }
-}
-
 // Weights each source by one minus its distance from the spot, in both directions, and rounds the
 // sum with halves going up.
 pub spec fn mean_of(

@@ -14,7 +14,8 @@ spec fn Blend.sums_up(self, lines: [Line], count: Int, x: Int, y: Int) -> Bool {
   0 <= count <= lines.size
     and (every i in 0..count { rank(lines[i].recording.quality(x, y)) <= rank(@quality) })
     and (@quality == :missing
-      or (total_weight(lines[..count], @quality, x, y) > 0
+      or ((any i in 0..count { lines[i].recording.quality(x, y) == @quality })
+        and total_weight(lines[..count], @quality, x, y) > 0
         and @holds(
           weighted_sum(lines[..count], @quality, x, y),
           total_weight(lines[..count], @quality, x, y),
@@ -100,7 +101,7 @@ proof fn sums_are_exact(a: Int, b: Int) {
 
 proof fn blend_is_the_mean(blend: Blend, lines: [Line], x: Int, y: Int) {
   require blend.sums_up(lines, lines.size, x, y)
-  claim is_mean(blend.pixel(), blend.quality, lines, x, y)
+  claim is_best(blend.quality, lines, x, y) and is_mean(blend.pixel(), blend.quality, lines, x, y)
 
   division_is_nearest(
     blend,
