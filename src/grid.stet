@@ -10,6 +10,11 @@ pub type TileSize = u16 where 1 <= it <= max_tile_size
 
 pub type CellCount = Int where 0 <= it <= 1 << 32
 
+// No cell reaches this ground column or row, since cells are counted in 32 bits and are at most
+// 2^13 pixels wide. It's also far enough below the largest Size that a tile's side can be added to
+// it.
+pub const beyond_any_cell = 1 << 50
+
 // A tile's place, counted in tiles from the strip's top left.
 pub data Cell { column: u32, row: u32 }
 

@@ -4,6 +4,7 @@
 
 import ./calibration { Calibration }
 import ./camera { Band }
+import ./grid { beyond_any_cell }
 import ./pixels { Quality }
 import ./recording { Recording, is_saturated, pixel_in_row }
 import ./rows { Rows }
@@ -157,7 +158,7 @@ pub fn Line.add(edit self, y: u32, samples: [u16]) {
 
 // Whether each row that the ground rows from `top` to `bottom` draw on is final.
 pub fn Line.has_final_rows(self, top: Size, bottom: Size) -> Bool {
-  require top <= bottom <= 1 << 50
+  require top <= bottom <= beyond_any_cell
   claim result == @rows.are_final(top, bottom + @shift.extra_rows())
 
   @rows.has_final(top, bottom + @shift.extra_rows())

@@ -2,6 +2,7 @@
 
 import ./blend { blend_span, only_line_is_the_mean }
 import ./cut { cut_span, only_line_wins }
+import ./grid { beyond_any_cell }
 import ./line { Line }
 import ./pixels { Quality }
 import ./recording { has_true_mask, has_true_pixels, is_best, is_cut, is_mean, is_true_pixel }
@@ -12,7 +13,7 @@ pub data Plane { pixels: List<u16>, mask: List<Quality> }
 
 // Returns the square of ground whose top left pixel is at (`left`, `top`).
 pub fn paint(lines: [Line], left: Size, top: Size, size: u16, cut_overlaps: Bool) -> Plane {
-  require left <= 1 << 48, top <= 1 << 48
+  require left <= beyond_any_cell, top <= beyond_any_cell
   proved require all_keep(lines, left, left + size, top)
   claim has_true_mask(result, lines, left, top, size)
   claim has_true_pixels(result, lines, left, top, size, cut_overlaps)

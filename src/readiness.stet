@@ -115,14 +115,17 @@ fn add_completed_cells(line: Line, y: u32, size: TileSize, edit search: Search) 
   }
 }
 
-// Gives up on the rows before `cutoff`, which is counted in the own rows of a line with no delay.
+// The first row that isn't too late, counted in the own rows of a line with no delay. That's the
+// window's cutoff, which is a Size, less the strip's `first_row`, which has 32 bits.
+type Cutoff = Int where -(1 << 32) <= it <= Size.largest()
+
+// Has each line give up on the rows that are too late.
 pub fn give_up_late_rows(
   edit bands: [List<Line>],
-  cutoff: Int,
+  cutoff: Cutoff,
   size: TileSize,
   edit search: Search,
 ) {
-  require -(1 << 32) <= cutoff <= 1 << 56
   claim every band, lines in bands { have_given_up(lines, (old bands)[band], cutoff) }
 
   for edit lines in bands { give_up_in_band(edit lines, cutoff, size, edit search) }
@@ -133,8 +136,7 @@ spec fn have_given_up(lines: [Line], before: [Line], cutoff: Int) -> Bool {
     and every sensor, line in lines { line.has_given_up(before[sensor], cutoff - line.delay) }
 }
 
-fn give_up_in_band(edit lines: [Line], cutoff: Int, size: TileSize, edit search: Search) {
-  require -(1 << 32) <= cutoff <= 1 << 56
+fn give_up_in_band(edit lines: [Line], cutoff: Cutoff, size: TileSize, edit search: Search) {
   claim have_given_up(lines, old lines, cutoff)
 
   for edit line in lines {
@@ -144,7 +146,7 @@ fn give_up_in_band(edit lines: [Line], cutoff: Int, size: TileSize, edit search:
 
 // Gives up on the line's rows before `y`, and has the search look at each cell that this lets go.
 fn give_up_before(edit line: Line, y: Int, size: TileSize, edit search: Search) {
-  require y <= 1 << 56
+  require y <= Size.largest()
   claim line.right() == old line.right() and line.rows.awaited >= y
   claim line.has_given_up(old line, y)
   claim every cell: Cell {

@@ -115,12 +115,18 @@ pub fn Rows.origin(self, y: Int) -> Origin {
   if gap.size() <= @max_gap { :between(gap, above.pixels, below.pixels) } else { :lost }
 }
 
+// The very next row would be too near, since a line with a `delay_fraction` reads that one at once.
+const prefetch_rows_ahead = 2
+
+// The processor loads 64 bytes at a time, and a pixel takes 2.
+const pixels_per_cache_line = 32
+
 // Starts to load these detectors' part of a row that's a little below row `y`. A tile takes a short
 // part of each row, and would otherwise wait on memory for every one.
 pub fn Rows.prefetch_below(self, y: Int, from: u32, to: u32) {
   row = u32.of(y) else return
-  ahead = @held.first_from(Int(row) + 2) else return
-  for at in Int(from)..to by 32 { ahead.pixels.prefetch(at) }
+  ahead = @held.first_from(Int(row) + prefetch_rows_ahead) else return
+  for at in Int(from)..to by pixels_per_cache_line { ahead.pixels.prefetch(at) }
   ahead.saturation.prefetch(from)
 }
 

@@ -25,9 +25,14 @@ spec fn Search.has_later(self, row: Int) -> Bool {
   any run in @later.items() { run.first <= row < run.end }
 }
 
-// Returns a bound on how many cells are left, in a grid of any width.
+// Returns a number that each `pop` lowers, which shows that a search ends in a grid of any width.
+// It has three digits: the runs that wait, the rows left in this run, and the columns that may be
+// left in this row. Each digit's base is above its largest value, so a fall in one outweighs any
+// rise in those after it.
 pub spec fn Search.most_left(self) -> Int {
-  (@later.size * (1 << 57) + max(@end - @row, 0)) * (1 << 33) + max((1 << 32) - @column, 0)
+  rows = max(@end - @row, 0)             // A Size is at most 2^56.
+  columns = max((1 << 32) - @column, 0)  // A CellCount is at most 2^32.
+  (@later.size * (1 << 57) + rows) * (1 << 33) + columns
 }
 
 // Adds the rows of cells from `first` up to `end`.

@@ -95,6 +95,8 @@ proof fn adding_is_exact(
   sums_are_exact(sum, weight)
 }
 
+// An F64 holds any whole number up to 2^53. A blend's sums stay under 2^48 while its weight is
+// within `max_exact_weight`, so 2^50 is just a bound between the two.
 proof fn sums_are_exact(a: Int, b: Int) {
   claim if 0 <= a <= 1 << 50 and 0 <= b <= 1 << 50 { F64(a) + F64(b) == F64(a + b) }
 }
