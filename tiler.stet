@@ -325,8 +325,7 @@ export fn Tiler.push_row(
     @store(sensor, band, y, samples)
   }
 
-  @window.accept(number)
-  readiness.give_up_late_rows(edit @bands, @window.cutoff - @first_row, @grid.size, edit @search)
+  @move_window(@window.accepting(number))
   if own_row is none { :before_strip } else { :stored }
 }
 
@@ -341,6 +340,17 @@ fn Tiler.store(edit self, sensor: Size, band: Size, y: u32, samples: [u16]) {
   // The row may also show that the strip goes on into more cells.
   @search.add_rows(@height.ceil_div(@grid.size), Int(y) / @grid.size + 1)
   @height = max(@height, Int(y) + 1)
+}
+
+// Whenever the cutoff moves, each line has to give up on the rows behind it, or tiles would wait
+// for rows that can't be accepted. The Tiler's claims don't hold between the two steps, so they
+// can't be in separate methods.
+fn Tiler.move_window(edit self, window: Window) {
+  proved require window.cutoff >= @window.cutoff
+  proved require window.max_lateness == @window.max_lateness and window.max_skip == @window.max_skip
+
+  @window = window
+  readiness.give_up_late_rows(edit @bands, @window.cutoff - @first_row, @grid.size, edit @search)
 }
 
 // Expects the rows to go on from this number, however far ahead it is. It gives up on no row, so
@@ -362,8 +372,7 @@ export fn Tiler.give_up_before(edit self, number: u32) {
   claim @window.expected == max(old @window.expected, number)
   claim @window.cutoff == max(old @window.cutoff, number)
 
-  @window.close_before(number)
-  readiness.give_up_late_rows(edit @bands, @window.cutoff - @first_row, @grid.size, edit @search)
+  @move_window(@window.closed_before(number))
 }
 
 // Ends the strip. Each row that hasn't come is lost, and all the remaining tiles become ready.
@@ -372,8 +381,7 @@ export fn Tiler.finish(edit self) {
   claim every cell: Cell { not is_held_up(@bands, @grid.size, cell) }
   claim every number: u32 { number < @window.cutoff }
 
-  @window.close_before(end_of_time)
-  readiness.give_up_late_rows(edit @bands, @window.cutoff - @first_row, @grid.size, edit @search)
+  @move_window(@window.closed_before(end_of_time))
 }
 
 // Whether a row that can still be accepted bears on the cell, in any line that sees it.

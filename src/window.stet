@@ -19,19 +19,19 @@ pub fn Window.is_too_late(self, number: u32) -> Bool { number < @cutoff }
 // Accepting a corrupt number from the far future would make every real row late.
 pub fn Window.is_too_far_ahead(self, number: u32) -> Bool { number - @expected > @max_skip }
 
-// Moves the window on for a row that has been accepted.
-pub fn Window.accept(edit self, number: u32) {
-  claim @cutoff == max(old @cutoff, number - @max_lateness)
+// Returns the window as it is once this row has been accepted.
+pub fn Window.accepting(self, number: u32) -> Window {
+  claim result.cutoff == max(@cutoff, number - @max_lateness)
 
-  @expected = max(@expected, Int(number) + 1)
-  @cutoff = max(@cutoff, Int(number) - @max_lateness)
+  expected = max(@expected, Int(number) + 1)
+  Window { ..self, expected, cutoff: max(@cutoff, Int(number) - @max_lateness) }
 }
 
 pub fn Window.skip_to(edit self, number: Size) { @expected = max(@expected, number) }
 
-pub fn Window.close_before(edit self, number: Size) {
-  claim @cutoff == max(old @cutoff, number)
+// Returns the window as it is once every row before this number is too late.
+pub fn Window.closed_before(self, number: Size) -> Window {
+  claim result.cutoff == max(@cutoff, number)
 
-  @skip_to(number)
-  @cutoff = max(@cutoff, number)
+  Window { ..self, expected: max(@expected, number), cutoff: max(@cutoff, number) }
 }
