@@ -11,7 +11,8 @@ import ./src/recording {
 import ./src/rows { Rows }
 import ./src/shelf { Row }
 
-// Nothing that arrives later changes a row that's final, so no tile is released too early.
+// Nothing that arrives later changes a row that's final, so no tile is released too early. This is
+// about the rows that the code holds and calls final, of which the next claim says nothing.
 pub fn final_rows_keep_their_origin(
   take rows: Rows,
   take row: Row,
@@ -28,8 +29,8 @@ pub fn final_rows_keep_their_origin(
   proof_only(rows.origin(y) == before.origin(y))
 }
 
-// The same, as the station sees it. No row that can still be accepted changes a pixel whose rows
-// are final, and they stay final as the window moves on.
+// The same, for the rules in src/recording.stet. No row that can still be accepted changes a pixel
+// whose rows are final, and they stay final as the window moves on.
 pub proof fn final_rows_never_change(
   recording: Recording,
   cutoff: Int,
@@ -73,16 +74,6 @@ proof fn final_sources_never_change(
 spec fn draws_on_final_rows(recording: Recording, y: Int, cutoff: Int) -> Bool {
   recording.is_final(y, cutoff)
     and (recording.delay_fraction == 0 or recording.is_final(y + 1, cutoff))
-}
-
-// Freeing rows changes nothing about the ones that are still needed.
-pub fn forgetting_is_harmless(take rows: Rows, floor: Int, y: Int) -> ProofOnly<Bool> {
-  require floor <= y
-  claim result
-
-  before = copy rows
-  rows.forget_before(floor)
-  proof_only(rows.origin(y) == before.origin(y))
 }
 
 // The tiler's claims say that each cell is released once, and this that each pixel is in one cell.
@@ -253,6 +244,16 @@ proof fn marks_follow_one_line(recording: Recording, x: Int, y: Int) {
   sources_are_the_corners(recording, x, y)
 }
 
+proof fn marks_follow_every_line(lines: [Line], x: Int, y: Int) {
+  claim every line in lines {
+    kind = line.recording.quality(x, y)
+    (kind is :measured | :saturated) == is_all_readings(line.recording, x, y)
+      and (kind == :measured) == is_all_good_readings(line.recording, x, y)
+  } by {
+    marks_follow_one_line(line.recording, x, y)
+  }
+}
+
 // The tiler's claims say that a blend is the mean of the lines that have weight for its mark. So a
 // measured pixel owes nothing to a saturated sample, and neither kind owes anything to an estimate.
 // Both are corrected alike, so `gains_are_accurate` covers both.
@@ -275,13 +276,7 @@ pub proof fn marks_follow_the_readings(mark: Quality, lines: [Line], x: Int, y: 
     == any line in lines { is_all_readings(line.recording, x, y) }
   claim (mark == :measured) == any line in lines { is_all_good_readings(line.recording, x, y) }
 
-  prove every line in lines {
-    kind = line.recording.quality(x, y)
-    (kind is :measured | :saturated) == is_all_readings(line.recording, x, y)
-      and (kind == :measured) == is_all_good_readings(line.recording, x, y)
-  } by {
-    marks_follow_one_line(line.recording, x, y)
-  }
+  marks_follow_every_line(lines, x, y)
 }
 
 // A cut makes nothing up and loses nothing. The pixel is one line's own, and that line has real
@@ -299,13 +294,7 @@ pub proof fn cuts_keep_one_lines_pixel(pixel: Int, mark: Quality, lines: [Line],
       }
   }
 
-  prove every line in lines {
-    kind = line.recording.quality(x, y)
-    (kind is :measured | :saturated) == is_all_readings(line.recording, x, y)
-      and (kind == :measured) == is_all_good_readings(line.recording, x, y)
-  } by {
-    marks_follow_one_line(line.recording, x, y)
-  }
+  marks_follow_every_line(lines, x, y)
 }
 
 // Tile borders leave no seam. No rule for a pixel depends on its tile, and with a blend they allow

@@ -293,17 +293,14 @@ export fn Tiler.push_row(
       and @window.cutoff == max(old @window.cutoff, number - @window.max_lateness)
   }
 
-  // A row's place depends on its number alone, and not on which rows came before it.
-  claim if succeeds and result == :stored {
-    @bands[band][sensor].has_row(number - @first_row - @bands[band][sensor].delay, samples)
-  }
-
-  // That line records it there, and no other recording changes.
+  // A row's place depends on its number alone, and not on which rows came before it. Its line
+  // records it there and hasn't freed it, and no other recording changes.
   claim every b, lines in @bands {
     every s, line in lines {
       before = (old @bands)[b][s].recording
       if succeeds and result == :stored and b == band and s == sensor {
-        identical(line.recording, before.with_row(u32(number - @first_row - line.delay), samples))
+        y = number - @first_row - line.delay
+        identical(line.recording, before.with_row(u32(y), samples)) and line.keeps(y)
       } else {
         identical(line.recording, before)
       }
@@ -333,7 +330,7 @@ fn Tiler.store(edit self, sensor: Size, band: Size, y: u32, samples: [u16]) {
   proved require band < @bands.size and sensor < @bands[band].size
   proved require samples.size == @bands[band][sensor].rows.width
   proved require @bands[band][sensor].rows.is_awaiting(y)
-  claim @bands[band][sensor].has_row(y, samples)
+  claim @bands[band][sensor].keeps(y)
 
   readiness.add_row(edit @bands[band][sensor], y, samples, @grid.size, edit @search)
 

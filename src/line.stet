@@ -121,12 +121,6 @@ pub fn Line.weight_at(self, x: Int) -> u32 {
   u32(min(x - @left + 1, @right() - x))
 }
 
-// Whether the line's own row `y` is made from these samples.
-pub spec fn Line.has_row(self, y: Int, samples: [u16]) -> Bool {
-  samples.size == @rows.width
-    and any row in @rows.held.rows() { row.y == y and row.pixels == @calibration.correct(samples) }
-}
-
 // Whether the line waits for just its own rows, from `cutoff` on, that it hasn't been given.
 pub spec fn Line.awaits_from(self, cutoff: Int) -> Bool {
   @rows.awaited >= cutoff and every y in max(cutoff, 0)..@rows.awaited { @recording.rows.has(y) }

@@ -166,6 +166,8 @@ pub fn Rows.forget_before(edit self, y: Int) {
   claim every row in @held.rows() { (old @held).rows().has(row) }
   claim every row in old @held.rows() { row.y < @kept_from or @held.rows().has(row) }
   claim old @kept_from <= @kept_from <= max(old @kept_from, y)
+
+  // Freeing rows changes nothing about the ones that are still needed.
   claim every later: Int { later < y or @origin(later) == (old self).origin(later) }
 
   // The last one before y stays, since it may be the top of a gap.
