@@ -1,16 +1,8 @@
 # Satellite Strip Tiler
 A library for a ground station in C++. Push it the numbered rows of a scanning camera, and it corrects each detector's gain, lines up the colors to a fraction of a pixel, blends or cuts the overlapping sensors, and patches dead columns and lost rows. It gives back each square tile as soon as every band has covered it, with a mask that says whether each pixel is measured, saturated, estimated or missing.
 
-## Build it and try the demo
-```sh
-stet build tiler.stet --lib c -o dist/c   # To ship it, write `release` in place of `build`.
-c++ -std=c++17 -O2 -Idist/c hosts/cpp/ground_station.cpp dist/c/libtiler.a -pthread -o dist/ground_station
-dist/ground_station dist
-```
-The demo flies a made-up camera over farmland and a bright cloud, with bands that are fractions of a pixel apart, dead detectors and a bad radio link. It lists the tiles as they come, and writes dist/strip.ppm and dist/mask.ppm, where the saturated pixels are striped. The scripts in test/ build and run the C++ tests, and `slow/full_pace.sh` times passes that take minutes.
-
-## Use it
-Include hosts/cpp/tiler.hpp, which wraps the C interface in dist/c/tiler.h, and link with libtiler.a.
+## Run a first pass
+A station describes its camera, pushes each row as it arrives, takes the tiles that are ready, and calls `finish` at the end. This is hosts/cpp/first_pass.cpp:
 ```cpp
 #include <cstdio>
 #include "tiler.hpp"
@@ -21,7 +13,7 @@ int main() {
   detectors[1].is_dead = true;
   strip::Camera camera{{/*first_column*/ 0, {{/*delay*/ 0, detectors}, {/*delay*/ 3, detectors}}}};
 
-  strip::Settings settings{};
+  strip::Settings settings{};  // The braces set every field to 0.
   settings.tile_size = 4;
   settings.max_gap = {/*columns*/ 2, /*rows*/ 2};
   settings.max_lateness = 8;
@@ -29,6 +21,7 @@ int main() {
   settings.saturation_level = 4095;
   strip::Tiler tiler(camera, settings);
 
+  // Prints one pixel of each tile that's ready, with a "?" if it's an estimate.
   auto take_tiles = [&] {
     while (auto tile = tiler.next_tile()) {
       bool estimated = tile->quality(/*band*/ 1, /*x*/ 1, /*y*/ 0) == strip::Quality::estimated;
@@ -42,14 +35,37 @@ int main() {
       if (status != strip::RowStatus::stored && status != strip::RowStatus::before_strip) {
         std::printf("row %u was refused\n", number);
       }
-      take_tiles();  // Prints "row 0: 120?" at row 6.
+      take_tiles();
     }
   }
 
   tiler.finish();
-  take_tiles();  // Prints "row 4: 120?".
+  take_tiles();
 }
 ```
+Run these commands from the project's top. They build the library, compile the example and run it.
+```sh
+stet build tiler.stet --lib c -o dist/c   # To ship it, write `release` in place of `build`.
+c++ -std=c++17 -O2 -Idist/c hosts/cpp/first_pass.cpp dist/c/libtiler.a -pthread -o dist/first_pass
+dist/first_pass
+```
+The example prints this:
+```text
+row 0: 120?
+row 4: 120?
+```
+The first tile comes with row number 6, when the delayed band has seen its four ground rows, and the second comes after `finish`. The dead detector's neighbors are corrected to 100 and 140, so it's estimated as 120.
+
+Your own station needs hosts/cpp/tiler.hpp, the C interface in dist/c/tiler.h that it wraps, and dist/c/libtiler.a.
+
+## Try the demo
+```sh
+hosts/cpp/build.sh dist ground_station
+dist/ground_station dist
+```
+The demo flies a made-up camera over farmland and a bright cloud, with dead detectors and a bad radio link. It lists the tiles as they come, and writes dist/strip.ppm and dist/mask.ppm, where the saturated pixels are striped.
+
+## Describe your camera
 A *line* is one band of one sensor. Its row `number` shows ground row `number - first_row - delay - delay_fraction/256`, and its detector `i` ground column `first_column + i + column_offset/256`. A detector's pixel is `(sample - dark) * gain`, in 16 bits.
 
 | Setting | What it means |

@@ -1,4 +1,4 @@
-// Tests a station that follows README.md. test/advice.sh copies the .inc files out of that page.
+// Tests a station that follows README.md. test/readme.sh copies the .inc files out of that page.
 #include <algorithm>
 #include <map>
 #include <random>
