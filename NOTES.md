@@ -27,7 +27,6 @@ These are the ones that neither SPEC.md nor README.md gives.
 - In each direction, a source that's right on a ground pixel's spot is used alone, and otherwise the two on either side are each weighted by one minus their distance. The two directions' weights multiply.
 - With a `delay_fraction`, a tile waits for the extra row even if the row before it is missing.
 - A lone detector between two columns covers none, but still counts toward the strip's width. A camera whose width doesn't fit in 32 bits is refused as too wide.
-- Tiles are always whole squares, on a grid that starts at ground column 0 and row 0. What hangs over the strip, or lies between sensors, is missing.
 - The strip ends at the last ground row that any line has seen, so the delayed bands are missing from its last rows.
 - A long outage inside the strip still gives its tiles, all missing, once a later row has come.
 - With a `delay_fraction` and a `column_offset` on every line, the full-size pass may take up to about twice as long as without.
